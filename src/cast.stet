@@ -1,0 +1,69 @@
+// The keepers, and who stands at which gate on a given day.
+import random
+import ./town { District, Gate, Point }
+
+// How a keeper picks the steps to count. src/guess.stet has the rules.
+pub type Method =
+  | favorite
+  | recent
+  | after_one
+  | after_two
+  | after_three
+  | after_save
+  | at_gates
+  | contrary
+
+// Keepers in the same shirt are friends. Those who have none keep to themselves.
+pub type Shirt = red | blue | yellow | bare
+
+// `reach` is the lead that one count needs before the keeper leaves the other side open, and
+// `sight` is how many cells they can see.
+pub table Keeper | title: Str | district: District | shirt: Shirt | method: Method | reach: Int
+    | sight: Int {
+  pip     | "Pip"            | :lane   | :red    | :favorite    | 4  | 5
+  dot     | "Dot"            | :lane   | :blue   | :recent      | 4  | 5
+  plum    | "Mr Plum"        | :market | :blue   | :favorite    | 10 | 6
+  mabel   | "Mabel"          | :market | :red    | :after_one   | 4  | 6
+  biscuit | "Biscuit"        | :market | :bare   | :contrary    | 9  | 5
+  warden  | "Warden Grudge"  | :park   | :yellow | :after_save  | 3  | 7
+  tamsin  | "Tamsin"         | :park   | :blue   | :after_two   | 4  | 6
+  gran    | "Gran"           | :park   | :red    | :contrary    | 12 | 7
+  captain | "Captain Kipper" | :docks  | :yellow | :favorite    | 15 | 7
+  ledger  | "PC Ledger"      | :docks  | :blue   | :at_gates    | 3  | 6
+  juno    | "Juno"           | :docks  | :red    | :after_three | 4  | 7
+  coach   | "Coach Whistle"  | :school | :yellow | :after_two   | 6  | 7
+  sis     | "Big Sis"        | :school | :red    | :contrary    | 18 | 7
+}
+
+pub fn Keeper.is_friend_of(self, other: Keeper) -> Bool {
+  claim result == (self != other and @shirt == other.shirt and other.shirt != :bare)
+
+  self != other and @shirt is not :bare and @shirt == other.shirt
+}
+
+pub data Post { keeper: Keeper, gate: Gate, is_sleepy: Bool = false }
+
+// A sleepy keeper loses a third of their reach.
+pub fn Post.reach(self) -> Int {
+  claim result >= 1
+
+  full = @keeper.reach
+  if @is_sleepy { full - full / 3 } else { full }
+}
+
+pub fn Post.can_see(self, point: Point) -> Bool { @gate.overlooks(point, @keeper.sight) }
+
+// Each district's keepers are dealt out to its gates, and one of them is sleepy.
+pub fn lineup(day: Int) -> List<Post> {
+  var rng = random.new(day), posts = List<Post>()
+  for district in District.all {
+    var keepers = Keeper.all.filter(keeper => keeper.district == district)
+    rng.shuffle(edit keepers)
+    sleepy = rng.below(keepers.size)
+    for i, gate in district.gates() {
+      posts.push(Post { keeper: keepers[i], gate, is_sleepy: i == sleepy })
+    }
+  }
+
+  posts
+}
