@@ -36,12 +36,15 @@ pub table Keeper | title: Str | district: District | shirt: Shirt | method: Meth
 }
 
 pub fn Keeper.is_friend_of(self, other: Keeper) -> Bool {
-  claim result == (self != other and @shirt == other.shirt and other.shirt != :bare)
-
   self != other and @shirt is not :bare and @shirt == other.shirt
 }
 
-pub data Post { keeper: Keeper, gate: Gate, is_sleepy: Bool = false }
+// `view` is every cell that the keeper can see from the gate.
+pub data Post { keeper: Keeper, gate: Gate, is_sleepy: Bool, view: Set<Point> }
+
+pub fn Post.new(keeper: Keeper, gate: Gate, is_sleepy: Bool = false) -> Post {
+  Post { keeper, gate, is_sleepy, view: gate.view(keeper.sight) }
+}
 
 // A sleepy keeper loses a third of their reach.
 pub fn Post.reach(self) -> Int {
@@ -51,8 +54,6 @@ pub fn Post.reach(self) -> Int {
   if @is_sleepy { full - full / 3 } else { full }
 }
 
-pub fn Post.can_see(self, point: Point) -> Bool { @gate.overlooks(point, @keeper.sight) }
-
 // Each district's keepers are dealt out to its gates, and one of them is sleepy.
 pub fn lineup(day: Int) -> List<Post> {
   var rng = random.new(day), posts = List<Post>()
@@ -60,9 +61,7 @@ pub fn lineup(day: Int) -> List<Post> {
     var keepers = Keeper.all.filter(keeper => keeper.district == district)
     rng.shuffle(edit keepers)
     sleepy = rng.below(keepers.size)
-    for i, gate in district.gates() {
-      posts.push(Post { keeper: keepers[i], gate, is_sleepy: i == sleepy })
-    }
+    for i, gate in district.gates() { posts.push(Post(keepers[i], gate, is_sleepy: i == sleepy)) }
   }
 
   posts

@@ -13,7 +13,7 @@ test "a day's lineup repeats, and other days have others" {
 }
 
 test "a sleepy keeper is always weaker" {
-  post = Post { keeper: each(Keeper.all), gate: District.lane.gates()[0] }
+  post = Post(each(Keeper.all), District.lane.gates()[0])
   expect Post { ..post, is_sleepy: true }.reach() < post.reach()
 }
 

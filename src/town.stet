@@ -163,8 +163,19 @@ pub fn District.gates(self) -> List<Gate> {
   gates
 }
 
-// Whether a keeper who sees `range` cells can see this one. They look out from the gate's mouth.
-pub fn Gate.overlooks(self, point: Point, range: Int) -> Bool {
+// All that a keeper who sees `range` cells can see. They look out from the gate's mouth.
+pub fn Gate.view(self, range: Int) -> Set<Point> {
+  var view = Set<Point>()
+  for y in @spot.y..=@mouth().y + range {
+    for x in 0..width {
+      if @overlooks(Point { x, y }, range) { view.add(Point { x, y }) }
+    }
+  }
+
+  view
+}
+
+fn Gate.overlooks(self, point: Point, range: Int) -> Bool {
   if point == @spot { return true }
   eye = @mouth()
   (dx, dy) = (point.x - eye.x, point.y - eye.y)
