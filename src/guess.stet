@@ -16,6 +16,14 @@ pub table Side | direction: Direction | other: Side {
   right        | :right               | :left
 }
 
+pub fn Side.toward(direction: Direction) -> Side? {
+  match direction {
+    :left => :left
+    :right => :right
+    :up | :down => none
+  }
+}
+
 // `lefts` and `rights` are the counts behind the dive.
 pub data Guess { lefts: Size, rights: Size, reach: Int, dive: Side }
 

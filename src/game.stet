@@ -1,0 +1,148 @@
+// One trip across town. A Game changes only by `step`, and knows nothing about the screen.
+import ./cast { Post }
+import ./guess { Guess, Side }
+import ./notebook { Note, Step }
+import ./town { Direction, Point }
+
+// Friends compare notes after this many steps, and after every attempt.
+pub const chat_interval = 20
+
+// What a save adds to your score, in which each step is 1.
+pub const save_penalty = 15
+
+// A dive, and the moment at which it was chosen: when you had taken `taken` steps, and friends had
+// told each other about `shared` of them. `post` is a position in the lineup.
+pub data Commitment { post: Size, taken: Size, shared: Size, guess: Guess }
+
+pub data Attempt { commitment: Commitment, side: Side }
+
+pub fn Attempt.is_saved(self) -> Bool { @commitment.guess.stops(@side) }
+
+// What came of pressing a direction. `blocked` has the cell that was in the way.
+pub type Result = walked | blocked(Point) | attempted(Attempt) | already_over
+
+pub type Game {
+  pub readonly day: Int,
+  pub readonly lineup: List<Post>,
+  pub readonly ball: Point = town.home,
+  pub readonly steps: List<Step> = [],
+  pub readonly shared: Size = 0,
+  pub readonly attempts: List<Attempt> = [],
+  // The dive of the keeper whose spot you're on. It's private, so that the screen can't show it.
+  committed: Commitment? = none,
+}
+  claim @shared <= @steps.size
+  // Every dive, whether it's waiting or past, follows from the steps that came before it.
+  claim if @committed is some(waiting) {
+    waiting.taken == @steps.size and is_fair(waiting, @lineup, @steps)
+  }
+  claim every attempt in @attempts { is_fair(attempt.commitment, @lineup, @steps) }
+
+spec fn is_fair(commitment: Commitment, lineup: [Post], steps: [Step]) -> Bool {
+  Commitment { post, taken, shared, guess } = commitment
+  post < lineup.size
+    and shared <= taken <= steps.size
+    and guess == guess_from(lineup[post], lineup, steps[..taken], shared)
+}
+
+fn guess_from(post: Post, lineup: [Post], steps: [Step], shared: Size) -> Guess {
+  guess.make(post.keeper.method, post.reach(), notebook.notes_of(post, lineup, steps, shared))
+}
+
+pub fn Game.new(day: Int) -> Game { Game { day, lineup: cast.lineup(day) } }
+
+pub fn Game.step(edit self, direction: Direction) -> Result {
+  // An attempt meets the dive that was already waiting, whichever key is pressed.
+  claim if result is :attempted(attempt) {
+    old @committed == attempt.commitment
+      and attempt.side.direction == direction
+      and @attempts == old @attempts + [attempt]
+  }
+
+  claim if result is not :attempted(_) { @attempts == old @attempts }
+
+  // Once a keeper has committed, a step to either side is always an attempt.
+  claim if old @committed is not none and direction is :left | :right and result != :already_over {
+    result is :attempted(_)
+  }
+
+  // The ball rolls to the next free cell, and goes through a gate only if the keeper is beaten.
+  claim match result {
+    :walked => @ball == (old @ball).toward(direction) and town.is_walkable(@ball)
+    :attempted(attempt) => {
+      gate = @lineup[attempt.commitment.post].gate
+      @ball == if attempt.is_saved() { gate.rebound() } else { gate.beyond() }
+    }
+    :blocked(_) | :already_over => identical(self, old self)
+  }
+
+  if @is_over() { return :already_over }
+  if @committed is some(commitment) and Side.toward(direction) is some(side) {
+    attempt = Attempt { commitment, side }
+    @settle(attempt)
+    return :attempted(attempt)
+  }
+
+  next = @ball.toward(direction)
+  if not town.is_walkable(next) { return :blocked(next) }
+  @walk(direction, next)
+  :walked
+}
+
+fn Game.walk(edit self, direction: Direction, next: Point) {
+  @steps.push(Step { from: @ball, to: next, direction })
+  @ball = next
+  if @steps.size - @shared >= chat_interval { @shared = @steps.size }
+
+  // The keeper decides as you arrive, so the dive is settled before your next key is read.
+  @committed = @lineup.find_where(post => post.gate.spot == next).map(post => Commitment {
+    post,
+    taken: @steps.size,
+    shared: @shared,
+    guess: guess_from(@lineup[post], @lineup, @steps, @shared),
+  })
+}
+
+fn Game.settle(edit self, attempt: Attempt) {
+  proved require @committed == attempt.commitment
+
+  gate = @lineup[attempt.commitment.post].gate
+  outcome: notebook.Outcome = if attempt.is_saved() { :saved } else { :passed }
+  @steps.push(Step { from: @ball, to: @ball, direction: attempt.side.direction, outcome })
+  @ball = if attempt.is_saved() { gate.rebound() } else { gate.beyond() }
+  @shared = @steps.size
+  @committed = none
+  @attempts.push(attempt)
+}
+
+pub fn Game.is_over(self) -> Bool { town.district_at(@ball) is none }
+
+// The post whose keeper is waiting for your next key.
+pub fn Game.facing(self) -> Post? { @committed.map(commitment => @lineup[commitment.post]) }
+
+pub fn Game.saves(self) -> Size { @attempts.count(attempt => attempt.is_saved()) }
+
+// Lower is better.
+pub fn Game.score(self) -> Int { @steps.size + save_penalty * @saves() }
+
+pub fn Game.steps_until_chat(self) -> Int { chat_interval - (@steps.size - @shared) }
+
+// What a keeper knows now.
+pub fn Game.notes_of(self, post: Post) -> List<Note> {
+  notebook.notes_of(post, @lineup, @steps, @shared)
+}
+
+// What the keeper knew when they chose the dive for one of your attempts.
+pub fn Game.notes_behind(self, number: Size) -> List<Note> {
+  require number < @attempts.size
+
+  // Counting these notes again gives the very guess that decided the attempt.
+  claim {
+    commitment = @attempts[number].commitment
+    post = @lineup[commitment.post]
+    guess.make(post.keeper.method, post.reach(), result) == commitment.guess
+  }
+
+  Commitment { post, taken, shared, .. } = @attempts[number].commitment
+  notebook.notes_of(@lineup[post], @lineup, @steps[..taken], shared)
+}

@@ -1,0 +1,115 @@
+import ./cast { Keeper }
+import ./playing { day_one_after, play, post_of, to_pip }
+
+test "walking into a wall costs nothing, and teaches nothing" {
+  var game = Game.new(1)
+  expect game.step(:down) == :blocked(town.home.toward(:down))
+  expect game.ball == town.home and game.score() == 0
+}
+
+test "the keeper has chosen before the key, and dives the same way whichever it is" {
+  var game = day_one_after(to_pip)
+  sold_left = Guess { lefts: 5, rights: 0, reach: 4, dive: :left }
+  expect game.facing()?.keeper == :pip and game.committed?.guess == sold_left
+
+  _ = game.step(each(Side.all).direction)
+  expect game.attempts.map(attempt => attempt.commitment.guess) == [sold_left]
+}
+
+test "breaking a habit gets you through" {
+  game = day_one_after("{to_pip}r")
+  expect game.ball == post_of(game, :pip).gate.beyond()
+  expect game.saves() == 0 and game.score() == 17
+}
+
+test "keeping a habit gets you saved, and sent back" {
+  game = day_one_after("{to_pip}l")
+  expect game.ball == post_of(game, :pip).gate.rebound() and game.facing() is none
+  expect game.saves() == 1 and game.score() == 17 + save_penalty
+}
+
+test "a wrong guess that's only half believed still saves" {
+  // This comes at Pip from the front, so she sees only three steps to the left.
+  attempt = day_one_after("uuuuulllullluuuur").attempts[0]
+  expect attempt.commitment.guess == Guess { lefts: 3, rights: 0, reach: 4, dive: :left }
+  expect attempt.side == :right and attempt.is_saved()
+}
+
+test "you can't run through the keeper, but can back away" {
+  var game = day_one_after(to_pip)
+  expect game.step(:up) is :blocked(_) and game.facing() is not none
+  expect game.step(:down) is :walked and game.facing() is none and game.attempts.is_empty()
+}
+
+test "friends compare notes every twenty steps, and after an attempt" {
+  var game = day_one_after("{to_pip}ddd")
+  mabel = post_of(game, :mabel)
+  expect game.notes_of(mabel).is_empty() and game.steps_until_chat() == 1
+  play(edit game, "u")
+  expect game.notes_of(mabel).size == 12 and game.steps_until_chat() == 20
+  expect day_one_after("{to_pip}r").notes_of(mabel).size == 9
+}
+
+test "the notes behind an attempt stay as they were" {
+  var game = day_one_after(to_pip)
+  before = game.notes_of(post_of(game, :pip))
+  play(edit game, "lrrlluuur")
+  expect game.attempts.size == 2 and game.notes_behind(0) == before
+}
+
+type Move = step(Direction) | attempt(gate: u8, Side)
+type Moves = List<Move> where it.size <= 40
+
+// This model keeps real notebooks, and copies between them when friends meet.
+type Model { seen: Map<Keeper, Set<Int>>, heard: Map<Keeper, Set<Int>>, taken: Int, quiet: Int }
+
+fn Model.record(edit self, lineup: [Post], from: Point, to: Point, is_attempt: Bool) {
+  for post in lineup {
+    if post.view.has(from) and post.view.has(to) {
+      @seen.get_or_insert(post.keeper, Set()).add(@taken)
+    }
+  }
+
+  @taken += 1
+  @quiet += 1
+  if not is_attempt and @quiet < 20 { return }
+  @quiet = 0
+  for teller, steps in @seen {
+    for hearer in Keeper.all {
+      if hearer.shirt == teller.shirt { @heard.get_or_insert(hearer, Set()).add_all(steps) }
+    }
+  }
+}
+
+fn Model.known_to(self, keeper: Keeper) -> List<Int> {
+  (@seen.get(keeper) else Set()).union(@heard.get(keeper) else Set()).keys().sorted()
+}
+
+test "keepers know just what a model of their notebooks does" (day: u8, moves: Moves) {
+  var game = Game.new(day), model = Model { seen: Map(), heard: Map(), taken: 0, quiet: 0 }
+  for move in moves {
+    district = town.district_at(game.ball) else return
+    directions: List<Direction> = match move {
+      :step(direction) => [direction]
+      :attempt(gate, side) => {
+        gates = district.gates()
+        playing.route(game.ball, gates[gate % gates.size].spot) + [side.direction]
+      }
+    }
+
+    for direction in directions {
+      from = game.ball
+      match game.step(direction) {
+        :walked => model.record(game.lineup, from, game.ball, false)
+        :attempted(_) => model.record(game.lineup, from, from, true)
+        :blocked(_) | :already_over => {}
+      }
+
+      expect (game.facing() is not none) == (town.tile_at(game.ball) is :spot)
+    }
+
+    for post in game.lineup {
+      expect game.notes_of(post).map(note => Int(note.number)) == model.known_to(post.keeper)
+    }
+  }
+}
