@@ -1,4 +1,5 @@
 import ./cast { Keeper }
+import ./feints
 import ./playing { day_one_after, play, post_of, to_pip }
 
 test "walking into a wall costs nothing, and teaches nothing" {
@@ -112,4 +113,52 @@ test "keepers know just what a model of their notebooks does" (day: u8, moves: M
       expect game.notes_of(post).map(note => Int(note.number)) == model.known_to(post.keeper)
     }
   }
+}
+
+test "every keeper can be beaten wide awake, at each gate that they might be given" {
+  set_time_limit(120s)
+  var beaten = Set<(Keeper, Point)>()
+  for day in 1..=24 {
+    var game = Game.new(day)
+    while not game.is_over() {
+      for post in feints.posts_ahead(game) {
+        if post.is_sleepy or beaten.has((post.keeper, post.gate.spot)) { continue }
+        var trial = copy game
+        feints.beat(edit trial, post)
+        beaten.add((post.keeper, post.gate.spot))
+      }
+
+      posts = feints.posts_ahead(game)
+      feints.beat(edit game, posts[day % posts.size])
+    }
+
+    expect game.step(:down) == :already_over
+  }
+
+  expect beaten.size == Keeper.all.sum(keeper => keeper.district.gates().size)
+}
+
+type Blunders = List<(Direction, u8)> where it.size <= 8
+
+test "whatever you've shown them, you can still get across" (
+  day: u8,
+  gates: [u8; 5],
+  blunders: Blunders,
+) {
+  set_time_limit(120s)
+  var game = Game.new(day)
+  for gate in gates {
+    posts = feints.posts_ahead(game)
+    post = posts[gate % posts.size]
+    playing.walk_to(edit game, post.gate.spot)
+    for (direction, length) in blunders {
+      for _ in 0..=length % 6 {
+        if feints.posts_ahead(game) == posts { _ = game.step(direction) }
+      }
+    }
+
+    if feints.posts_ahead(game) == posts { feints.beat(edit game, post) }
+  }
+
+  expect game.is_over()
 }

@@ -1,0 +1,84 @@
+// A player who knows a drill for every kind of keeper. It shows that nobody can get stuck.
+import ./cast { Post }
+import ./game { Game }
+import ./guess { Side }
+import ./playing { walk_to }
+import ./town { Direction, Point }
+
+// Gets past this keeper, by repeating a drill until a run at the gate would work.
+pub fn beat(edit trip: Game, post: Post) {
+  // There's always room on the side that's toward the middle of town.
+  habit: Direction = if post.gate.spot.x > town.width / 2 { :left } else { :right }
+
+  // Each drill adds at least one to the count for the habit. It may have to outweigh every step so
+  // far, and the walks to the drill and to the gate.
+  for _ in 0..=trip.steps.size + 2 * town.width + post.reach() {
+    for side in Side.all {
+      var trial = trip
+      run_at_gate(edit trial, post, habit)
+      if trial.step(side.direction) is :attempted(attempt) and not attempt.is_saved() {
+        trip = trial
+        return
+      }
+    }
+
+    drill(edit trip, post, habit)
+  }
+
+  panic("{post.keeper} at {post.gate.spot} wasn't fooled on day {trip.day}")
+}
+
+fn run_at_gate(edit trip: Game, post: Post, habit: Direction) {
+  if post.keeper.method is :recent {
+    walk_to(edit trip, post.gate.mouth().toward(habit, 8))
+  } else {
+    walk_to(edit trip, post.gate.rebound())
+  }
+
+  walk_to(edit trip, post.gate.spot)
+}
+
+fn drill(edit trip: Game, post: Post, habit: Direction) {
+  back: Direction = if habit is :left { :right } else { :left }
+  match post.keeper.method {
+    :favorite | :contrary | :recent => {
+      start = hiding_place(post, habit)
+      perform(edit trip, start, [habit, :down, back, :up])
+    }
+    :after_one | :after_two | :after_three => {
+      lap: List<Direction> = [:up, :up, :up, habit, :down, :down, :down, back]
+      perform(edit trip, post.gate.rebound().toward(:down), lap)
+    }
+    :at_gates => perform(edit trip, post.gate.spot, [habit])
+    :after_save => {
+      run_at_gate(edit trip, post, habit)
+      perform(edit trip, post.gate.spot, [habit, habit, habit, habit, :up, :up])
+    }
+  }
+}
+
+fn perform(edit trip: Game, start: Point, directions: [Direction]) {
+  walk_to(edit trip, start)
+  for direction in directions {
+    if trip.step(direction) is :blocked(cell) { panic("the drill ran into {cell}") }
+  }
+}
+
+// A cell from which a step toward `habit` is seen, while the step back, one row down, isn't.
+fn hiding_place(post: Post, habit: Direction) -> Point {
+  for start in post.view {
+    shown = start.toward(habit)
+    hidden = [start.toward(:down), shown.toward(:down)]
+    is_open = [start, shown, hidden[0], hidden[1]].all(cell => town.tile_at(cell) is :ground)
+    if is_open and post.view.has(shown) and not hidden.all(cell => post.view.has(cell)) {
+      return start
+    }
+  }
+
+  panic("there's nowhere to hide from {post.keeper}")
+}
+
+// The posts of the district that the ball is in, from left to right.
+pub fn posts_ahead(trip: Game) -> List<Post> {
+  trip.lineup.filter(post => town.district_at(trip.ball) == post.keeper.district)
+}
