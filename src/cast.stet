@@ -18,21 +18,21 @@ pub type Shirt = red | blue | yellow | bare
 
 // `reach` is the lead that one count needs before the keeper leaves the other side open, and
 // `sight` is how many cells they can see.
-pub table Keeper | title: Str | district: District | shirt: Shirt | method: Method | reach: Int
-    | sight: Int {
-  pip     | "Pip"            | :lane   | :red    | :favorite    | 4  | 5
-  dot     | "Dot"            | :lane   | :blue   | :recent      | 4  | 5
-  plum    | "Mr Plum"        | :market | :blue   | :favorite    | 10 | 6
-  mabel   | "Mabel"          | :market | :red    | :after_one   | 4  | 6
-  biscuit | "Biscuit"        | :market | :bare   | :contrary    | 9  | 5
-  warden  | "Warden Grudge"  | :park   | :yellow | :after_save  | 3  | 7
-  tamsin  | "Tamsin"         | :park   | :blue   | :after_two   | 4  | 6
-  gran    | "Gran"           | :park   | :red    | :contrary    | 12 | 7
-  captain | "Captain Kipper" | :docks  | :yellow | :favorite    | 15 | 7
-  ledger  | "PC Ledger"      | :docks  | :blue   | :at_gates    | 3  | 6
-  juno    | "Juno"           | :docks  | :red    | :after_three | 4  | 7
-  coach   | "Coach Whistle"  | :school | :yellow | :after_two   | 6  | 7
-  sis     | "Big Sis"        | :school | :red    | :contrary    | 18 | 7
+pub table Keeper | title: Str | initials: Str | district: District | shirt: Shirt | method: Method
+    | reach: Int | sight: Int {
+  pip     | "Pip"            | "Pi" | :lane   | :red    | :favorite    | 4  | 5
+  dot     | "Dot"            | "Do" | :lane   | :blue   | :recent      | 4  | 5
+  plum    | "Mr Plum"        | "Pl" | :market | :blue   | :favorite    | 10 | 6
+  mabel   | "Mabel"          | "Ma" | :market | :red    | :after_one   | 4  | 6
+  biscuit | "Biscuit"        | "Bi" | :market | :bare   | :contrary    | 9  | 5
+  warden  | "Warden Grudge"  | "Wa" | :park   | :yellow | :after_save  | 3  | 7
+  tamsin  | "Tamsin"         | "Ta" | :park   | :blue   | :after_two   | 4  | 6
+  gran    | "Gran"           | "Gr" | :park   | :red    | :contrary    | 12 | 7
+  captain | "Captain Kipper" | "Ca" | :docks  | :yellow | :favorite    | 15 | 7
+  ledger  | "PC Ledger"      | "Le" | :docks  | :blue   | :at_gates    | 3  | 6
+  juno    | "Juno"           | "Ju" | :docks  | :red    | :after_three | 4  | 7
+  coach   | "Coach Whistle"  | "Co" | :school | :yellow | :after_two   | 6  | 7
+  sis     | "Big Sis"        | "Si" | :school | :red    | :contrary    | 18 | 7
 }
 
 pub fn Keeper.is_friend_of(self, other: Keeper) -> Bool {

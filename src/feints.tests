@@ -77,8 +77,3 @@ fn hiding_place(post: Post, habit: Direction) -> Point {
 
   panic("there's nowhere to hide from {post.keeper}")
 }
-
-// The posts of the district that the ball is in, from left to right.
-pub fn posts_ahead(trip: Game) -> List<Post> {
-  trip.lineup.filter(post => town.district_at(trip.ball) == post.keeper.district)
-}

@@ -120,6 +120,13 @@ pub fn Game.is_over(self) -> Bool { town.district_at(@ball) is none }
 // The post whose keeper is waiting for your next key.
 pub fn Game.facing(self) -> Post? { @committed.map(commitment => @lineup[commitment.post]) }
 
+// The posts of the district that you're in, from left to right.
+pub fn Game.posts_ahead(self) -> List<Post> {
+  @lineup.filter(post => town.district_at(@ball) == post.keeper.district)
+}
+
+pub fn Game.watchers(self) -> List<Post> { @lineup.filter(post => post.view.has(@ball)) }
+
 pub fn Game.saves(self) -> Size { @attempts.count(attempt => attempt.is_saved()) }
 
 // Lower is better.

@@ -121,14 +121,14 @@ test "every keeper can be beaten wide awake, at each gate that they might be giv
   for day in 1..=24 {
     var game = Game.new(day)
     while not game.is_over() {
-      for post in feints.posts_ahead(game) {
+      for post in game.posts_ahead() {
         if post.is_sleepy or beaten.has((post.keeper, post.gate.spot)) { continue }
         var trial = copy game
         feints.beat(edit trial, post)
         beaten.add((post.keeper, post.gate.spot))
       }
 
-      posts = feints.posts_ahead(game)
+      posts = game.posts_ahead()
       feints.beat(edit game, posts[day % posts.size])
     }
 
@@ -148,16 +148,16 @@ test "whatever you've shown them, you can still get across" (
   set_time_limit(120s)
   var game = Game.new(day)
   for gate in gates {
-    posts = feints.posts_ahead(game)
+    posts = game.posts_ahead()
     post = posts[gate % posts.size]
     playing.walk_to(edit game, post.gate.spot)
     for (direction, length) in blunders {
       for _ in 0..=length % 6 {
-        if feints.posts_ahead(game) == posts { _ = game.step(direction) }
+        if game.posts_ahead() == posts { _ = game.step(direction) }
       }
     }
 
-    if feints.posts_ahead(game) == posts { feints.beat(edit game, post) }
+    if game.posts_ahead() == posts { feints.beat(edit game, post) }
   }
 
   expect game.is_over()

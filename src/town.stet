@@ -117,6 +117,7 @@ fn tile_for(symbol: Char) -> Tile {
 }
 
 pub const width = 25
+pub const height = tiles.size
 pub const home = Point { x: 12, y: 70 }
 
 // Everything off the map is wall.

@@ -1,0 +1,49 @@
+// The main screen: the map, the score, and a word on what has just happened.
+import extra/tui { Frame }
+import ./app { App }
+import ./game { Game }
+import ./map_view
+import ./paint { Rgb, bold, ink }
+import ./town { District }
+
+pub fn draw(edit frame: Frame, app: App) {
+  draw_header(edit frame, app.game)
+  frame.put_frame(0, 1, map_view.draw(app.game))
+  (text, color) = commentary(app)
+  paint.paragraph(edit frame, 1, map_view.rows + 1, paint.columns - 2, text, ink(color))
+  paint.key_help(edit frame, [("←↑→↓", "dribble"), ("q", "quit")])
+}
+
+fn draw_header(edit frame: Frame, game: Game) {
+  if town.district_at(game.ball) is some(district) {
+    frame.put(1, 0, district.title, bold(paint.gold))
+    frame.append(" {Int(district) + 1}/{District.all.size}", ink(paint.gray))
+  }
+
+  frame.put(22, 0, "Score {game.score()}", bold(paint.chalk))
+  frame.append("  {game.saves().with_noun("save", "saves")}", ink(paint.gray))
+  wait = game.steps_until_chat().with_noun("step", "steps")
+  frame.put(map_view.columns + 1, 0, "Friends talk in {wait}", ink(paint.gray))
+}
+
+fn commentary(app: App) -> (Text, Rgb) {
+  game = app.game
+  if game.facing() is some(post) {
+    return (
+      "{post.keeper.title} has chosen a dive. Go ← or → to get past, or ↓ to back away.",
+      paint.gold,
+    )
+  }
+
+  if app.latest is some(:blocked(cell)) and town.tile_at(cell) is :left_lane | :right_lane {
+    return ("A gate is taken from its spot, (). Step up onto it from below.", paint.chalk)
+  }
+
+  if app.latest is some(:blocked(cell)) and town.tile_at(cell) is :gateway {
+    return ("There's no going back. The pitch is up ahead.", paint.chalk)
+  }
+
+  watchers = game.watchers().map(post => post.keeper.title)
+  if watchers.is_empty() { return ("Nobody can see you here.", paint.gray) }
+  ("{watchers.join(" and ")} can see you.", paint.chalk)
+}
