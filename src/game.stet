@@ -127,6 +127,8 @@ pub fn Game.posts_ahead(self) -> List<Post> {
 
 pub fn Game.watchers(self) -> List<Post> { @lineup.filter(post => post.view.has(@ball)) }
 
+pub fn Game.has_met(self, post: Post) -> Bool { @steps.any(step => post.view.has(step.to)) }
+
 pub fn Game.saves(self) -> Size { @attempts.count(attempt => attempt.is_saved()) }
 
 // Lower is better.

@@ -20,7 +20,7 @@ pub table shirt_color(shirt: Shirt) -> Rgb {
   :red    => (255, 120, 110)
   :blue   => (110, 180, 255)
   :yellow => (250, 215, 90)
-  :bare   => (215, 170, 235)
+  :bare   => (185, 235, 160)
 }
 
 pub fn ink(color: Rgb, on: Rgb = night) -> Style {

@@ -1,6 +1,7 @@
-// The main screen: the map, the score, and a word on what has just happened.
+// The main screen: the map, the score, the keepers' cards, and a word on what has just happened.
 import extra/tui { Frame }
 import ./app { App }
+import ./cards
 import ./game { Game }
 import ./map_view
 import ./paint { Rgb, bold, ink }
@@ -9,6 +10,7 @@ import ./town { District }
 pub fn draw(edit frame: Frame, app: App) {
   draw_header(edit frame, app.game)
   frame.put_frame(0, 1, map_view.draw(app.game))
+  cards.draw(edit frame, map_view.columns + 1, 1, app.game)
   (text, color) = commentary(app)
   paint.paragraph(edit frame, 1, map_view.rows + 1, paint.columns - 2, text, ink(color))
   paint.key_help(edit frame, [("←↑→↓", "dribble"), ("q", "quit")])

@@ -57,3 +57,25 @@ test "a screen of any size can be drawn" (columns: u8, rows: u8) {
   var player = Player((Int(columns), Int(rows)))
   _ = player.dribble(to_pip)
 }
+
+test "a keeper's card is blank until you've been in their view" {
+  var player = Player()
+  expect not player.press("").contains("Fooled by")
+  met = player.dribble(to_pip[..10])
+  expect met.contains("Dives to the side") and met.contains("Fooled by a lead of 4")
+  expect met.contains("A stranger") and not met.contains("Remembers only")
+}
+
+test "a card shows which of your latest steps the keeper knows" {
+  var player = Player()
+  screen = player.dribble(to_pip)
+  expect screen.contains("· · · · · · ↑ ↑ ← ← ← ← ← ↑")
+    and screen.contains("Counts aloud: ← 5  → 0")
+}
+
+test "keepers beyond the lane keep their counts to themselves" {
+  var player = Player()
+  _ = player.dribble("{to_pip}r")
+  screen = player.dribble("uuuuuuuuu")
+  expect screen.contains("Talks to nobody") and not screen.contains("Counts aloud")
+}

@@ -1,0 +1,81 @@
+// A card for each keeper in the district, beside the map.
+import extra/tui { Frame }
+import ./cast { Post }
+import ./game { Game }
+import ./guess
+import ./notebook { Note }
+import ./paint { bold, ink }
+import ./words
+
+const width = 29
+const card_rows = 7
+
+// How many of your latest steps a card shows.
+const tape_steps = 14
+
+pub fn draw(edit frame: Frame, column: Int, top: Int, game: Game) {
+  for i, post in game.posts_ahead() {
+    draw_card(edit frame, column, top + i * card_rows, game, post)
+  }
+}
+
+fn draw_card(edit frame: Frame, column: Int, row: Int, game: Game, post: Post) {
+  keeper = post.keeper
+  color = paint.shirt_color(keeper.shirt)
+  frame.put(column, row, keeper.initials, bold(paint.night, on: color))
+  frame.append(" {keeper.title}", bold(color))
+  if post.view.has(game.ball) {
+    frame.put(column + width - 9, row, "watching", bold(paint.chalk))
+  }
+
+  if not game.has_met(post) {
+    hint = "A stranger. Step into view to size them up."
+    return paint.paragraph(edit frame, column, row + 1, width, hint, ink(paint.gray))
+  }
+
+  paint.paragraph(edit frame, column, row + 1, width, words.rule(keeper.method), ink(paint.chalk))
+  frame.put(column, row + 3, "Fooled by a lead of ", ink(paint.gray))
+  frame.append("{post.reach()}", bold(paint.gold))
+  if post.is_sleepy { frame.append(" sleepy", ink(paint.green)) }
+
+  notes = game.notes_of(post)
+  draw_tape(edit frame, column, row + 4, game.steps.size, notes, color)
+  if counts_aloud(post) {
+    so_far = guess.make(keeper.method, post.reach(), notes)
+    frame.put(column, row + 5, "Counts aloud: ", ink(paint.gray))
+    frame.append("← {so_far.lefts}  → {so_far.rights}", bold(color))
+  } else {
+    frame.put(column, row + 5, friends_line(post), ink(paint.gray))
+  }
+}
+
+// The little ones in the first district give their counts away, which teaches the game.
+fn counts_aloud(post: Post) -> Bool { post.keeper.district is :lane }
+
+// An arrow for each of your latest steps that the keeper knows, and a dot for each that they don't.
+fn draw_tape(
+  edit frame: Frame,
+  column: Int,
+  row: Int,
+  taken: Size,
+  notes: [Note],
+  color: paint.Rgb,
+) {
+  first = max(taken - tape_steps, 0)
+  frame.put(column, row, "· ".repeat(taken - first), ink(paint.gray))
+  for note in notes.last_items(tape_steps) {
+    if note.number < first { continue }
+    style = tui.Style { ..ink(color), underline: note.source is :told(_) }
+    frame.put(column + 2 * (note.number - first), row, note.direction.arrow, style)
+  }
+}
+
+fn friends_line(post: Post) -> Text {
+  friends = cast.Keeper.all.filter(other => post.keeper.is_friend_of(other))
+  if friends.is_empty() { return "Talks to nobody." }
+  "Friends: {friends.map(friend => friend.initials).join(" ")}"
+}
+
+test "every rule fits on a card" {
+  expect tui.wrap([tui.Run { text: words.rule(each(cast.Method.all)) }], width).size <= 2
+}
