@@ -129,6 +129,10 @@ pub fn Game.watchers(self) -> List<Post> { @lineup.filter(post => post.view.has(
 
 pub fn Game.has_met(self, post: Post) -> Bool { @steps.any(step => post.view.has(step.to)) }
 
+pub fn Game.keeper_of(self, attempt: Attempt) -> cast.Keeper {
+  @lineup[attempt.commitment.post].keeper
+}
+
 pub fn Game.saves(self) -> Size { @attempts.count(attempt => attempt.is_saved()) }
 
 // Lower is better.

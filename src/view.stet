@@ -1,10 +1,15 @@
 // Which screen is shown, and what each key does.
 import extra/term_ui as ui
 import extra/tui { Frame, Style }
-import ./app { App }
+import ./app { App, Tick, last_tick }
+import ./game { Attempt }
 import ./paint
+import ./replay
 import ./street
 import ./town { Direction }
+
+const tick_time = 70ms
+const carry_on_keys: [tui.Key; 3] = [:char(' '), :enter, :escape]
 
 table keys_for(direction: Direction) -> [tui.Key; 3] {
   :left  => [:left, :char('a'), :char('h')]
@@ -31,7 +36,10 @@ pub fn show(edit app: App) {
 fn draw_centered(edit frame: Frame, app: App) {
   var screen = Frame.new((paint.columns, paint.rows))
   paint.clear(edit screen)
-  street.draw(edit screen, app)
+  match app.screen {
+    :street => street.draw(edit screen, app)
+    :replay(attempt, tick) => replay.draw(edit screen, app.game.keeper_of(attempt), attempt, tick)
+  }
 
   paint.clear(edit frame)
   (column, row) = ((frame.columns - paint.columns) / 2, (frame.rows - paint.rows) / 2)
@@ -39,11 +47,28 @@ fn draw_centered(edit frame: Frame, app: App) {
 }
 
 fn handle_keys(edit app: App) {
-  for direction in Direction.all {
-    if is_any_pressed(keys_for(direction)) { app.step(direction) }
+  match app.screen {
+    :street => street_keys(edit app)
+    :replay(attempt, tick) => replay_keys(edit app, attempt, tick)
   }
 
   if ui.is_pressed(:char('q')) { ui.quit() }
+}
+
+fn street_keys(edit app: App) {
+  for direction in Direction.all {
+    if is_any_pressed(keys_for(direction)) { app.step(direction) }
+  }
+}
+
+// Directions do nothing here, so a key that's held down can't skip the counts.
+fn replay_keys(edit app: App, attempt: Attempt, tick: Tick) {
+  if tick < last_tick {
+    if ui.every("replay", tick_time) { app.screen = :replay(attempt, tick + 1) }
+    if is_any_pressed(carry_on_keys) { app.screen = :replay(attempt, last_tick) }
+  } else if is_any_pressed(carry_on_keys) {
+    app.carry_on()
+  }
 }
 
 fn is_any_pressed(keys: [tui.Key]) -> Bool { keys.count(key => ui.is_pressed(key)) > 0 }

@@ -76,6 +76,42 @@ test "a card shows which of your latest steps the keeper knows" {
 test "keepers beyond the lane keep their counts to themselves" {
   var player = Player()
   _ = player.dribble("{to_pip}r")
+  _ = player.press("  ")
   screen = player.dribble("uuuuuuuuu")
   expect screen.contains("Talks to nobody") and not screen.contains("Counts aloud")
+}
+
+fn Player.watch_replay(edit self) -> Text {
+  for _ in 0..last_tick {
+    @session.advance(tick_time)
+    _ = @look()
+  }
+
+  @look().text()
+}
+
+test "an attempt is replayed, and ends with the counts behind the dive" {
+  var player = Player()
+  expect not player.dribble("{to_pip}r").contains("THROUGH")
+  screen = player.watch_replay()
+  expect screen.contains("THROUGH! You went →, and Pip dived ←.")
+  expect screen.contains("←   5 ■■■■■ dived this way") and screen.contains("→   0")
+  expect screen.contains("The lead was 5, and it takes 4. Sold: an all-out dive.")
+  expect player.press(" ").contains("The Market")
+}
+
+test "a replay says why a wrong dive still saved" {
+  var player = Player()
+  _ = player.dribble("uuuuulllullluuuur")
+  screen = player.press(" ")
+  expect screen.contains("SAVED! You went →, and Pip dived ← but left a leg out.")
+  expect screen.contains("The lead was 3, and it takes 4. Not sold")
+  expect player.press(" ").contains("1 save")
+}
+
+test "a direction that's held down doesn't skip the replay, or take more steps" {
+  var player = Player()
+  _ = player.dribble("{to_pip}llll")
+  _ = player.watch_replay()
+  expect player.dribble("llll").contains("SAVED!") and player.app.game.steps.size == 17
 }

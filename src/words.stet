@@ -1,5 +1,5 @@
 // What the screens say about the keepers.
-import ./cast { Method }
+import ./cast { Keeper, Method }
 import ./guess
 
 // This has to fit in two lines of a keeper's card.
@@ -12,4 +12,21 @@ pub table rule(method: Method) -> Text {
   :after_save  => "Counts the {guess.steps_after_save} steps you took after your last save."
   :at_gates    => "Counts only the sides that you've picked at gates."
   :contrary    => "Expects a feint: dives to the side you've used LEAST."
+}
+
+// What a keeper says after a save, and after being beaten.
+pub table remarks(keeper: Keeper) -> (Str, Str) {
+  :pip     => ("I can count up to TWELVE, you know.", "But you LIKE the other way!")
+  :dot     => ("Got it! Who are you again?", "Which way did you... oh, a butterfly.")
+  :plum    => ("I know my regulars.", "That's not your usual order!")
+  :mabel   => ("Up, then across. Same as hopscotch.", "You've spoiled the pattern!")
+  :biscuit => ("Woof.", "...Woof?")
+  :warden  => ("I remember how you sulked off.", "I shall be writing a letter about this.")
+  :tamsin  => ("Step, step, and... there you are.", "That is NOT the routine we rehearsed.")
+  :gran    => ("I invented that trick, dear.", "An honest child? At my age?")
+  :captain => ("I could read your wake a mile off.", "Keeper overboard!")
+  :ledger  => ("You have a record at gates, you have.", "That's not what it says on your file.")
+  :juno    => ("One, two, three, and mine.", "You came in on the wrong beat!")
+  :coach   => ("We've all seen that one. Again!", "...Training's on Tuesday. Be there.")
+  :sis     => ("I've known your feints since you could walk.", "You didn't even FEINT. I'm telling Mom.")
 }
