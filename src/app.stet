@@ -7,7 +7,7 @@ pub const last_tick = 8
 
 pub type Tick = Int where 0 <= it <= last_tick
 
-pub type Screen = street | replay(Attempt, Tick)
+pub type Screen = street | replay(Attempt, Tick) | inspector(number: Size, scroll: Size)
 
 // `latest` is what came of the last direction that was pressed.
 pub data App { game: Game, screen: Screen = :street, latest: game.Result? = none }
@@ -21,3 +21,8 @@ pub fn App.step(edit self, direction: Direction) {
 }
 
 pub fn App.carry_on(edit self) { @screen = :street }
+
+// Opens the notebook behind your latest attempt, if you've made one.
+pub fn App.inspect(edit self) {
+  if not @game.attempts.is_empty() { @screen = :inspector(@game.attempts.size - 1, 0) }
+}

@@ -38,7 +38,7 @@ pub fn draw(edit frame: Frame, keeper: Keeper, attempt: Attempt, tick: Tick) {
 
   frame.put(6, 17, words.rule(keeper.method), ink(paint.gray))
   counts.draw(edit frame, 6, 18, keeper, made)
-  paint.key_help(edit frame, [("Space", "carry on")])
+  paint.key_help(edit frame, [("Space", "carry on"), ("i", "inspect the notebook")])
 }
 
 pub fn verdict(keeper: Keeper, attempt: Attempt) -> Text {

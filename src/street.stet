@@ -13,7 +13,10 @@ pub fn draw(edit frame: Frame, app: App) {
   cards.draw(edit frame, map_view.columns + 1, 1, app.game)
   (text, color) = commentary(app)
   paint.paragraph(edit frame, 1, map_view.rows + 1, paint.columns - 2, text, ink(color))
-  paint.key_help(edit frame, [("←↑→↓", "dribble"), ("q", "quit")])
+
+  var keys: List<(Str, Str)> = [("←↑→↓", "dribble"), ("q", "quit")]
+  if not app.game.attempts.is_empty() { keys.insert(1, ("i", "inspect attempts")) }
+  paint.key_help(edit frame, keys)
 }
 
 fn draw_header(edit frame: Frame, game: Game) {

@@ -3,6 +3,7 @@ import extra/term_ui as ui
 import extra/tui { Frame, Style }
 import ./app { App, Tick, last_tick }
 import ./game { Attempt }
+import ./inspector
 import ./paint
 import ./replay
 import ./street
@@ -39,6 +40,7 @@ fn draw_centered(edit frame: Frame, app: App) {
   match app.screen {
     :street => street.draw(edit screen, app)
     :replay(attempt, tick) => replay.draw(edit screen, app.game.keeper_of(attempt), attempt, tick)
+    :inspector(number, scroll) => inspector.draw(edit screen, app.game, number, scroll)
   }
 
   paint.clear(edit frame)
@@ -50,6 +52,7 @@ fn handle_keys(edit app: App) {
   match app.screen {
     :street => street_keys(edit app)
     :replay(attempt, tick) => replay_keys(edit app, attempt, tick)
+    :inspector(number, scroll) => inspector_keys(edit app, number, scroll)
   }
 
   if ui.is_pressed(:char('q')) { ui.quit() }
@@ -59,6 +62,8 @@ fn street_keys(edit app: App) {
   for direction in Direction.all {
     if is_any_pressed(keys_for(direction)) { app.step(direction) }
   }
+
+  if ui.is_pressed(:char('i')) { app.inspect() }
 }
 
 // Directions do nothing here, so a key that's held down can't skip the counts.
@@ -69,6 +74,22 @@ fn replay_keys(edit app: App, attempt: Attempt, tick: Tick) {
   } else if is_any_pressed(carry_on_keys) {
     app.carry_on()
   }
+
+  if ui.is_pressed(:char('i')) { app.inspect() }
+}
+
+fn inspector_keys(edit app: App, number: Size, scroll: Size) {
+  if is_any_pressed(keys_for(:left)) and number > 0 { app.screen = :inspector(number - 1, 0) }
+  if is_any_pressed(keys_for(:right)) and number + 1 < app.game.attempts.size {
+    app.screen = :inspector(number + 1, 0)
+  }
+
+  if is_any_pressed(keys_for(:up)) and scroll < inspector.max_scroll(app.game, number) {
+    app.screen = :inspector(number, scroll + 1)
+  }
+
+  if is_any_pressed(keys_for(:down)) and scroll > 0 { app.screen = :inspector(number, scroll - 1) }
+  if is_any_pressed(carry_on_keys) or ui.is_pressed(:char('i')) { app.carry_on() }
 }
 
 fn is_any_pressed(keys: [tui.Key]) -> Bool { keys.count(key => ui.is_pressed(key)) > 0 }

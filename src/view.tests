@@ -1,4 +1,6 @@
 // A Session runs the view with no terminal.
+import ./cast
+import ./feints
 import ./playing { to_pip }
 
 type Player { app: App, session: ui.Session }
@@ -114,4 +116,61 @@ test "a direction that's held down doesn't skip the replay, or take more steps" 
   _ = player.dribble("{to_pip}llll")
   _ = player.watch_replay()
   expect player.dribble("llll").contains("SAVED!") and player.app.game.steps.size == 17
+}
+
+test "there's nothing to inspect before an attempt, even on the spot" {
+  var player = Player()
+  on_spot = player.dribble(to_pip)
+  expect player.press("i") == on_spot
+}
+
+test "the notebook marks each step that was counted" {
+  var player = Player()
+  _ = player.dribble("{to_pip}r")
+  screen = player.press("i")
+  expect screen.contains("Pip's notebook") and screen.contains("Knew 8 of your 16 steps.")
+  expect screen.contains("Saw 8. Was told none.") and screen.contains("… ↑ ↑ ◄ ◄ ◄ ◄ ◄ ↑")
+  expect player.press(" ").contains("The Market")
+}
+
+test "the notebook names the friend who told, and earlier attempts can be turned back to" {
+  var player = Player()
+  _ = player.dribble("{to_pip}r")
+  _ = player.press("  ")
+  playing.walk_to(edit player.app.game, playing.post_of(player.app.game, :mabel).gate.spot)
+  _ = player.dribble("l")
+  screen = player.press("i")
+  expect screen.contains("attempt 2 of 2") and screen.contains("Told by Pip 9.")
+  expect screen.contains("Yours was ↑") and screen.contains("… ↑ ↑ ◄ ← ← ← ← ↑ ►!…")
+  expect player.dribble("ll").contains("attempt 1 of 2")
+  expect player.dribble("rr") == screen
+}
+
+test "a long notebook scrolls back to its first step" {
+  var player = Player()
+  playing.play(edit player.app.game, "{to_pip}{"du".repeat(200)}")
+  _ = player.dribble("r")
+  end = player.press("i")
+  expect end.contains("▲") and not end.contains("◄ ◄")
+  start = player.dribble("uuuuuuuu")
+  expect start.contains("… ↑ ↑ ◄ ◄ ◄ ◄ ◄") and not start.contains("▲")
+  expect player.dribble("dddd") == end
+}
+
+test "the marked arrows add up to the counts, for every kind of keeper" {
+  var player = Player()
+  keeper = each(cast.Keeper.all)
+  while town.district_at(player.app.game.ball) != keeper.district {
+    feints.beat(edit player.app.game, player.app.game.posts_ahead()[0])
+  }
+
+  feints.beat(edit player.app.game, playing.post_of(player.app.game, keeper))
+  made = player.app.game.attempts[player.app.game.attempts.size - 1].commitment.guess
+  screen = player.press("i")
+  expect not screen.contains("▲")
+
+  // The legend has one arrow.
+  expect (screen.count("◄") - 1, screen.count("►")) == (made.lefts, made.rights)
+  expect screen.lines()[5].words().list()[..2] == ["←", "{made.lefts}"]
+  expect screen.lines()[6].words().list()[..2] == ["→", "{made.rights}"]
 }
