@@ -24,7 +24,7 @@ pub table Keeper | title: Str | initials: Str | district: District | shirt: Shir
   dot     | "Dot"            | "Do" | :lane   | :blue   | :recent      | 4  | 5
   plum    | "Mr Plum"        | "Pl" | :market | :blue   | :favorite    | 10 | 6
   mabel   | "Mabel"          | "Ma" | :market | :red    | :after_one   | 4  | 6
-  biscuit | "Biscuit"        | "Bi" | :market | :bare   | :contrary    | 9  | 5
+  biscuit | "Biscuit"        | "Bi" | :market | :bare   | :recent      | 7  | 7
   warden  | "Warden Grudge"  | "Wa" | :park   | :yellow | :after_save  | 3  | 7
   tamsin  | "Tamsin"         | "Ta" | :park   | :blue   | :after_two   | 4  | 6
   gran    | "Gran"           | "Gr" | :park   | :red    | :contrary    | 12 | 7
