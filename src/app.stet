@@ -7,10 +7,17 @@ pub const last_tick = 8
 
 pub type Tick = Int where 0 <= it <= last_tick
 
-pub type Screen = street | replay(Attempt, Tick) | inspector(number: Size, scroll: Size)
+pub type Screen =
+  | help
+  | street
+  | replay(Attempt, Tick)
+  | inspector(number: Size, scroll: Size)
+  | menu
+  | finish
 
-// `latest` is what came of the last direction that was pressed.
-pub data App { game: Game, screen: Screen = :street, latest: game.Result? = none }
+// `latest` is what came of the last direction that was pressed, and `best` is the lowest score of
+// the earlier trips that were finished on this day.
+pub data App { game: Game, screen: Screen = :help, latest: game.Result? = none, best: Int? = none }
 
 pub fn App.new(day: Int) -> App { App { game: Game.new(day) } }
 
@@ -20,7 +27,21 @@ pub fn App.step(edit self, direction: Direction) {
   if result is :attempted(attempt) { @screen = :replay(attempt, 0) }
 }
 
-pub fn App.carry_on(edit self) { @screen = :street }
+pub fn App.carry_on(edit self) {
+  @screen = if @game.is_over() { :finish } else { :street }
+}
+
+pub fn App.restart(edit self) {
+  if @game.is_over() and not (@best is some(best) and best <= @game.score()) {
+    @best = @game.score()
+  }
+
+  self = App { game: Game.new(@game.day), screen: :street, best: @best }
+}
+
+pub fn App.next_day(edit self) {
+  self = App { game: Game.new(@game.day + 1), screen: :street }
+}
 
 // Opens the notebook behind your latest attempt, if you've made one.
 pub fn App.inspect(edit self) {

@@ -10,6 +10,12 @@ pub const chat_interval = 20
 // What a save adds to your score, in which each step is 1.
 pub const save_penalty = 15
 
+// The highest scores that win each cup. Any other trip wins bronze.
+pub const gold_score = 220
+pub const silver_score = 320
+
+pub type Cup = gold | silver | bronze
+
 // A dive, and the moment at which it was chosen: when you had taken `taken` steps, and friends had
 // told each other about `shared` of them. `post` is a position in the lineup.
 pub data Commitment { post: Size, taken: Size, shared: Size, guess: Guess }
@@ -137,6 +143,12 @@ pub fn Game.saves(self) -> Size { @attempts.count(attempt => attempt.is_saved())
 
 // Lower is better.
 pub fn Game.score(self) -> Int { @steps.size + save_penalty * @saves() }
+
+pub fn Game.cup(self) -> Cup { cup_for(@score()) }
+
+fn cup_for(score: Int) -> Cup {
+  if score <= gold_score { :gold } else if score <= silver_score { :silver } else { :bronze }
+}
 
 pub fn Game.steps_until_chat(self) -> Int { chat_interval - (@steps.size - @shared) }
 

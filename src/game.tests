@@ -162,3 +162,10 @@ test "whatever you've shown them, you can still get across" (
 
   expect game.is_over()
 }
+
+test cup_for {
+  220 => :gold
+  221 => :silver
+  320 => :silver
+  321 => :bronze
+}

@@ -13,8 +13,8 @@ with Env = FakeEnv.new(),
 test "q quits, and the terminal is put back" {
   // If the q were lost, the program would rightly keep running.
   run_as_written()
-  Stdin.after(1s, "w")
-  Stdin.after(2s, "q")
+  Stdin.after(1s, " w")
+  Stdin.after(2s, "qq")
   expect main() == 0 and Terminal.mode is :normal
   expect Stdout.out.contains("Pudding Lane")
 }
@@ -35,4 +35,18 @@ test "the terminal is put back after SIGTERM" {
 test "it says so if there's no terminal" {
   Terminal.attached = false
   expect main() == 1 and Log.lines.any(line => line.contains("can't use the terminal"))
+}
+
+test "--day picks the lineup" {
+  run_as_written()
+  Env.arguments = ["--day", "42"]
+  Stdin.after(1s, " q")
+  Stdin.after(2s, "q")
+  expect main() == 0 and Stdout.out.contains("Day 42")
+}
+
+test "a day that isn't a whole number from 0 up is refused" {
+  run_as_written()
+  Env.arguments = ["--day", each("-1", "soon", "4294967296")]
+  expect main() == 2
 }

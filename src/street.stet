@@ -14,7 +14,7 @@ pub fn draw(edit frame: Frame, app: App) {
   (text, color) = commentary(app)
   paint.paragraph(edit frame, 1, map_view.rows + 1, paint.columns - 2, text, ink(color))
 
-  var keys: List<(Str, Str)> = [("←↑→↓", "dribble"), ("q", "quit")]
+  var keys: List<(Str, Str)> = [("←↑→↓", "dribble"), ("?", "how to play"), ("q", "menu")]
   if not app.game.attempts.is_empty() { keys.insert(1, ("i", "inspect attempts")) }
   paint.key_help(edit frame, keys)
 }

@@ -4,6 +4,7 @@ import extra/tui { Frame, Style }
 import ./app { App, Tick, last_tick }
 import ./game { Attempt }
 import ./inspector
+import ./pages
 import ./paint
 import ./replay
 import ./street
@@ -38,7 +39,13 @@ fn draw_centered(edit frame: Frame, app: App) {
   var screen = Frame.new((paint.columns, paint.rows))
   paint.clear(edit screen)
   match app.screen {
+    :help => pages.draw_help(edit screen)
     :street => street.draw(edit screen, app)
+    :menu => {
+      street.draw(edit screen, app)
+      pages.draw_menu(edit screen, app.game.day)
+    }
+    :finish => pages.draw_finish(edit screen, app)
     :replay(attempt, tick) => replay.draw(edit screen, app.game.keeper_of(attempt), attempt, tick)
     :inspector(number, scroll) => inspector.draw(edit screen, app.game, number, scroll)
   }
@@ -50,12 +57,34 @@ fn draw_centered(edit frame: Frame, app: App) {
 
 fn handle_keys(edit app: App) {
   match app.screen {
+    :help => if is_any_pressed(carry_on_keys) { app.carry_on() }
     :street => street_keys(edit app)
+    :menu => {
+      if is_any_pressed(carry_on_keys) { app.carry_on() }
+      new_trip_keys(edit app)
+    }
+    :finish => {
+      if ui.is_pressed(:char('i')) { app.inspect() }
+      new_trip_keys(edit app)
+    }
     :replay(attempt, tick) => replay_keys(edit app, attempt, tick)
     :inspector(number, scroll) => inspector_keys(edit app, number, scroll)
   }
 
-  if ui.is_pressed(:char('q')) { ui.quit() }
+  // Q is next to W and A, so it takes two presses to abandon a trip.
+  if ui.is_pressed(:char('q')) {
+    is_mid_trip = not app.game.steps.is_empty() and not app.game.is_over()
+    if app.screen is :street or (is_mid_trip and app.screen is not :menu) {
+      app.screen = :menu
+    } else {
+      ui.quit()
+    }
+  }
+}
+
+fn new_trip_keys(edit app: App) {
+  if ui.is_pressed(:char('r')) { app.restart() }
+  if ui.is_pressed(:char('n')) { app.next_day() }
 }
 
 fn street_keys(edit app: App) {
@@ -63,6 +92,7 @@ fn street_keys(edit app: App) {
     if is_any_pressed(keys_for(direction)) { app.step(direction) }
   }
 
+  if ui.is_pressed(:char('?')) { app.screen = :help }
   if ui.is_pressed(:char('i')) { app.inspect() }
 }
 

@@ -6,7 +6,7 @@ import ./playing { to_pip }
 type Player { app: App, session: ui.Session }
 
 fn Player.new(size: (Int, Int) = (80, 24)) -> Player {
-  Player { app: App.new(1), session: ui.Session.new(size) }
+  Player { app: App { ..App.new(1), screen: :street }, session: ui.Session.new(size) }
 }
 
 fn Player.look(edit self) -> Frame {
@@ -173,4 +173,65 @@ test "the marked arrows add up to the counts, for every kind of keeper" {
   expect (screen.count("◄") - 1, screen.count("►")) == (made.lefts, made.rights)
   expect screen.lines()[5].words().list()[..2] == ["←", "{made.lefts}"]
   expect screen.lines()[6].words().list()[..2] == ["→", "{made.rights}"]
+}
+
+test "the game opens on how to play, which ? brings back" {
+  var player = Player { ..Player(), app: App.new(1) }
+  help = player.press("")
+  expect help.contains("Take your ball to the pitch") and help.contains("and 320 the silver.")
+  expect player.press(" w").contains("Score 1")
+  expect player.press("?") == help and player.press(" ").contains("Score 1")
+}
+
+test "one q doesn't lose a trip, and two quit" {
+  var player = Player()
+  expect player.press("wq").contains("keep playing") and not player.session.has_quit()
+  expect player.press("w ").contains("Score 1")
+  _ = player.press("qq")
+  expect player.session.has_quit()
+}
+
+test "the menu restarts the day, or goes to the next" {
+  var player = Player()
+  expect player.press("wrn").contains("Score 1")
+  expect player.press("qr").contains("Score 0") and player.app.game.day == 1
+  expect player.press("wqn").contains("Score 0") and player.app.game.day == 2
+}
+
+// Crosses town by the weakest gates of day 1, and returns the last screen.
+fn Player.cross_town(edit self) -> Text {
+  for keeper in [cast.Keeper.dot, :biscuit, :gran, :juno, :sis] {
+    feints.beat(edit @app.game, playing.post_of(@app.game, keeper))
+  }
+
+  @press("? ")
+}
+
+test "picking the weak gates wins gold, and the best score is kept for that day" {
+  var player = Player()
+  finish = player.cross_town()
+  expect finish.contains("The gold cup for day 1")
+  expect finish.contains("Score 163, from 163 steps and 0 saves") and finish.contains("Big Sis")
+  expect player.press("i").contains("attempt 5 of 5") and player.press(" ") == finish
+
+  _ = player.press("rwswswsws")
+  expect player.cross_town().contains("Your best before this was 163.")
+  _ = player.press("r")
+  expect player.app.best == 163
+  _ = player.press("qn")
+  expect player.app.best is none
+}
+
+type Choices = List<u8> where it.size <= 60
+
+test "no keys break a screen, or take a step outside the street" (choices: Choices) {
+  var player = Player()
+  _ = player.dribble(to_pip)
+  for choice in choices {
+    (was_in_street, taken) = (player.app.screen is :street, player.app.game.steps.size)
+    events = player.session.active_events()
+    player.session.send_event(events[choice % events.size])
+    _ = player.look()
+    expect player.app.game.steps.size <= taken + (if was_in_street { 1 } else { 0 })
+  }
 }

@@ -1,0 +1,125 @@
+// The screens around a trip: how to play, the pause menu and the result.
+import extra/tui { Frame }
+import ./app { App }
+import ./game { Cup }
+import ./paint { bold, ink }
+
+const banner = [
+  "▀█▀ █ █ █▀▀ █ █   █ █ █▄ █ █▀█ █   █   █ █ █▀█ █ █ █▀█",
+  " █  █▀█ █▀  ▀█▀   █▀▄ █ ▀█ █ █ █ █ █   ▀█▀ █ █ █ █ █▀▄",
+  " ▀  ▀ ▀ ▀▀▀  ▀    ▀ ▀ ▀  ▀ ▀▀▀  ▀ ▀     ▀  ▀▀▀ ▀▀▀ ▀ ▀",
+  "█▀▀ █▀▀ █ █▄ █ ▀█▀ █▀▀",
+  "█▀  █▀  █ █ ▀█  █  ▀▀█",
+  "▀   ▀▀▀ ▀ ▀  ▀  ▀  ▀▀▀",
+]
+
+const lessons = [
+  (
+    "The trip",
+    "Take your ball to the pitch, through five walls. Every gate has a keeper, and some are much easier than others.",
+  ),
+  (
+    "A gate",
+    "Step up onto its spot, (). The keeper picks a dive at once, from counts of your ← and → steps. Then you go ← or →.",
+  ),
+  (
+    "A feint",
+    "An unsure keeper covers both sides. Show off a habit until one count leads by enough. Then go where they won't.",
+  ),
+  (
+    "Hiding",
+    "A keeper sees only steps on the dotted ground of their color. But friends, in the same shirt, tell each other what they saw.",
+  ),
+  (
+    "Score",
+    "A step costs 1, and being saved {game.save_penalty} more. {game.gold_score} or less wins the gold cup, and {game.silver_score} the silver.",
+  ),
+]
+
+const trophy = [
+  ` ▄█████████▄ `,
+  `█ █████████ █`,
+  ` ▀▄███████▄▀ `,
+  `    ▀███▀    `,
+  `     ▐█▌     `,
+  `   ▄█████▄   `,
+]
+
+table cup_color(cup: Cup) -> paint.Rgb {
+  :gold   => paint.gold
+  :silver => (205, 212, 224)
+  :bronze => (205, 135, 80)
+}
+
+pub fn draw_help(edit frame: Frame) {
+  for i, line in banner {
+    paint.centered(edit frame, 1 + i, line, ink(if i < 3 { paint.chalk } else { paint.gold }))
+  }
+
+  for i, (title, text) in lessons {
+    frame.put(3, 8 + 3 * i, title, bold(paint.gold))
+    paint.paragraph(edit frame, 13, 8 + 3 * i, 65, text, ink(paint.chalk))
+  }
+
+  paint.key_help(edit frame, [("Space", "play"), ("←↑→↓, WASD or HJKL", "dribble"), ("q", "quit")])
+}
+
+// This is drawn over the street.
+pub fn draw_menu(edit frame: Frame, day: Int) {
+  lines = [
+    "",
+    "Day {day}",
+    "",
+    "Space  keep playing",
+    "r      restart this day",
+    "n      go to the next day",
+    "q      quit",
+    "",
+  ]
+  for i, line in lines {
+    paint.centered(edit frame, 7 + i, "   {line.pad_end(28)}", bold(paint.night, on: paint.chalk))
+  }
+
+  frame.put(0, paint.rows - 1, " ".repeat(paint.columns), ink(paint.gray))
+}
+
+pub fn draw_finish(edit frame: Frame, state: App) {
+  trip = state.game
+  color = cup_color(trip.cup())
+  paint.centered(
+    edit frame,
+    1,
+    "You've made it to the pitch, and they've saved you a place.",
+    ink(paint.chalk),
+  )
+  for i, line in trophy { paint.centered(edit frame, 3 + i, line, ink(color)) }
+  paint.centered(edit frame, 10, "The {trip.cup().name} cup for day {trip.day}", bold(color))
+  steps = trip.steps.size.with_noun("step", "steps")
+  saves = trip.saves().with_noun("save", "saves")
+  paint.centered(
+    edit frame,
+    11,
+    "Score {trip.score()}, from {steps} and {saves}",
+    bold(paint.chalk),
+  )
+  paint.centered(edit frame, 12, comparison(state), ink(paint.gray))
+
+  for i, attempt in trip.attempts.filter(attempt => not attempt.is_saved()) {
+    keeper = trip.keeper_of(attempt)
+    made = attempt.commitment.guess
+    frame.put(10, 15 + i, keeper.district.title.pad_end(17), ink(paint.gray))
+    frame.append(keeper.title.pad_end(17), bold(paint.shirt_color(keeper.shirt)))
+    frame.append(
+      "dived {made.dive.direction.arrow} on {made.lefts} ← and {made.rights} →",
+      ink(paint.chalk),
+    )
+  }
+
+  keys = [("r", "same day again"), ("n", "next day"), ("i", "inspect attempts"), ("q", "quit")]
+  paint.key_help(edit frame, keys)
+}
+
+fn comparison(state: App) -> Text {
+  cups = "Gold is {game.gold_score} or less, and silver {game.silver_score}."
+  if state.best is some(best) { "{cups} Your best before this was {best}." } else { cups }
+}
