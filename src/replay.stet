@@ -31,13 +31,17 @@ pub fn draw(edit frame: Frame, keeper: Keeper, attempt: Attempt, tick: Tick) {
   if tick < last_tick { return }
 
   color = if attempt.is_saved() { paint.red } else { paint.green }
-  paint.centered(edit frame, 13, verdict(keeper, attempt), bold(color))
+  paint.centered(edit frame, 12, verdict(keeper, attempt), bold(color))
   (boast, excuse) = words.remarks(keeper)
   remark = if attempt.is_saved() { boast } else { excuse }
-  paint.centered(edit frame, 14, "\"{remark}\"", ink(paint.shirt_color(keeper.shirt)))
+  paint.centered(edit frame, 13, "\"{remark}\"", ink(paint.shirt_color(keeper.shirt)))
 
-  frame.put(6, 17, words.rule(keeper.method), ink(paint.gray))
-  counts.draw(edit frame, 6, 18, keeper, made)
+  frame.put(6, 16, words.rule(keeper.method), ink(paint.gray))
+  counts.draw(edit frame, 6, 17, keeper, made)
+  if attempt.is_saved() {
+    frame.put(6, 21, "Tip: {words.tip(keeper.method)}", ink(paint.gold))
+  }
+
   paint.key_help(edit frame, [("Space", "carry on"), ("i", "inspect the notebook")])
 }
 

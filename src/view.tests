@@ -235,3 +235,10 @@ test "no keys break a screen, or take a step outside the street" (choices: Choic
     expect player.app.game.steps.size <= taken + (if was_in_street { 1 } else { 0 })
   }
 }
+
+test "a save comes with a tip, and getting past doesn't" {
+  var player = Player()
+  side = each("l", "r")
+  _ = player.dribble("{to_pip}{side}")
+  expect player.press(" ").contains("Tip: Cross their view") == (side == "l")
+}

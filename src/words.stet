@@ -14,6 +14,18 @@ pub table rule(method: Method) -> Text {
   :contrary    => "Expects a feint: dives to the side you've used LEAST."
 }
 
+// This is offered after a save, and has to fit on one line.
+pub table tip(method: Method) -> Str {
+  :favorite    => "Cross their view one way, come back out of sight, and repeat."
+  :recent      => "Run at the gate from one side, and then cut back."
+  :after_one   => "Circle in view, always turning the same way after ↑."
+  :after_two   => "Rehearse ↑ ↑ and one turn. Then come in with ↑ ↑."
+  :after_three => "Rehearse ↑ ↑ ↑ and one turn. Then come in with ↑ ↑ ↑."
+  :after_save  => "Storm off to one side right now, and then come back."
+  :at_gates    => "Keep to one side at every gate that they or their friends see."
+  :contrary    => "Build up a habit as usual, and then don't break it."
+}
+
 // What a keeper says after a save, and after being beaten.
 pub table remarks(keeper: Keeper) -> (Str, Str) {
   :pip     => ("I can count up to TWELVE, you know.", "But you LIKE the other way!")
