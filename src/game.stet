@@ -40,7 +40,10 @@ pub type Game {
   claim @shared <= @steps.size
   // Every dive, whether it's waiting or past, follows from the steps that came before it.
   claim if @committed is some(waiting) {
-    waiting.taken == @steps.size and is_fair(waiting, @lineup, @steps)
+    is_fair(waiting, @lineup, @steps)
+      and waiting.taken == @steps.size
+      and waiting.shared == @shared
+      and @lineup[waiting.post].gate.spot == @ball
   }
   claim every attempt in @attempts { is_fair(attempt.commitment, @lineup, @steps) }
 
@@ -80,6 +83,26 @@ pub fn Game.step(edit self, direction: Direction) -> Result {
       @ball == if attempt.is_saved() { gate.rebound() } else { gate.beyond() }
     }
     :blocked(_) | :already_over => identical(self, old self)
+  }
+
+  // The history that keepers learn from holds just what you did, and is never rewritten.
+  claim match result {
+    :walked => @steps == old @steps + [Step { from: old @ball, to: @ball, direction }]
+    :attempted(attempt) => @steps
+      == old @steps + [
+        Step {
+          from: old @ball,
+          to: old @ball,
+          direction,
+          outcome: if attempt.is_saved() { :saved } else { :passed },
+        },
+      ]
+    :blocked(_) | :already_over => @steps == old @steps
+  }
+
+  // A step onto a keeper's spot always finds a dive waiting.
+  claim if result is :walked and @lineup.any(post => post.gate.spot == @ball) {
+    @committed is not none
   }
 
   if @is_over() { return :already_over }
