@@ -11,3 +11,15 @@
 4. If I sell a keeper one side and take the other, I get past. Otherwise I don't.
 5. I can't get across town without beating a keeper at every wall.
 6. I'm never stuck: any keeper can still be fooled, whatever I've shown them.
+
+## Other rules
+- A step is seen only if it both starts and ends in the keeper's view. Buildings, trees, hedges and the like block the view, and water and flowers don't.
+- Friends talk after every attempt, and otherwise 20 steps after they last did. They pass on only what they saw themselves. Biscuit has no friends.
+- An attempt is a step like any other, for the counts and for the score. Bumping into something isn't a step, and nor is rolling back three cells after a save.
+- A step that a keeper missed breaks a sequence. "Your last 8 steps" and "the 5 steps after your last save" mean those that the keeper knows of.
+- On a tie, a keeper dives left and covers both sides.
+- One keeper at each wall is sleepy, which takes a third, rounded down, off the lead that fools them.
+- Pip and Dot show their counts as you walk, to teach the game. The others show theirs only after an attempt.
+- You can back off a spot with ↓, and the keeper chooses afresh when you return. You can't go back through a gate.
+- Nothing is saved. A best score lasts only while you replay the same day.
+- In a terminal that's too small, the game pauses.
