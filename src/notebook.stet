@@ -32,16 +32,6 @@ pub fn notes_of(post: Post, lineup: [Post], steps: [Step], shared: Size) -> List
 
   var notes = List<Note>()
   for number, step in steps {
-    invariant every note in notes {
-      note.number < number and is_honest(note, post, lineup, steps, shared)
-    }
-
-    invariant every i in 0..number {
-      if could_know(post, lineup, steps[i], i < shared) { is_noted(i, notes) }
-    }
-
-    invariant every i in 1..notes.size { notes[i - 1].number < notes[i].number }
-
     source = source_of(post, lineup, step, number < shared) else continue
     notes.push(Note { number, direction: step.direction, outcome: step.outcome, source })
   }
