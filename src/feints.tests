@@ -28,6 +28,27 @@ pub fn beat(edit trip: Game, post: Post) {
   panic("{post.keeper} at {post.gate.spot} wasn't fooled on day {trip.day}")
 }
 
+// A whole trip, with a save by each of the keepers on the way. Any three days in a row have every
+// keeper beaten too.
+pub fn grand_tour(day: Int) -> Game {
+  var trip = Game.new(day)
+  for district in town.District.all {
+    keepers = cast.Keeper.all.filter(keeper => keeper.district == district)
+    for keeper in keepers { get_saved(edit trip, playing.post_of(trip, keeper)) }
+    beat(edit trip, playing.post_of(trip, keepers[day % keepers.size]))
+  }
+
+  trip
+}
+
+// Goes right if that's saved, and otherwise left. So some of these saves are by a trailing leg.
+fn get_saved(edit trip: Game, post: Post) {
+  walk_to(edit trip, post.gate.spot)
+  var trial = copy trip
+  is_right_saved = trial.step(:right) is :attempted(attempt) and attempt.is_saved()
+  _ = trip.step(if is_right_saved { :right } else { :left })
+}
+
 fn run_at_gate(edit trip: Game, post: Post, habit: Direction) {
   if post.keeper.method is :recent {
     walk_to(edit trip, post.gate.mouth().toward(habit, 8))

@@ -1,32 +1,7 @@
-// A Session runs the view with no terminal.
 import ./cast
 import ./feints
+import ./player { Player }
 import ./playing { to_pip }
-
-type Player { app: App, session: ui.Session }
-
-fn Player.new(size: (Int, Int) = (80, 24)) -> Player {
-  Player { app: App { ..App.new(1), screen: :street }, session: ui.Session.new(size) }
-}
-
-fn Player.look(edit self) -> Frame {
-  @session.render((edit provider) => with ui.View = edit provider { show(edit @app) })
-}
-
-// Returns the text on the screen after these keys are typed.
-fn Player.press(edit self, keys: Str) -> Text {
-  @session.send_keys(keys)
-  @look().text()
-}
-
-// Presses the arrow key for each of the letters l, r, u and d.
-fn Player.dribble(edit self, letters: Str) -> Text {
-  for direction in playing.directions(letters) {
-    @session.send_event(:key(keys_for(direction)[0], :plain))
-  }
-
-  @look().text()
-}
 
 test "arrows, WASD and HJKL all dribble" {
   var player = Player()
@@ -81,15 +56,6 @@ test "keepers beyond the lane keep their counts to themselves" {
   _ = player.press("  ")
   screen = player.dribble("uuuuuuuuu")
   expect screen.contains("Talks to nobody") and not screen.contains("Counts aloud")
-}
-
-fn Player.watch_replay(edit self) -> Text {
-  for _ in 0..last_tick {
-    @session.advance(tick_time)
-    _ = @look()
-  }
-
-  @look().text()
 }
 
 test "an attempt is replayed, and ends with the counts behind the dive" {

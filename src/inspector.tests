@@ -1,0 +1,124 @@
+import ./feints
+import ./player { Cell, Player }
+import ./playing { to_pip }
+
+// A place on the tape: its two characters, and whether the first is underlined.
+type Shown = (Text, Bool)
+
+// The marks that are on the screen, a row at a time.
+fn rows_of_tape(cells: [List<Cell>]) -> List<List<Shown>> {
+  cells[12..20].map(row => {
+    pairs = row[4..76].chunks(2).filter(pair => pair[0].symbol != ' ')
+    pairs.map(pair => ("{pair[0].symbol}{pair[1].symbol}", pair[0].style.underline))
+  })
+}
+
+// Scrolls back to the first step, and returns every mark.
+fn read_tape(edit reader: Player) -> List<Shown> {
+  var rows = rows_of_tape(reader.cells())
+  while reader.press("").contains("▲") {
+    expect reader.dribble("u").contains("▼")
+    rows.insert(0, rows_of_tape(reader.cells())[0])
+  }
+
+  rows.flat_map(row => row)
+}
+
+fn expected_tape(notes: [Note], counted: [Note]) -> List<Shown> {
+  var tape = List<Shown>()
+  for i, note in notes {
+    follows_on = note.number == if i == 0 { 0 } else { notes[i - 1].number + 1 }
+    if not follows_on { tape.push(("… ", false)) }
+    symbol = match note.direction {
+      :left => if counted.has(note) { "◄" } else { "←" }
+      :right => if counted.has(note) { "►" } else { "→" }
+      :up => "↑"
+      :down => "↓"
+    }
+
+    outcome = match note.outcome {
+      :walked => " "
+      :saved => "x"
+      :passed => "!"
+    }
+
+    tape.push(("{symbol}{outcome}", note.source != :seen))
+  }
+
+  tape
+}
+
+// Checks all that the open page says about an attempt.
+fn expect_page(edit reader: Player, trip: Game, number: Size) {
+  attempt = trip.attempts[number]
+  game.Commitment { post, taken, shared, guess: made } = attempt.commitment
+  keeper = trip.lineup[post].keeper
+  notes = notebook.notes_of(trip.lineup[post], trip.lineup, trip.steps[..taken], shared)
+
+  screen = reader.press("")
+  lines = screen.lines().map(line => line.trim())
+  expect lines[1] == "{keeper.title}'s notebook   attempt {number + 1} of {trip.attempts.size}"
+  expect lines[2] == player.verdict_on(keeper.title, attempt.side, made)
+
+  length = match keeper.method {
+    :after_one => 1
+    :after_two => 2
+    :after_three => 3
+    else => 0
+  }
+
+  run_up = trip.steps[taken - length..taken].map(step => step.direction.arrow).join(" ")
+  expect lines[4]
+    == words.rule(keeper.method) + if length == 0 { "" } else { " Yours was {run_up}" }
+  player.expect_counts(lines[5..8], made)
+  expect lines[9] == "Knew {notes.size} of your {taken} steps."
+
+  // The numbers on this line add up to all of the notes, and each is put down to the right keeper.
+  expect lines[10].starts_with("Saw {notes.count(note => note.source == :seen)}.")
+  expect lines[10].words().list().sum(word => word.trim_chars(ascii_set(",.")).to_int() else 0)
+    == notes.size
+  for other in Keeper.all {
+    told = notes.count(note => note.source == :told(other))
+    expect lines[10].contains("{other.title} {told}") == (told > 0)
+  }
+
+  tape = read_tape(edit reader)
+  expect tape == expected_tape(notes, guess.evidence(keeper.method, notes))
+  expect tape.count(mark => mark.0.starts_with("◄")) == made.lefts
+  expect tape.count(mark => mark.0.starts_with("►")) == made.rights
+}
+
+test "each page is about its own attempt, however far back you turn" {
+  set_time_limit(120s)
+  trip = feints.grand_tour(each(1..=3))
+  var reader = Player.resume(trip)
+  _ = reader.press("i")
+  for number in reverse 0..trip.attempts.size {
+    expect_page(edit reader, trip, number)
+    _ = reader.dribble("l")
+  }
+
+  _ = reader.dribble("r")
+  expect_page(edit reader, trip, 1)
+}
+
+test "a page that scrolls has every step once, and its bars are to scale" {
+  trip = playing.day_one_after("{to_pip}d{"rl".repeat(160)}ur")
+  var reader = Player.resume(trip)
+  expect reader.press("i").contains("▲")
+  expect_page(edit reader, trip, 0)
+}
+
+test "the steps that a friend told are underlined, as in the legend, and no others" {
+  var trip = playing.day_one_after("{to_pip}r")
+  playing.walk_to(edit trip, playing.post_of(trip, :mabel).gate.spot)
+  playing.play(edit trip, "l")
+  var reader = Player.resume(trip)
+  _ = reader.press("i")
+
+  // Pip told Mabel of nine steps, and she saw the rest herself.
+  tape = read_tape(edit reader)
+  expect tape.filter(mark => mark.1).map(mark => mark.0).join("") == "↑ ↑ ◄ ← ← ← ← ↑ ►!"
+  expect reader.press("").lines()[21].contains("← told by a friend")
+  expect reader.cells()[21].filter(cell => cell.style.underline).map(cell => cell.symbol) == ['←']
+}
