@@ -41,12 +41,13 @@ pub fn grand_tour(day: Int) -> Game {
   trip
 }
 
-// Goes right if that's saved, and otherwise left. So some of these saves are by a trailing leg.
+// Goes to the day's side unless that would get past, so some of these saves are by a trailing leg.
 fn get_saved(edit trip: Game, post: Post) {
   walk_to(edit trip, post.gate.spot)
+  side = Side.all[trip.day % 2]
   var trial = copy trip
-  is_right_saved = trial.step(:right) is :attempted(attempt) and attempt.is_saved()
-  _ = trip.step(if is_right_saved { :right } else { :left })
+  is_saved = trial.step(side.direction) is :attempted(attempt) and attempt.is_saved()
+  _ = trip.step((if is_saved { side } else { side.other }).direction)
 }
 
 fn run_at_gate(edit trip: Game, post: Post, habit: Direction) {

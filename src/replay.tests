@@ -1,0 +1,73 @@
+import ./feints
+import ./game { Game }
+import ./player { Player }
+
+// Finds a part of the picture. Returns which half of the screen it's wholly in, if any, and its
+// row.
+fn locate(screen: Str, part: Str) -> (Side?, Int) {
+  picture = screen.lines()[2..13]
+  expect picture.sum(line => line.count(part)) == 1
+  at = picture.find_where(line => line.contains(part)) else panic("it's drawn once")
+  column = picture[at].cut_text(part).0.char_count()
+  if column + part.char_count() <= 40 { return (:left, at + 2) }
+  (if column >= 40 { :right } else { none }, at + 2)
+}
+
+// Checks each picture of a replay that has just begun, and the words under the last one.
+fn expect_replay(edit viewer: Player, keeper: Keeper, side: Side, made: guess.Guess) {
+  is_sold = (made.lefts - made.rights).abs() >= made.reach
+  is_through = is_sold and side != made.dive
+  for tick in 1..last_tick {
+    screen = viewer.tick()
+    expect locate(screen, "()").0 == side
+    expect locate(screen, "(o_o)").0 == if tick < 3 { none } else { made.dive }
+  }
+
+  screen = viewer.tick()
+  expect locate(screen, if is_through { "(O_O)" } else { "(^_^)" }).0 == made.dive
+  head_and_body = if made.dive is :left { ")███████" } else { "███████(" }
+  expect locate(screen, head_and_body).0 == made.dive
+
+  // The keeper's foot reaches far across the other side only if they weren't sold.
+  foot = if made.dive is :left { "╝" } else { "╚" }
+  expect locate(screen, foot).0 == made.dive.other
+  expect (screen.count("═") > 10) == not is_sold
+
+  (ball_side, ball_row) = locate(screen, "()")
+  expect ball_side == side and ball_row == if is_through { 3 } else { 7 }
+
+  lines = screen.lines().map(line => line.trim())
+  (boast, excuse) = words.remarks(keeper)
+  expect lines[1].contains(" {keeper.title} ")
+  expect lines[12] == player.verdict_on(keeper.title, side, made)
+  expect lines[13] == "\"{if is_through { excuse } else { boast }}\""
+  expect lines[16] == words.rule(keeper.method)
+  player.expect_counts(lines[17..20], made)
+  expect lines[21] == if is_through { "" } else { "Tip: {words.tip(keeper.method)}" }
+}
+
+test "a replay shows the dive, the ball and the counts of the attempt that was just made" {
+  set_time_limit(120s)
+  var kinds = Set<(Side, Side, Bool)>()
+  for day in 1..=3 {
+    var viewer = Player.resume(Game.new(day))
+    for step in feints.grand_tour(day).steps {
+      post = viewer.app.game.facing()
+      if step.outcome is :walked {
+        _ = viewer.app.game.step(step.direction)
+        continue
+      }
+
+      keeper = post?.keeper else panic("an attempt is made on a spot")
+      side = Side.toward(step.direction) else panic("an attempt goes to one side")
+      _ = viewer.dribble(side.name[..1])
+      made = (viewer.app.game.attempts.last() else panic("it was an attempt")).commitment.guess
+      expect_replay(edit viewer, keeper, side, made)
+      kinds.add((side, made.dive, made.is_sold()))
+      _ = viewer.press(" ")
+    }
+  }
+
+  // Each side has met each dive, by a keeper who was sold and by one who wasn't.
+  expect kinds.size == 8
+}
