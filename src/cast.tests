@@ -21,3 +21,18 @@ test "friends wear the same shirt" {
   expect Keeper.all.filter(other => Keeper.pip.is_friend_of(other)) == [:mabel, :gran, :juno, :sis]
   expect not Keeper.all.any(other => Keeper.biscuit.is_friend_of(other))
 }
+
+// guess.run_up takes the last notes to be your last steps, without looking for a gap.
+test "a keeper always sees the last three steps onto their spot" {
+  keeper = each(Keeper.all)
+  ways_back = [town.Direction.down, each(town.Direction.all), each(town.Direction.all)]
+  for gate in keeper.district.gates() {
+    post = Post(keeper, gate)
+    var cell = gate.spot
+    expect post.view.has(cell)
+    for direction in ways_back {
+      if town.is_walkable(cell.toward(direction)) { cell = cell.toward(direction) }
+      expect post.view.has(cell)
+    }
+  }
+}

@@ -58,3 +58,89 @@ test "a hedge hides you, and a pond doesn't" {
   expect not by_hedge.overlooks(by_hedge.mouth().toward(:down, 5), 7)
   expect by_pond.overlooks(by_pond.mouth().toward(:down, 7), 7)
 }
+
+// Walls, roofs, houses, trees, hedges, stalls, crates and the bus, as they're drawn on the map.
+const solid_symbols = "#RhTHMCB"
+
+test "solid things block the view, and water and flowers don't" {
+  tile = each(Tile.all)
+  expect tile.blocks_sight == solid_symbols.char_list().has(tile.symbol)
+}
+
+// How near the straight line between two cells comes to the middle of anything solid.
+fn clearance(from: Point, to: Point) -> F64 {
+  (dx, dy) = (F64(to.x - from.x), F64(to.y - from.y))
+  var nearest = F64.infinity()
+  for y in min(from.y, to.y)..=max(from.y, to.y) {
+    for x, symbol in drawing.lines()[y].char_list() {
+      if not solid_symbols.char_list().has(symbol) { continue }
+      (px, py) = (F64(x - from.x), F64(y - from.y))
+      along = ((px * dx + py * dy) / max(dx * dx + dy * dy, 1.0)).clamp(0.0, 1.0)
+      nearest = min(nearest, ((px - along * dx).powi(2) + (py - along * dy).powi(2)).sqrt())
+    }
+  }
+
+  nearest
+}
+
+test "nobody sees through the middle of anything solid, or misses a cell in the open" {
+  range = each(5, 6, 7)
+  for gate in each(District.all).gates() {
+    (eye, view) = (gate.mouth(), gate.view(range))
+    for cell in reachable_from(eye) {
+      distance = F64((cell.x - eye.x).pow(2) + (cell.y - eye.y).pow(2)).sqrt()
+      if distance > F64(range) + 0.5 {
+        expect not view.has(cell)
+        continue
+      }
+
+      // A line that only grazes something may go either way.
+      gap = clearance(eye, cell)
+      if gap < 0.35 { expect not view.has(cell) }
+      if gap > 0.5 { expect view.has(cell) }
+    }
+  }
+}
+
+// The map below a gate, with a + on each free cell that's within sight.
+fn picture_of_view(gate: Gate, range: Int) -> Text {
+  view = gate.view(range)
+  rows = List.filled_by(range + 2, row => {
+    symbols = List.filled_by(width, x => {
+      cell = Point { x, y: gate.spot.y + row }
+      if is_walkable(cell) and view.has(cell) { "+" } else { "{tile_at(cell).symbol}" }
+    })
+
+    symbols.join("")
+  })
+
+  rows.join("\n")
+}
+
+test "crates cast shadows, alike on the left and on the right" {
+  expect picture_of_view(District.docks.gates()[1], 7) == """
+    ~~~<o>~~~~~<+>~~~~~<o>~~~
+    #....+++++++++++++++....#
+    #....+++++++++++++++....#
+    #....++.C+++++++C.++....#
+    #.......C+++++++C.......#
+    #.CC....+++++++++.....CC#
+    #......++++CCC++++......#
+    #.....~~+++...+++~~.....#
+    #.....~~.........~~.....#
+    """
+}
+
+test "the bus and a house cast shadows" {
+  expect picture_of_view(District.school.gates()[0], 7) == """
+    #####<+>#########<o>#####
+    #+++++++++++++..........#
+    #+++++++++++++..........#
+    #++++++++++RRR..........#
+    #+T++++++++hhh........T.#
+    #.++++++++++............#
+    #+++BBBB++++.....HHH....#
+    #.++....+++.............#
+    #.......**.....**.......#
+    """
+}
