@@ -1,0 +1,107 @@
+import ./feints
+import ./player { Cell, Player }
+import ./town
+import ./playing
+
+fn text_of(cells: [Cell]) -> Text { cells.map(cell => "{cell.symbol}").join("").trim() }
+
+// Checks the cards beside the map, and the line below it that says who's watching.
+fn expect_cards(edit player: Player) {
+  trip = player.app.game
+  cells = player.cells()
+  posts = trip.lineup.filter(post => post.keeper.district == town.district_at(trip.ball))
+  for i, post in posts {
+    card = cells[1 + 7 * i..7 + 7 * i].map(row => copy row[51..])
+    lines = card.map(row => text_of(row))
+    expect lines[0].starts_with("{post.keeper.initials} {post.keeper.title}")
+    expect lines[0].ends_with("watching") == post.view.has(trip.ball)
+    expect text_of(cells[21]).contains(post.keeper.title) == post.view.has(trip.ball)
+      or trip.facing() is not none
+    if not trip.steps.any(step => post.view.has(step.to)) {
+      expect lines[1..].join(" ").trim() == "A stranger. Step into view to size them up."
+      continue
+    }
+
+    notes = notebook.notes_of(post, trip.lineup, trip.steps, trip.shared)
+    expect lines[1..3].join(" ") == words.rule(post.keeper.method)
+    expect lines[3]
+      == "Fooled by a lead of {post.reach()}{if post.is_sleepy { " sleepy" } else { "" }}"
+    expect_tape(card[4], notes, trip.steps.size)
+    expect lines[5] == last_line(post, notes)
+  }
+}
+
+fn expect_tape(row: [Cell], notes: [Note], taken: Size) {
+  latest = List
+    .filled_by(taken, number => number)
+    .last_items(14)
+    .map(number => { notes.first_where(note => note.number == number) })
+
+  expect text_of(row) == latest.map(note => note?.direction.arrow else "·").join(" ")
+  for i, note in latest {
+    expect row[2 * i].style.underline == (note?.source is some(:told(_)))
+  }
+}
+
+fn last_line(post: Post, notes: [Note]) -> Text {
+  if post.keeper is :pip | :dot {
+    counted = if post.keeper is :pip { notes } else { notes.last_items(8) }
+    lefts = counted.count(note => note.direction == :left)
+    rights = counted.count(note => note.direction == :right)
+    return "Counts aloud: ← {lefts}  → {rights}"
+  }
+
+  if post.keeper is :biscuit { return "Talks to nobody." }
+  friends =
+    cast.Keeper.all.filter(other => other != post.keeper and other.shirt == post.keeper.shirt)
+  "Friends: {friends.map(friend => friend.initials).join(" ")}"
+}
+
+test "the cards are right after every step of a trip" {
+  set_time_limit(120s)
+  day = each(1..=3)
+  var player = Player.resume(Game.new(day))
+  for step in feints.grand_tour(day).steps {
+    expect_cards(edit player)
+    _ = player.app.game.step(step.direction)
+  }
+}
+
+test "the lead on a card is the one that the dive is judged by, awake or sleepy" {
+  set_time_limit(120s)
+  var tried = Set<(cast.Keeper, Bool)>()
+  for day in 1..=24 {
+    var trip = Game.new(day)
+    while not trip.is_over() {
+      for i, post in trip.posts_ahead() {
+        if tried.has((post.keeper, post.is_sleepy)) { continue }
+        tried.add((post.keeper, post.is_sleepy))
+        var player = Player.resume(trip)
+        playing.walk_to(edit player.app.game, post.gate.spot)
+        card = text_of(player.cells()[4 + 7 * i][51..])
+        _ = player.dribble("l")
+        attempt = player.app.game.attempts.last() else panic("that was an attempt")
+        expect card.words().get(5)?.to_int() == attempt.commitment.guess.reach
+      }
+
+      feints.beat(edit trip, trip.posts_ahead()[0])
+    }
+  }
+
+  expect tried.size == 2 * cast.Keeper.all.size
+}
+
+test "a card's rule describes that keeper's own way of counting" {
+  (method, phrase) = each(
+    (cast.Method.favorite, "stepped to most"),
+    (cast.Method.recent, "last 8 steps"),
+    (cast.Method.after_one, "straight after an ↑"),
+    (cast.Method.after_two, "2-step run-ups"),
+    (cast.Method.after_three, "3-step run-ups"),
+    (cast.Method.after_save, "5 steps you took after your last save"),
+    (cast.Method.at_gates, "picked at gates"),
+    (cast.Method.contrary, "used LEAST"),
+  )
+
+  expect cast.Method.all.filter(other => words.rule(other).contains(phrase)) == [method]
+}
