@@ -2,8 +2,6 @@
 import extra/tui { Frame }
 import ./cast { Post }
 import ./game { Game }
-import ./guess
-import ./notebook { Note }
 import ./paint { bold, ink }
 import ./words
 
@@ -38,35 +36,23 @@ fn draw_card(edit frame: Frame, column: Int, row: Int, game: Game, post: Post) {
   frame.append("{post.reach()}", bold(paint.gold))
   if post.is_sleepy { frame.append(" sleepy", ink(paint.green)) }
 
-  notes = game.notes_of(post)
-  draw_tape(edit frame, column, row + 4, game.steps.size, notes, color)
-  if counts_aloud(post) {
-    so_far = guess.make(keeper.method, post.reach(), notes)
+  draw_tape(edit frame, column, row + 4, game, post)
+  if game.counts_aloud(post) is some((lefts, rights)) {
     frame.put(column, row + 5, "Counts aloud: ", ink(paint.gray))
-    frame.append("← {so_far.lefts}  → {so_far.rights}", bold(color))
+    frame.append("← {lefts}  → {rights}", bold(color))
   } else {
     frame.put(column, row + 5, friends_line(post), ink(paint.gray))
   }
 }
 
-// The little ones in the first district give their counts away, which teaches the game.
-fn counts_aloud(post: Post) -> Bool { post.keeper.district is :lane }
-
 // An arrow for each of your latest steps that the keeper knows, and a dot for each that they don't.
-fn draw_tape(
-  edit frame: Frame,
-  column: Int,
-  row: Int,
-  taken: Size,
-  notes: [Note],
-  color: paint.Rgb,
-) {
-  first = max(taken - tape_steps, 0)
-  frame.put(column, row, "· ".repeat(taken - first), ink(paint.gray))
-  for note in notes.last_items(tape_steps) {
-    if note.number < first { continue }
+fn draw_tape(edit frame: Frame, column: Int, row: Int, game: Game, post: Post) {
+  shown = min(game.steps.size, tape_steps)
+  color = paint.shirt_color(post.keeper.shirt)
+  frame.put(column, row, "· ".repeat(shown), ink(paint.gray))
+  for note in game.latest_notes(post, shown) {
     style = tui.Style { ..ink(color), underline: note.source is :told(_) }
-    frame.put(column + 2 * (note.number - first), row, note.direction.arrow, style)
+    frame.put(column + 2 * note.number, row, note.direction.arrow, style)
   }
 }
 

@@ -1,4 +1,5 @@
 import ./feints
+import ./notebook { Note }
 import ./player { Cell, Player }
 import ./town
 import ./playing

@@ -175,9 +175,28 @@ fn cup_for(score: Int) -> Cup {
 
 pub fn Game.steps_until_chat(self) -> Int { chat_interval - (@steps.size - @shared) }
 
-// What a keeper knows now.
-pub fn Game.notes_of(self, post: Post) -> List<Note> {
-  notebook.notes_of(post, @lineup, @steps, @shared)
+// What a keeper knows now of your last `count` steps, which are numbered from 0.
+pub fn Game.latest_notes(self, post: Post, count: Size) -> List<Note> {
+  require count <= @steps.size
+
+  first = @steps.size - count
+  notebook.notes_of(post, @lineup, @steps[first..], max(@shared - first, 0))
+}
+
+// The little ones in the first district give their ← and → counts away, which teaches the game.
+pub fn Game.counts_aloud(self, post: Post) -> (Size, Size)? {
+  claim (result is not none) == (post.keeper is :pip | :dot)
+
+  // On their spot, these are the counts behind the dive that's waiting.
+  claim if result is some(counts) and @committed is some(waiting) {
+    if identical(post, @lineup[waiting.post]) {
+      counts == (waiting.guess.lefts, waiting.guess.rights)
+    }
+  }
+
+  if post.keeper.district is not :lane { return none }
+  so_far = guess_from(post, @lineup, @steps, @shared)
+  (so_far.lefts, so_far.rights)
 }
 
 // What the keeper knew when they chose the dive for one of your attempts.

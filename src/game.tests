@@ -1,6 +1,10 @@
 import ./cast { Keeper }
 import ./feints
+import ./player { Cell, Player }
 import ./playing { day_one_after, play, post_of, to_pip }
+
+// All that a keeper knows now.
+fn Game.notes_of(self, post: Post) -> List<Note> { @latest_notes(post, @steps.size) }
 
 test "walking into a wall costs nothing, and teaches nothing" {
   var game = Game.new(1)
@@ -161,6 +165,71 @@ test "whatever you've shown them, you can still get across" (
   }
 
   expect game.is_over()
+}
+
+// The same trip over the same cells, but with the keepers believing that each sideways step from
+// number `first` on went this way. The attempts among those steps are forgotten.
+fn Game.misremembered(self, first: Size, way: Direction) -> Game {
+  var steps = copy @steps
+  for edit step in steps[first..] {
+    if step.direction is :left | :right { step.direction = way }
+  }
+
+  Game {
+    ..self,
+    steps,
+    attempts: @attempts.filter(attempt => attempt.commitment.taken < first),
+    committed: @committed.map(waiting => Commitment {
+      ..waiting,
+      guess: guess_from(@lineup[waiting.post], @lineup, steps, @shared),
+    }),
+  }
+}
+
+// The street, less what it may give away: each card's latest arrows, and Pip's and Dot's counts.
+fn street_in_secret(game: Game) -> List<List<Cell>> {
+  var player = Player.resume(game)
+  var cells = player.cells()
+  for i, post in game.posts_ahead() {
+    for edit cell in cells[5 + 7 * i][51..] {
+      if cell.symbol is '←' | '→' | '↓' { cell.symbol = '↑' }
+    }
+
+    if post.keeper is :pip | :dot { cells[6 + 7 * i].truncate(51 + "Counts aloud: ".size) }
+  }
+
+  cells
+}
+
+test "before your key, the street looks the same whatever the counts and the dive are" {
+  set_time_limit(120s)
+  var dives = Set<(Keeper, Side)>()
+  for day in 1..=3 {
+    var game = Game.new(day)
+    for step in feints.grand_tour(day).steps {
+      _ = game.step(step.direction)
+      if not game.lineup.any(
+        post => game.ball == post.gate.spot or game.ball == post.gate.mouth()
+      ) {
+        continue
+      }
+
+      since_attempt = game.attempts.last().map(attempt => attempt.commitment.taken + 1) else 0
+      for first in [0, since_attempt] {
+        worlds = [Direction.left, :right, :down].map(way => game.misremembered(first, way))
+        expected = street_in_secret(worlds[0])
+        for world in worlds {
+          expect street_in_secret(world) == expected
+          if world.committed is some(waiting) {
+            dives.add((world.lineup[waiting.post].keeper, waiting.guess.dive))
+          }
+        }
+      }
+    }
+  }
+
+  // Each keeper was waiting to dive left in some of those, and right in others.
+  expect dives.size == 2 * Keeper.all.size
 }
 
 test cup_for {
