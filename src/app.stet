@@ -22,6 +22,13 @@ pub data App { game: Game, screen: Screen = :help, latest: game.Result? = none, 
 pub fn App.new(day: Int) -> App { App { game: Game.new(day) } }
 
 pub fn App.step(edit self, direction: Direction) {
+  // An attempt always opens its own replay, and nothing else leaves the screen that you're on.
+  claim if @game.attempts.size > (old @game).attempts.size {
+    @screen is :replay(attempt, 0) and attempt == @game.attempts.last()
+  } else {
+    @screen == old @screen
+  }
+
   result = @game.step(direction)
   @latest = result
   if result is :attempted(attempt) { @screen = :replay(attempt, 0) }

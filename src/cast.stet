@@ -36,6 +36,8 @@ pub table Keeper | title: Str | initials: Str | district: District | shirt: Shir
 }
 
 pub fn Keeper.is_friend_of(self, other: Keeper) -> Bool {
+  claim result == (self != other and self != :biscuit and @shirt == other.shirt)
+
   self != other and @shirt is not :bare and @shirt == other.shirt
 }
 
@@ -49,6 +51,7 @@ pub fn Post.new(keeper: Keeper, gate: Gate, is_sleepy: Bool = false) -> Post {
 // A sleepy keeper loses a third of their reach.
 pub fn Post.reach(self) -> Int {
   claim result >= 1
+  claim if @is_sleepy { result == (2 * @keeper.reach).ceil_div(3) } else { result == @keeper.reach }
 
   full = @keeper.reach
   if @is_sleepy { full - full / 3 } else { full }

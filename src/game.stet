@@ -22,7 +22,14 @@ pub data Commitment { post: Size, taken: Size, shared: Size, guess: Guess }
 
 pub data Attempt { commitment: Commitment, side: Side }
 
-pub fn Attempt.is_saved(self) -> Bool { @commitment.guess.stops(@side) }
+pub fn Attempt.is_saved(self) -> Bool {
+  claim {
+    Guess { lefts, rights, reach, dive } = @commitment.guess
+    result == (@side == dive or (lefts - rights).abs() < reach)
+  }
+
+  @commitment.guess.stops(@side)
+}
 
 // What came of pressing a direction. `blocked` has the cell that was in the way.
 pub type Result = walked | blocked(Point) | attempted(Attempt) | already_over
@@ -37,7 +44,8 @@ pub type Game {
   // The dive of the keeper whose spot you're on. It's private, so that the screen can't show it.
   committed: Commitment? = none,
 }
-  claim @shared <= @steps.size
+  // Friends are never told of a step before it's taken, and never fall 20 steps behind.
+  claim @shared <= @steps.size < @shared + 20
   // Every dive, whether it's waiting or past, follows from the steps that came before it.
   claim if @committed is some(waiting) {
     is_fair(waiting, @lineup, @steps)
@@ -64,6 +72,7 @@ pub fn Game.step(edit self, direction: Direction) -> Result {
   // An attempt meets the dive that was already waiting, whichever key is pressed.
   claim if result is :attempted(attempt) {
     old @committed == attempt.commitment
+      and direction == (if attempt.side is :left { Direction.left } else { Direction.right })
       and attempt.side.direction == direction
       and @attempts == old @attempts + [attempt]
   }
@@ -104,6 +113,21 @@ pub fn Game.step(edit self, direction: Direction) -> Result {
   claim if result is :walked and @lineup.any(post => post.gate.spot == @ball) {
     @committed is not none
   }
+
+  // A key is refused only when the trip is over, or something is in the way.
+  claim (result == :already_over) == (old self).is_over()
+  claim if result is :blocked(cell) {
+    cell == (old @ball).toward(direction) and not town.is_walkable(cell)
+  }
+
+  // Friends talk after every attempt, and otherwise 20 steps after they last did.
+  claim {
+    is_due = result is :attempted(_) or @steps.size == old @shared + 20
+    @shared == if is_due { @steps.size } else { old @shared }
+  }
+
+  // No key moves a keeper, wakes one or changes what they can see.
+  claim identical(@lineup, old @lineup) and @day == old @day
 
   if @is_over() { return :already_over }
   if @committed is some(commitment) and Side.toward(direction) is some(side) {
@@ -202,6 +226,12 @@ pub fn Game.counts_aloud(self, post: Post) -> (Size, Size)? {
 // What the keeper knew when they chose the dive for one of your attempts.
 pub fn Game.notes_behind(self, number: Size) -> List<Note> {
   require number < @attempts.size
+
+  claim {
+    chosen = @attempts[number].commitment
+    result
+      == notebook.notes_of(@lineup[chosen.post], @lineup, @steps[..chosen.taken], chosen.shared)
+  }
 
   // Counting these notes again gives the very guess that decided the attempt.
   claim {

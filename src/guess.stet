@@ -50,6 +50,8 @@ pub fn make(method: Method, reach: Int, notes: [Note]) -> Guess {
     (result.dive == :left) == ((result.lefts > result.rights) != (method == :contrary))
   }
 
+  claim if result.lefts == result.rights { result.dive == :left }
+
   counted = evidence(method, notes)
   lefts = counted.count(note => note.direction == :left)
   rights = counted.count(note => note.direction == :right)

@@ -15,7 +15,11 @@ pub type Source = seen | told(Keeper)
 pub data Note { number: Size, direction: Direction, outcome: Outcome, source: Source }
 
 // A step into or out of hiding isn't seen.
-pub fn saw(post: Post, step: Step) -> Bool { post.view.has(step.from) and post.view.has(step.to) }
+pub fn saw(post: Post, step: Step) -> Bool {
+  claim result == every cell in [step.from, step.to] { post.view.has(cell) }
+
+  post.view.has(step.from) and post.view.has(step.to)
+}
 
 // The keeper's notes, oldest first. Friends have told each other about the first `shared` steps.
 pub fn notes_of(post: Post, lineup: [Post], steps: [Step], shared: Size) -> List<Note> {
@@ -26,6 +30,9 @@ pub fn notes_of(post: Post, lineup: [Post], steps: [Step], shared: Size) -> List
   claim every number, step in steps {
     if could_know(post, lineup, step, number < shared) { is_noted(number, result) }
   }
+
+  // What they saw for themselves isn't put down to a friend.
+  claim every note in result { (note.source == :seen) == saw(post, steps[note.number]) }
 
   // They come in order, so no step is noted twice.
   claim every i in 1..result.size { result[i - 1].number < result[i].number }
