@@ -1,5 +1,7 @@
 // How a keeper turns a notebook into a dive. Nothing here can reach the game, so a guess can't use
 // a step that isn't in the notebook.
+part proofs/guess
+
 import ./cast { Method }
 import ./notebook { Note }
 import ./town { Direction }
@@ -63,13 +65,70 @@ pub fn make(method: Method, reach: Int, notes: [Note]) -> Guess {
 pub fn evidence(method: Method, notes: [Note]) -> List<Note> {
   claim every note in result { notes.has(note) }
 
+  // These are just the notes that the keeper's card says they count, each once.
+  claim result == picked(notes, notes.size, at => is_counted(method, notes, at))
+
   match method {
-    :favorite | :contrary => sideways(notes)
-    :recent => sideways(notes.last_items(recent_steps))
-    :after_one | :after_two | :after_three => sideways(sequels(notes, run_up(method, notes)))
-    :after_save => sideways(since_last_save(notes).first_items(steps_after_save))
-    :at_gates => notes.filter(note => note.outcome != :walked)
+    :favorite | :contrary => {
+      proof counts_stretch(method, notes, 0, notes.size)
+      sideways(notes)
+    }
+    :recent => {
+      proof counts_stretch(method, notes, max(notes.size - recent_steps, 0), notes.size)
+      sideways(notes.last_items(recent_steps))
+    }
+    :after_one | :after_two | :after_three => {
+      pattern = run_up(method, notes)
+      proof counts_sequels(method, notes, pattern, notes.size)
+      sideways(sequels(notes, pattern))
+    }
+    :after_save => {
+      since = since_last_save(notes)
+      spec first = notes.size - since.size
+      proof counts_stretch(method, notes, first, min(first + steps_after_save, notes.size))
+      sideways(since.first_items(steps_after_save))
+    }
+    :at_gates => {
+      proof counts_attempts(notes, notes.size)
+      notes.filter(note => note.outcome != :walked)
+    }
   }
+}
+
+// The notes before position `end` whose positions pass a test.
+spec fn picked(notes: [Note], end: Int, is_picked: fn(Int) -> Bool) -> [Note] {
+  if end <= 0 or end > notes.size { return [] }
+  earlier = picked(notes, end - 1, is_picked)
+  if is_picked(end - 1) { earlier + [notes[end - 1]] } else { earlier }
+}
+
+// Whether a method counts the note at this position.
+spec fn is_counted(method: Method, notes: [Note], at: Int) -> Bool {
+  note = notes.get(at) else return false
+  is_sideways = note.direction is :left | :right
+  match method {
+    :favorite | :contrary => is_sideways
+    :recent => is_sideways and at >= notes.size - 8
+    :after_one => is_sideways and repeats_run_up(notes, at, 1)
+    :after_two => is_sideways and repeats_run_up(notes, at, 2)
+    :after_three => is_sideways and repeats_run_up(notes, at, 3)
+    :after_save => is_sideways and any save in at - 5..at { is_last_save(notes, save) }
+    :at_gates => note.outcome is :saved | :passed
+  }
+}
+
+// The steps just before this one, with none missed, went the same ways as the latest steps did.
+spec fn repeats_run_up(notes: [Note], at: Int, length: Int) -> Bool {
+  length <= at < notes.size and every back in 1..=length {
+    notes[at - back].number == notes[at].number - back
+      and notes[at - back].direction == notes[notes.size - back].direction
+  }
+}
+
+spec fn is_last_save(notes: [Note], at: Int) -> Bool {
+  0 <= at < notes.size
+    and notes[at].outcome == :saved
+    and every later in at + 1..notes.size { notes[later].outcome != :saved }
 }
 
 fn sideways(notes: [Note]) -> List<Note> { notes.filter(note => note.direction is :left | :right) }
@@ -90,13 +149,24 @@ table run_up_length(method: Method) -> Size {
 // Each note that came straight after `pattern`.
 fn sequels(notes: [Note], pattern: [Direction]) -> List<Note> {
   claim every note in result { notes.has(note) }
+  claim result == picked(notes, notes.size, at => follows(notes, at, pattern))
 
   var found = List<Note>()
   for at in pattern.size..notes.size {
+    invariant found == picked(notes, at, each => follows(notes, each, pattern))
+
     if leads_up_to(notes[at - pattern.size..at], notes[at], pattern) { found.push(notes[at]) }
   }
 
   found
+}
+
+spec fn follows(notes: [Note], at: Int, pattern: [Direction]) -> Bool {
+  first = at - pattern.size
+  0 <= first and at < notes.size and every i in 0..pattern.size {
+    notes[first + i].direction == pattern[i]
+      and notes[first + i].number == notes[at].number - pattern.size + i
+  }
 }
 
 // A step that the keeper missed breaks a sequence.
