@@ -59,6 +59,10 @@ pub fn Post.reach(self) -> Int {
 
 // Each district's keepers are dealt out to its gates, and one of them is sleepy.
 pub fn lineup(day: Int) -> List<Post> {
+  // Each stands in the wall of their own district, and sees what their own gate overlooks.
+  claim every post in result { post.gate.spot.y == post.keeper.district.top + 1 }
+  claim every post in result { post.view == post.gate.view(post.keeper.sight) }
+
   var rng = random.new(day), posts = List<Post>()
   for district in District.all {
     var keepers = Keeper.all.filter(keeper => keeper.district == district)

@@ -2,7 +2,7 @@
 import ./cast { Post }
 import ./guess { Guess, Side }
 import ./notebook { Note, Step }
-import ./town { Direction, Point }
+import ./town { Direction, District, Point }
 
 // Friends compare notes after this many steps, and after every attempt.
 pub const chat_interval = 20
@@ -54,6 +54,17 @@ pub type Game {
       and @lineup[waiting.post].gate.spot == @ball
   }
   claim every attempt in @attempts { is_fair(attempt.commitment, @lineup, @steps) }
+  claim every post in @lineup { post.gate.spot.y == post.keeper.district.top + 1 }
+  // The ball is never inside a wall, and is beyond just those at which you've beaten a keeper.
+  claim every district: District {
+    @ball.y != district.top and (@ball.y < district.top) == is_won(district, @lineup, @attempts)
+  }
+
+spec fn is_won(district: District, lineup: [Post], attempts: [Attempt]) -> Bool {
+  any attempt in attempts {
+    not attempt.is_saved() and lineup.get(attempt.commitment.post)?.keeper.district == district
+  }
+}
 
 spec fn is_fair(commitment: Commitment, lineup: [Post], steps: [Step]) -> Bool {
   Commitment { post, taken, shared, guess } = commitment
@@ -143,6 +154,8 @@ pub fn Game.step(edit self, direction: Direction) -> Result {
 }
 
 fn Game.walk(edit self, direction: Direction, next: Point) {
+  proved require next == @ball.toward(direction) and town.is_walkable(next)
+
   @steps.push(Step { from: @ball, to: next, direction })
   @ball = next
   if @steps.size - @shared >= chat_interval { @shared = @steps.size }
@@ -168,7 +181,11 @@ fn Game.settle(edit self, attempt: Attempt) {
   @attempts.push(attempt)
 }
 
-pub fn Game.is_over(self) -> Bool { town.district_at(@ball) is none }
+pub fn Game.is_over(self) -> Bool {
+  claim result == every district: District { is_won(district, @lineup, @attempts) }
+
+  town.district_at(@ball) is none
+}
 
 // The post whose keeper is waiting for your next key.
 pub fn Game.facing(self) -> Post? { @committed.map(commitment => @lineup[commitment.post]) }

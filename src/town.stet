@@ -126,7 +126,16 @@ pub fn tile_at(point: Point) -> Tile {
   row.get(point.x) else :wall
 }
 
-pub fn is_walkable(point: Point) -> Bool { tile_at(point) is :ground | :spot }
+pub fn is_walkable(point: Point) -> Bool {
+  claim result == (tile_at(point).symbol is '.' | 'o')
+
+  // No wall has a gap.
+  claim if result {
+    every district: District { point.y != district.top }
+  }
+
+  tile_at(point) is :ground | :spot
+}
 
 // `top` is the first of the two rows of the wall that ends the district.
 pub table District | title: Str       | top: Int {
@@ -155,6 +164,8 @@ pub fn Gate.rebound(self) -> Point { @spot.toward(:down, 3) }
 
 // From left to right.
 pub fn District.gates(self) -> List<Gate> {
+  claim every gate in result { gate.spot.y == @top + 1 }
+
   var gates = List<Gate>()
   for x in 0..width {
     spot = Point { x, y: @top + 1 }
