@@ -6,7 +6,7 @@ import ./playing
 
 fn text_of(cells: [Cell]) -> Text { cells.map(cell => "{cell.symbol}").join("").trim() }
 
-// Checks the cards beside the map, and the line below it that says who's watching.
+// Checks the cards beside the map.
 fn expect_cards(edit player: Player) {
   trip = player.app.game
   cells = player.cells()
@@ -16,8 +16,6 @@ fn expect_cards(edit player: Player) {
     lines = card.map(row => text_of(row))
     expect lines[0].starts_with("{post.keeper.initials} {post.keeper.title}")
     expect lines[0].ends_with("watching") == post.view.has(trip.ball)
-    expect text_of(cells[21]).contains(post.keeper.title) == post.view.has(trip.ball)
-      or trip.facing() is not none
     if not trip.steps.any(step => post.view.has(step.to)) {
       expect lines[1..].join(" ").trim() == "A stranger. Step into view to size them up."
       continue

@@ -220,6 +220,11 @@ pub fn Game.steps_until_chat(self) -> Int { chat_interval - (@steps.size - @shar
 pub fn Game.latest_notes(self, post: Post, count: Size) -> List<Note> {
   require count <= @steps.size
 
+  // A card doesn't show a friend's news before they've talked.
+  claim every note in result {
+    note.source == :seen or @steps.size - count + note.number < @shared
+  }
+
   first = @steps.size - count
   notebook.notes_of(post, @lineup, @steps[first..], max(@shared - first, 0))
 }

@@ -186,9 +186,11 @@ fn Game.misremembered(self, first: Size, way: Direction) -> Game {
   }
 }
 
-// The street, less what it may give away: each card's latest arrows, and Pip's and Dot's counts.
-fn street_in_secret(game: Game) -> List<List<Cell>> {
+// The street after these keys, less what it may give away: each card's latest arrows, and Pip's
+// and Dot's counts.
+fn street_in_secret(game: Game, keys: Str) -> List<List<Cell>> {
   var player = Player.resume(game)
+  _ = player.press(keys)
   var cells = player.cells()
   for i, post in game.posts_ahead() {
     for edit cell in cells[5 + 7 * i][51..] {
@@ -201,8 +203,9 @@ fn street_in_secret(game: Game) -> List<List<Cell>> {
   cells
 }
 
-test "before your key, the street looks the same whatever the counts and the dive are" {
+test "before your key, the street, menu and help look the same whatever the counts and the dive" {
   set_time_limit(120s)
+  keys = each("", "q", "?")
   var dives = Set<(Keeper, Side)>()
   for day in 1..=3 {
     var game = Game.new(day)
@@ -217,9 +220,9 @@ test "before your key, the street looks the same whatever the counts and the div
       since_attempt = game.attempts.last().map(attempt => attempt.commitment.taken + 1) else 0
       for first in [0, since_attempt] {
         worlds = [Direction.left, :right, :down].map(way => game.misremembered(first, way))
-        expected = street_in_secret(worlds[0])
+        expected = street_in_secret(worlds[0], keys)
         for world in worlds {
-          expect street_in_secret(world) == expected
+          expect street_in_secret(world, keys) == expected
           if world.committed is some(waiting) {
             dives.add((world.lineup[waiting.post].keeper, waiting.guess.dive))
           }

@@ -9,6 +9,7 @@ type Shown = (Text, Bool)
 fn rows_of_tape(cells: [List<Cell>]) -> List<List<Shown>> {
   cells[12..20].map(row => {
     pairs = row[4..76].chunks(2).filter(pair => pair[0].symbol != ' ')
+    expect pairs.all(pair => pair[0].style.bold == (pair[0].symbol is '◄' | '►'))
     pairs.map(pair => ("{pair[0].symbol}{pair[1].symbol}", pair[0].style.underline))
   })
 }
@@ -59,6 +60,7 @@ fn expect_page(edit reader: Player, trip: Game, number: Size) {
   lines = screen.lines().map(line => line.trim())
   expect lines[1] == "{keeper.title}'s notebook   attempt {number + 1} of {trip.attempts.size}"
   expect lines[2] == player.verdict_on(keeper.title, attempt.side, made)
+  expect reader.cells()[2][4].style == ink(if attempt.is_saved() { paint.red } else { paint.green })
 
   length = match keeper.method {
     :after_one => 1
@@ -119,6 +121,7 @@ test "the steps that a friend told are underlined, as in the legend, and no othe
   // Pip told Mabel of nine steps, and she saw the rest herself.
   tape = read_tape(edit reader)
   expect tape.filter(mark => mark.1).map(mark => mark.0).join("") == "↑ ↑ ◄ ← ← ← ← ↑ ►!"
-  expect reader.press("").lines()[21].contains("← told by a friend")
+  expect reader.press("").lines()[21].trim()
+    == "◄ counted   ← told by a friend   … missed   x saved   ! got past"
   expect reader.cells()[21].filter(cell => cell.style.underline).map(cell => cell.symbol) == ['←']
 }

@@ -41,6 +41,14 @@ test "ground has a dot in the color of each keeper who sees it, and no others" (
   }
 }
 
+test "nothing that blocks the view is drawn as open ground" {
+  y = each(0..town.height)
+  for x in 0..town.width {
+    point = Point { x, y }
+    if town.tile_at(point).blocks_sight { expect not scenery(point).0.is_blank() }
+  }
+}
+
 test "the keepers of a district all have different colors" {
   district = each(District.all)
   keepers = cast.Keeper.all.filter(keeper => keeper.district == district)

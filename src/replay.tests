@@ -28,6 +28,8 @@ fn expect_replay(edit viewer: Player, keeper: Keeper, side: Side, made: guess.Gu
   head_and_body = if made.dive is :left { ")███████" } else { "███████(" }
   expect locate(screen, head_and_body).0 == made.dive
 
+  expect locate(screen, "/").0 == made.dive and locate(screen, `\`).0 == made.dive
+
   // The keeper's foot reaches far across the other side only if they weren't sold.
   foot = if made.dive is :left { "╝" } else { "╚" }
   expect locate(screen, foot).0 == made.dive.other
@@ -40,6 +42,7 @@ fn expect_replay(edit viewer: Player, keeper: Keeper, side: Side, made: guess.Gu
   (boast, excuse) = words.remarks(keeper)
   expect lines[1].contains(" {keeper.title} ")
   expect lines[12] == player.verdict_on(keeper.title, side, made)
+  expect viewer.cells()[12][40].style == bold(if is_through { paint.green } else { paint.red })
   expect lines[13] == "\"{if is_through { excuse } else { boast }}\""
   expect lines[16] == words.rule(keeper.method)
   player.expect_counts(lines[17..20], made)

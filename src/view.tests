@@ -161,6 +161,7 @@ test "the menu restarts the day, or goes to the next" {
   var player = Player()
   expect player.press("wrn").contains("Score 1")
   expect player.press("qr").contains("Score 0") and player.app.game.day == 1
+  expect player.app.best is none
   expect player.press("wqn").contains("Score 0") and player.app.game.day == 2
 }
 

@@ -1,0 +1,33 @@
+import ./feints
+import ./player { Player }
+
+fn expected_commentary(trip: Game) -> Text {
+  if trip.lineup.first_where(post => post.gate.spot == trip.ball) is some(post) {
+    return "{post.keeper.title} has chosen a dive. Go ← or → to get past, or ↓ to back away."
+  }
+
+  watchers = trip.lineup.filter(post => post.view.has(trip.ball)).map(post => post.keeper.title)
+  if watchers.is_empty() {
+    "Nobody can see you here."
+  } else {
+    "{watchers.join(" and ")} can see you."
+  }
+}
+
+test "the lines above and below the map are right after every step of a trip" {
+  set_time_limit(120s)
+  day = each(1..=3)
+  var player = Player.resume(Game.new(day)), quiet = 0, saves = 0, passes = 0
+  for taken, step in feints.grand_tour(day).steps {
+    lines = player.press("").lines().map(line => line.words().list().join(" "))
+    place = "{District.all[passes].title} {passes + 1}/5"
+    score = "Score {taken + 15 * saves} {saves.with_noun("save", "saves")}"
+    expect lines[0] == "{place} {score} Friends talk in {(20 - quiet).with_noun("step", "steps")}"
+    expect lines[21] == expected_commentary(player.app.game) and lines[22] == ""
+
+    _ = player.app.game.step(step.direction)
+    quiet = if step.outcome is :walked { (quiet + 1) % 20 } else { 0 }
+    if step.outcome is :saved { saves += 1 }
+    if step.outcome is :passed { passes += 1 }
+  }
+}
