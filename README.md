@@ -28,15 +28,26 @@ A step costs 1, and being saved 15 more. A score of 220 or less wins the gold cu
 For a first feint on day 1, press Space, and then ↑ six times, ← once, ↑ three times, ← five times and ↑ once. Pip has seen you go left five times, so go →.
 
 ## What's proved
+These hold for every day and every run of keys. They're about the game, and stop short of the screen.
 - Your key meets the dive that was chosen when you stepped onto the spot, and can't change it.
 - Every dive is worked out from the keeper's notebook as it stood before your key.
-- A notebook has each step that the keeper saw, or that a friend saw before friends last talked. It has each once, as you took it, and has nothing else.
-- The notebook that's fetched for a past attempt gives exactly the counts and the dive that decided it.
-- A keeper dives to the side with the higher count, or the lower if they expect a feint. You get past just when you go the other way and the lead is large enough.
-- The ball moves only to a free cell next to it, back from a gate after a save, or through a gate whose keeper you've beaten.
+- A notebook has each step that the keeper saw, or that a friend saw before friends last talked. It has each once, as you took it, and has nothing else. A step is seen just when it starts and ends in the keeper's view. Which cells are in a view is only tested.
+- Friends are those in the same shirt, and Biscuit has none. They talk after every attempt, and otherwise 20 steps after they last did.
+- Each kind of keeper counts just the steps of the notebook that its rule names: all of them, the last 8, those after the same run-up, the 5 after the last save, or those at gates.
+- The notebook that's fetched for a past attempt is the one that the keeper had then, and gives exactly the counts and the dive that decided it.
+- A keeper dives to the side with the higher count, or the lower if they expect a feint, and left on a tie. You get past just when you go the other way and the lead is large enough. For a sleepy keeper, that's two thirds of their usual lead, rounded up.
+- The ball moves only to a free cell next to it, back from a gate after a save, or through a gate whose keeper you've beaten. A step is refused only if something is in the way or the trip is over.
+- No wall has a gap. You're beyond just the walls at which you've beaten a keeper, and the trip is over just when you've beaten one at all five.
+- Pip and Dot count aloud, and nobody else does. On their spot, those are the counts behind the waiting dive.
+
+The limits in package.stet also stop a screen from calling the code that makes a guess. It could still do its own sums, which is left to a test.
 
 ## What's only tested
-- What a keeper can see, who is friends with whom, and when friends talk.
-- Which of the notebook's steps each kind of keeper counts.
-- That the walls have no gaps, and that every keeper can be beaten at every gate. A scripted player also has to finish after random blunders.
-- The score, the keys and the screens, including that they show the right counts.
+- What a keeper can see. Every gate's view is compared with plain geometry, apart from lines that only graze something, and two views are compared with pictures.
+- That every gate has a keeper and can be walked to, and that you're never stuck. A scripted player beats every keeper at every gate, and also has to finish after random blunders.
+- That the screens tell the truth. On three whole trips, in which every keeper both saves and is beaten, the tests read back the street and the cards at every step, each replay, each page of the inspector, and the finish. The map's dots are compared with the keepers' views on generated days.
+- That a waiting dive isn't given away. At each gate of those trips, the street, the menu and the help have to look the same under different counts, apart from each card's latest arrows and Pip's and Dot's counting.
+- The score and the keys.
+
+## What's checked as it runs
+Indexes and arithmetic that the compiler couldn't prove safe are checked when they're used. The proofs don't rule out one of those failing. If one did during play, that key would be undone and the bottom row would say so.
