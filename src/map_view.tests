@@ -1,5 +1,5 @@
 import ./feints
-import ./player { Player }
+import ./player { Player, style_in }
 
 // Checks every free cell of the map against the views that decide what the keepers learn.
 fn expect_views_dotted(trip: Game) {
@@ -47,6 +47,13 @@ test "nothing that blocks the view is drawn as open ground" {
     point = Point { x, y }
     if town.tile_at(point).blocks_sight { expect not scenery(point).0.is_blank() }
   }
+}
+
+test "in 16 colors, the park's hedges and trees stand out from its grass" {
+  (tile, point) = each((Tile.hedge, Point { x: 3, y: 37 }), (Tile.tree, Point { x: 8, y: 35 }))
+  expect town.tile_at(point) == tile
+  grass = style_in(:ansi16, scenery(point.toward(:up)).1).background
+  expect style_in(:ansi16, scenery(point).1).color != grass
 }
 
 test "the keepers of a district all have different colors" {

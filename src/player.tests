@@ -1,4 +1,5 @@
 // Helpers for tests that press keys and read the screen. A Session runs the view with no terminal.
+import colors { ColorSupport }
 import extra/term_ui as ui
 import extra/tui { Frame, Style }
 import ./app { App, last_tick }
@@ -70,6 +71,13 @@ pub fn Player.cells(edit self) -> List<List<Cell>> {
     row.grow_to(paint.columns, Cell { symbol: ' ', style: Style {} })
     row
   })
+}
+
+// What becomes of a style on a terminal that has only these colors.
+pub fn style_in(palette: ColorSupport, style: Style) -> Style {
+  var terminal = tui.Pane.new(2, 1, 0)
+  _ = terminal.push(tui.format_runs([tui.Run { text: "x", style }], palette))
+  terminal.row(0)[0].style
 }
 
 // Checks the three rows that give the counts behind a dive.
