@@ -11,7 +11,7 @@ pub const rows = 20
 table ground_color(district: District) -> Rgb {
   :lane   => (52, 48, 46)
   :market => (58, 48, 38)
-  :park   => (32, 58, 38)
+  :park   => (36, 56, 40)
   :docks  => (40, 48, 56)
   :school => (46, 44, 56)
 }
@@ -55,13 +55,13 @@ fn scenery(point: Point) -> (Str, Style) {
     :water => (if is_odd { "~ " } else { " ~" }, ink((120, 175, 225), on: (28, 70, 120)))
     :flowers =>
       ("*'", ink(if is_odd { (245, 140, 190) } else { (250, 230, 130) }, on: (36, 72, 40)))
-    :wall => (if point.y % 2 == 0 { "┬┴" } else { "┴┬" }, ink((70, 44, 38), on: (122, 70, 54)))
-    :roof => ("//", ink((60, 66, 84), on: (92, 100, 122)))
+    :wall => (if point.y % 2 == 0 { "┬┴" } else { "┴┬" }, paint.brick)
+    :roof => ("//", ink((44, 48, 58), on: (92, 100, 122)))
     :house => (if is_odd { "▗▖" } else { "__" }, ink((90, 110, 140), on: (186, 170, 140)))
     :tree => ("▟▙", ink((70, 165, 80), on: ground))
-    :hedge => ("▒▒", ink((70, 140, 66), on: (28, 84, 40)))
+    :hedge => ("▒▒", ink((76, 166, 72), on: (30, 48, 34)))
     :stall => ("█ ", ink((196, 76, 70), on: (224, 214, 196)))
-    :crate => ("[]", ink((84, 58, 30), on: (170, 124, 68)))
+    :crate => ("[]", ink((54, 44, 36), on: (170, 124, 68)))
     :bus => ("▀ ", ink((50, 66, 90), on: (226, 178, 48)))
   }
 }

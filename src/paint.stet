@@ -1,5 +1,6 @@
-// Colors and small drawing helpers that the screens share. The game paints its own background, and
-// whatever a color says is also said by a character.
+// Colors and small drawing helpers that the screens share. The game paints its own background.
+// With only 16 colors, a dark and a light shade of one hue come out the same, so keep one of any
+// such pair near black.
 import extra/tui { Frame, Style }
 import ./cast { Shirt }
 
@@ -15,6 +16,8 @@ pub const gray: Rgb = (140, 144, 152)
 pub const gold: Rgb = (255, 208, 80)
 pub const green: Rgb = (120, 220, 120)
 pub const red: Rgb = (255, 110, 100)
+
+pub const brick = ink((58, 44, 40), on: (122, 70, 54))
 
 pub table shirt_color(shirt: Shirt) -> Rgb {
   :red    => (255, 120, 110)

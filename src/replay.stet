@@ -59,11 +59,10 @@ pub fn verdict(keeper: Keeper, attempt: Attempt) -> Text {
 
 fn draw_gate(edit frame: Frame, keeper: Keeper) {
   (left, right) = (middle - post_offset, middle + post_offset)
-  brick = ink((70, 44, 38), on: (122, 70, 54))
   for row in crossbar_row..=line_row {
     bricks = (if row % 2 == 0 { "┬┴" } else { "┴┬" }).repeat(left / 2)
-    frame.put(0, row, bricks, brick)
-    frame.put(right, row, bricks, brick)
+    frame.put(0, row, bricks, paint.brick)
+    frame.put(right, row, bricks, paint.brick)
     frame.put(left, row, "█", ink(paint.chalk))
     frame.put(right - 1, row, "█", ink(paint.chalk))
   }
