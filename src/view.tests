@@ -209,3 +209,20 @@ test "a save comes with a tip, and getting past doesn't" {
   _ = player.dribble("{to_pip}{side}")
   expect player.press(" ").contains("Tip: Cross their view") == (side == "l")
 }
+
+// On the spot of the last gate of day 1, and the letter of the step that wins from there.
+fn one_step_from_the_pitch() -> (Player, Text) {
+  steps = feints.grand_tour(1).steps
+  var player = Player()
+  for step in steps[..steps.size - 1] { _ = player.app.game.step(step.direction) }
+  (player, steps[steps.size - 1].direction.name[..1])
+}
+
+test "q in the last replay or its notebook opens the menu, and doesn't lose the cup" {
+  var (player, winning_step) = one_step_from_the_pitch()
+  _ = player.dribble(winning_step)
+  _ = player.press(each("", " ", "i"))
+  menu = player.press("q")
+  expect not player.session.has_quit() and menu.contains("restart this day")
+  expect player.press(" ").contains("cup for day 1")
+}
