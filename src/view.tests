@@ -226,3 +226,31 @@ test "q in the last replay or its notebook opens the menu, and doesn't lose the 
   expect not player.session.has_quit() and menu.contains("restart this day")
   expect player.press(" ").contains("cup for day 1")
 }
+
+test "q quits just where the screen says that it does, and otherwise opens the menu" (
+  choices: Choices,
+) {
+  set_time_limit(120s)
+  var player = match each("start", "middle", "end") {
+    "start" => Player { ..Player(), app: App.new(1) }
+    "middle" => Player.resume(playing.day_one_after("{to_pip}l"))
+    else => {
+      var (winner, winning_step) = one_step_from_the_pitch()
+      _ = winner.dribble(winning_step)
+      winner
+    }
+  }
+
+  for choice in choices {
+    offers_to_quit = player.press("").words().list().join(" ").contains("q quit")
+    var quitter = Player { ..Player(), app: player.app }
+    after_q = quitter.press("q")
+    expect quitter.session.has_quit() == offers_to_quit
+    expect offers_to_quit or after_q.contains("keep playing")
+
+    events = player.session.active_events()
+    player.session.send_event(events[choice % events.size])
+    _ = player.look()
+    if player.session.has_quit() { return }
+  }
+}
