@@ -21,7 +21,7 @@ A keeper sees only the dotted ground of their color. Friends wear the same shirt
 | `i` | Inspect the counts, and the steps behind them, for any attempt so far |
 | Space | Carry on |
 | `?` | Show how to play |
-| `q` | Open the menu, to restart, go to the next day or quit |
+| `q` | Open the menu, to restart, go to the next day or quit. In the menu and at the finish, quit |
 
 A step costs 1, and being saved 15 more. A score of 220 or less wins the gold cup, and 320 the silver.
 

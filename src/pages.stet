@@ -61,7 +61,7 @@ pub fn draw_help(edit frame: Frame) {
     paint.paragraph(edit frame, 13, 8 + 3 * i, 65, text, ink(paint.chalk))
   }
 
-  paint.key_help(edit frame, [("Space", "play"), ("←↑→↓, WASD or HJKL", "dribble"), ("q", "quit")])
+  paint.key_help(edit frame, [("Space", "play"), ("←↑→↓, WASD or HJKL", "dribble"), ("q", "menu")])
 }
 
 // This is drawn over the street.

@@ -73,12 +73,7 @@ fn handle_keys(edit app: App) {
 
   // Q is next to W and A, so it takes two presses to abandon a trip.
   if ui.is_pressed(:char('q')) {
-    is_mid_trip = not app.game.steps.is_empty() and not app.game.is_over()
-    if app.screen is :street or (is_mid_trip and app.screen is not :menu) {
-      app.screen = :menu
-    } else {
-      ui.quit()
-    }
+    if app.screen is :menu | :finish { ui.quit() } else { app.screen = :menu }
   }
 }
 
