@@ -254,3 +254,17 @@ test "q quits just where the screen says that it does, and otherwise opens the m
     if player.session.has_quit() { return }
   }
 }
+
+test "Warden Grudge's tip beats him, if you do just what it says" {
+  var trip = playing.day_one_after("{to_pip}r")
+  feints.beat(edit trip, playing.post_of(trip, :biscuit))
+  playing.walk_to(edit trip, playing.post_of(trip, :warden).gate.spot)
+  var player = Player.resume(trip)
+  _ = player.dribble("l")
+  expect player.press(" ").contains("Tip: Storm off to one side right now, and then come back.")
+
+  // He rolls the ball back to where there's room for just three steps either way.
+  _ = player.press(" ")
+  _ = player.dribble(each("lllrrruuur", "rrrllluuul"))
+  expect player.press(" ").lines()[12].trim().starts_with("THROUGH!")
+}
