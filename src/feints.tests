@@ -1,9 +1,11 @@
-// A player who knows a drill for every kind of keeper. It shows that nobody can get stuck.
+// A player who does what the game's tips say. It shows that they work, and that nobody can get
+// stuck.
 import ./cast { Post }
 import ./game { Game }
 import ./guess { Side }
 import ./playing { walk_to }
 import ./town { Direction, Point }
+import ./words
 
 // Gets past this keeper, by repeating a drill until a run at the gate would work.
 pub fn beat(edit trip: Game, post: Post) {
@@ -60,22 +62,31 @@ fn run_at_gate(edit trip: Game, post: Post, habit: Direction) {
   walk_to(edit trip, post.gate.spot)
 }
 
+// This goes by the tip's words, so that a tip can't change without being tried again.
 fn drill(edit trip: Game, post: Post, habit: Direction) {
   back: Direction = if habit is :left { :right } else { :left }
-  match post.keeper.method {
-    :favorite | :contrary | :recent => {
+  match words.tip(post.keeper.method) {
+    "Run at the gate from one side, and then cut back." => {}  // run_at_gate does it all.
+    "Cross their view one way, come back out of sight, and repeat."
+        | "Build up a habit as usual, and then don't break it." => {
       start = hiding_place(post, habit)
       perform(edit trip, start, [habit, :down, back, :up])
     }
-    :after_one | :after_two | :after_three => {
+    "Circle in view, always turning the same way after ↑."
+        | "Rehearse ↑ ↑ and one turn. Then come in with ↑ ↑."
+        | "Rehearse ↑ ↑ ↑ and one turn. Then come in with ↑ ↑ ↑." => {
       lap: List<Direction> = [:up, :up, :up, habit, :down, :down, :down, back]
       perform(edit trip, post.gate.rebound().toward(:down), lap)
     }
-    :at_gates => perform(edit trip, post.gate.spot, [habit])
-    :after_save => {
-      run_at_gate(edit trip, post, habit)
-      perform(edit trip, post.gate.spot, [habit, habit, habit, habit, :up, :up])
+    "Keep to one side at every gate that they or their friends see." => {
+      perform(edit trip, post.gate.spot, [habit])
     }
+    "Storm off to one side right now, and then come back." => {
+      run_at_gate(edit trip, post, habit)
+      _ = trip.step(habit)  // The tip comes after this save.
+      perform(edit trip, post.gate.rebound(), [habit, habit, habit, back, back, back])
+    }
+    else => panic("there's no drill for {post.keeper}'s tip")
   }
 }
 
