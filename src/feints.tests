@@ -81,10 +81,10 @@ fn drill(edit trip: Game, post: Post, habit: Direction) {
     "Keep to one side at every gate that they or their friends see." => {
       perform(edit trip, post.gate.spot, [habit])
     }
-    "Storm off to one side right now, and then come back." => {
+    "Right now, go 3 steps to one side and ↑ ↑. Then come back." => {
       run_at_gate(edit trip, post, habit)
       _ = trip.step(habit)  // The tip comes after this save.
-      perform(edit trip, post.gate.rebound(), [habit, habit, habit, back, back, back])
+      perform(edit trip, post.gate.rebound(), [habit, habit, habit, :up, :up])
     }
     else => panic("there's no drill for {post.keeper}'s tip")
   }

@@ -261,10 +261,11 @@ test "Warden Grudge's tip beats him, if you do just what it says" {
   playing.walk_to(edit trip, playing.post_of(trip, :warden).gate.spot)
   var player = Player.resume(trip)
   _ = player.dribble("l")
-  expect player.press(" ").contains("Tip: Storm off to one side right now, and then come back.")
+  expect player.press(" ")
+    .contains("Tip: Right now, go 3 steps to one side and ↑ ↑. Then come back.")
 
   // He rolls the ball back to where there's room for just three steps either way.
   _ = player.press(" ")
-  _ = player.dribble(each("lllrrruuur", "rrrllluuul"))
+  _ = player.dribble(each("llluurrrur", "rrruulllul"))
   expect player.press(" ").lines()[12].trim().starts_with("THROUGH!")
 }

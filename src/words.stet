@@ -21,7 +21,7 @@ pub table tip(method: Method) -> Str {
   :after_one   => "Circle in view, always turning the same way after ↑."
   :after_two   => "Rehearse ↑ ↑ and one turn. Then come in with ↑ ↑."
   :after_three => "Rehearse ↑ ↑ ↑ and one turn. Then come in with ↑ ↑ ↑."
-  :after_save  => "Storm off to one side right now, and then come back."
+  :after_save  => "Right now, go 3 steps to one side and ↑ ↑. Then come back."
   :at_gates    => "Keep to one side at every gate that they or their friends see."
   :contrary    => "Build up a habit as usual, and then don't break it."
 }
