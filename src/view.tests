@@ -1,5 +1,6 @@
 import ./cast
 import ./feints
+import ./game { Game }
 import ./player { Player }
 import ./playing { to_pip }
 
@@ -267,5 +268,20 @@ test "Warden Grudge's tip beats him, if you do just what it says" {
   // He rolls the ball back to where there's room for just three steps either way.
   _ = player.press(" ")
   _ = player.dribble(each("llluurrrur", "rrruulllul"))
+  expect player.press(" ").lines()[12].trim().starts_with("THROUGH!")
+}
+
+test "Dot's tip beats her wide awake, if you do just what it says" {
+  var trip = Game.new(127)
+  dot = playing.post_of(trip, :dot)
+  expect not dot.is_sleepy
+  playing.walk_to(edit trip, dot.gate.spot)
+  var player = Player.resume(trip)
+  _ = player.dribble("l")
+  expect player.press(" ").contains("Tip: Run at the gate from one side, and then cut back.")
+
+  // She sees only five steps of a run, so she also remembers the two that came before it.
+  _ = player.press(" ")
+  _ = player.dribble(each("uurrrrrlllllur", "uulllllrrrrrul"))
   expect player.press(" ").lines()[12].trim().starts_with("THROUGH!")
 }
