@@ -54,7 +54,7 @@ fn get_saved(edit trip: Game, post: Post) {
 
 fn run_at_gate(edit trip: Game, post: Post, habit: Direction) {
   if post.keeper.method is :recent {
-    walk_to(edit trip, post.gate.mouth().toward(habit, 8))
+    perform(edit trip, post.gate.rebound().toward(habit, post.keeper.sight), [:up, :up])
   } else {
     walk_to(edit trip, post.gate.rebound())
   }
@@ -66,7 +66,8 @@ fn run_at_gate(edit trip: Game, post: Post, habit: Direction) {
 fn drill(edit trip: Game, post: Post, habit: Direction) {
   back: Direction = if habit is :left { :right } else { :left }
   match words.tip(post.keeper.method) {
-    "Run at the gate from one side, and then cut back." => {}  // run_at_gate does it all.
+    // run_at_gate does it all.
+    "At the edge of their view go ↑ ↑, run along the wall, and cut back." => {}
     "Cross their view one way, come back out of sight, and repeat."
         | "Build up a habit as usual, and then don't break it." => {
       start = hiding_place(post, habit)

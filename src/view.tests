@@ -179,13 +179,13 @@ test "picking the weak gates wins gold, and the best score is kept for that day"
   var player = Player()
   finish = player.cross_town()
   expect finish.contains("The gold cup for day 1")
-  expect finish.contains("Score 163, from 163 steps and 0 saves") and finish.contains("Big Sis")
+  expect finish.contains("Score 155, from 155 steps and 0 saves") and finish.contains("Big Sis")
   expect player.press("i").contains("attempt 5 of 5") and player.press(" ") == finish
 
   _ = player.press("rwswswsws")
-  expect player.cross_town().contains("Your best before this was 163.")
+  expect player.cross_town().contains("Your best before this was 155.")
   _ = player.press("r")
-  expect player.app.best == 163
+  expect player.app.best == 155
   _ = player.press("qn")
   expect player.app.best is none
 }
@@ -278,10 +278,11 @@ test "Dot's tip beats her wide awake, if you do just what it says" {
   playing.walk_to(edit trip, dot.gate.spot)
   var player = Player.resume(trip)
   _ = player.dribble("l")
-  expect player.press(" ").contains("Tip: Run at the gate from one side, and then cut back.")
+  expect player.press(" ")
+    .contains("Tip: At the edge of their view go ↑ ↑, run along the wall, and cut back.")
 
   // She sees only five steps of a run, so she also remembers the two that came before it.
   _ = player.press(" ")
-  _ = player.dribble(each("uurrrrrlllllur", "uulllllrrrrrul"))
+  _ = player.dribble(each("rrrrruulllllur", "llllluurrrrrul"))
   expect player.press(" ").lines()[12].trim().starts_with("THROUGH!")
 }

@@ -17,7 +17,7 @@ pub table rule(method: Method) -> Text {
 // This is offered after a save, and has to fit on one line.
 pub table tip(method: Method) -> Str {
   :favorite    => "Cross their view one way, come back out of sight, and repeat."
-  :recent      => "Run at the gate from one side, and then cut back."
+  :recent      => "At the edge of their view go ↑ ↑, run along the wall, and cut back."
   :after_one   => "Circle in view, always turning the same way after ↑."
   :after_two   => "Rehearse ↑ ↑ and one turn. Then come in with ↑ ↑."
   :after_three => "Rehearse ↑ ↑ ↑ and one turn. Then come in with ↑ ↑ ↑."
