@@ -6,7 +6,7 @@ A terminal game. Dribble across town one step at a time, past goalkeepers who st
     tmp/main            # a random day
     tmp/main --day 1    # a day always has the same keepers at the same gates
 
-It needs a UTF-8 terminal of at least 80 by 24, and looks best in full color.
+It needs a UTF-8 terminal of at least 80 by 24, and looks best in full color. With no color, the dots on the ground don't say whose view they're in.
 
 ## How to play
 Five walls stand between you and the pitch, and each has two or three gates. Step up onto a gate's spot, `()`, and its keeper picks a dive. Then go ← or →.
@@ -36,11 +36,11 @@ These hold for every day and every run of keys. They're about the game, and stop
 - Each kind of keeper counts just the steps of the notebook that its rule names: all of them, the last 8, those after the same run-up, the 5 after the last save, or those at gates.
 - The notebook that's fetched for a past attempt is the one that the keeper had then, and gives exactly the counts and the dive that decided it.
 - A keeper dives to the side with the higher count, or the lower if they expect a feint, and left on a tie. You get past just when you go the other way and the lead is large enough. For a sleepy keeper, that's two thirds of their usual lead, rounded up.
-- The ball moves only to a free cell next to it, back from a gate after a save, or through a gate whose keeper you've beaten. A step is refused only if something is in the way or the trip is over.
+- The ball moves only to a free cell next to it, back from a gate after a save, or through a gate whose keeper you've beaten. Where it lands after an attempt is only tested. A step is refused only if something is in the way or the trip is over.
 - No wall has a gap. You're beyond just the walls at which you've beaten a keeper, and the trip is over just when you've beaten one at all five.
 - Pip and Dot count aloud, and nobody else does. On their spot, those are the counts behind the waiting dive.
 
-The limits in package.stet also stop a screen from calling the code that makes a guess. It could still do its own sums, which is left to a test.
+The limits in package.stet also stop a screen from calling the code that makes a guess. It could still do its own sums, or try a key on a copy of the game, which is left to a test.
 
 ## What's only tested
 - What a keeper can see. Every gate's view is compared with plain geometry, apart from lines that only graze something, and two views are compared with pictures.
