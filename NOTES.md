@@ -1,10 +1,7 @@
 # Notes
 
 ## Open questions
-- The brief doesn't say what happens when a keeper guesses wrong but hardly believed the guess. If any wrong guess let you by, half of all blind tries would work, and nobody would need a false habit. So a keeper whose two counts are close still dives, but leaves a leg across the other side.
-- The brief has no way to lose, so the game has none. Saves and steps only cost score.
-- The brief has a keeper who goes by "your last failure", and also says that keepers use only what they saw or were told. Warden Grudge can't see another gate's spot, and his friends all come later. So he only knows of his own saves, and has to save you once before he can be beaten, though his card just says "your last save". He could be told of the others.
-- The brief shows the counts after an attempt, and doesn't say what may be shown before. A card's latest arrows are usually enough to work out Biscuit's dive by hand. They could be hidden while you're on a spot.
+None.
 
 ## Rules that must always hold
 1. A keeper has chosen the dive before I press my key, and my key can't change it.
@@ -19,10 +16,14 @@
 - Friends talk after every attempt, and otherwise 20 steps after they last did. They pass on only what they saw themselves. Biscuit has no friends.
 - An attempt is a step like any other, for the counts and for the score. Bumping into something isn't a step, and nor is rolling back three cells after a save.
 - A step that a keeper missed breaks a sequence. "Your last 8 steps" and "the 5 steps after your last save" mean those that the keeper knows of.
+- A keeper who isn't sure still dives, but covers both sides, so a wrong guess alone doesn't let you by.
 - On a tie, a keeper dives left and covers both sides.
 - One keeper at each wall is sleepy, which takes a third, rounded down, off the lead that fools them.
+- Warden Grudge isn't told of other keepers' saves, so he has to save you once before he can be fooled. That's the price of his gate.
+- A card's latest arrows stay on show while you're on a spot. Working out Biscuit's dive from them is fair play.
 - Pip and Dot show their counts as you walk, to teach the game. The others show theirs only after an attempt.
 - You can back off a spot with ↓, and the keeper chooses afresh when you return. You can't go back through a gate.
 - Letter keys work only in lower case.
+- There's no way to lose. Saves and steps only cost score.
 - Nothing is saved. A best score lasts only while you replay the same day.
 - In a terminal that's too small, the game pauses.
