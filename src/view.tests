@@ -286,3 +286,36 @@ test "Dot's tip beats her wide awake, if you do just what it says" {
   _ = player.dribble(each("rrrrruulllllur", "llllluurrrrrul"))
   expect player.press(" ").lines()[12].trim().starts_with("THROUGH!")
 }
+
+// On day 1, these keys beat Pip, beat Mabel and are saved by Tamsin, and carry on after each
+// replay.
+const past_tamsins_save =
+  "wwwwwwawaaaawwawd  wwwwwdddddddddwdwdwdwdwdwwa  wwwwwwaawwwwwaaaaaaaaaaaaaawa  "
+
+// The words on the right-hand card, which is Warden Grudge's in the park on day 1.
+fn third_card(screen: Str) -> Text {
+  rows = screen.lines()[15..21].map(line => line.char_list()[51..].map(each => "{each}").join(""))
+  rows.join(" ").words().list().join(" ")
+}
+
+test "Warden Grudge says that only his own save counts, and that it has to come first" {
+  rule = "Counts 5 steps after his own last save."
+  warning = "Must save you once before a lead of 3 fools him."
+  var player = Player()
+  met = player.press(past_tamsins_save)
+  expect met.contains("Score 88  1 save") and third_card(met).starts_with("Wa Warden Grudge")
+  expect third_card(met).contains("{rule} {warning}")
+
+  replay = player.press("wwddddddddddddddddwd ")
+  expect replay.contains("SAVED! You went →, and Warden Grudge dived ←")
+  for screen in [replay, player.press("i")] {
+    expect screen.contains(rule) and screen.contains("←   0") and screen.contains("→   0")
+  }
+
+  saved = player.press(" ")
+  expect saved.contains("Score 123") and third_card(saved).contains("{rule} Fooled by a lead of 3")
+
+  through = player.press("dddwwaaawa ")
+  expect through.contains("THROUGH!") and through.contains("←   0") and through.contains("→   3")
+  expect player.press(" ").contains("Score 133")
+}
