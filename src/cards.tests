@@ -104,3 +104,69 @@ test "a card's rule describes that keeper's own way of counting" {
 
   expect cast.Method.all.filter(other => words.rule(other).contains(phrase)) == [method]
 }
+
+// The known steps that a reader of `rule` would expect to be counted. This goes by the rule's words
+// and by what happened on the trip, so that a rule can't be reworded without being tried again.
+fn named_by(rule: Str, trip: Game, number: Size) -> List<Note> {
+  notes = trip.notes_behind(number)
+  saves = trip.attempts[..number].filter(attempt => attempt.is_saved())
+  steps = trip.steps[..trip.attempts[number].commitment.taken]
+  match rule {
+    "Dives to the side that you've stepped to most."
+      | "Expects a feint: dives to the side you've used LEAST." => notes
+    "Remembers only your last 8 steps." => copy notes.last_items(8)
+    "Counts only the steps that come straight after an ↑." => after_run_up(notes, [:up])
+    "Knows your 2-step run-ups, and what came after each." =>
+      after_run_up(notes, steps.last_items(2).map(step => step.direction))
+    "Knows your 3-step run-ups, and what came after each." =>
+      after_run_up(notes, steps.last_items(3).map(step => step.direction))
+    "Counts the 5 steps you took after your last save." => five_after(notes, saves.last())
+    "Counts only the sides that you've picked at gates." =>
+      notes.filter(note => town.tile_at(steps[note.number].from) is :spot)
+    else => panic("there's no reading of: {rule}")
+  }
+}
+
+fn after_run_up(notes: [Note], run_up: [town.Direction]) -> List<Note> {
+  known = Map.of(notes, note => (Int(note.number), note.direction))
+  notes.filter(note => {
+    List
+      .filled_by(run_up.size, i => known.get(note.number - run_up.size + i) == run_up[i])
+      .all(is_same => is_same)
+  })
+}
+
+fn five_after(notes: [Note], save: game.Attempt?) -> List<Note> {
+  taken = save?.commitment.taken else return []
+  copy notes.filter(note => note.number > taken).first_items(5)
+}
+
+// The gates at which you're saved in each district, in order, and then the one that you get past.
+type Itinerary = [([u8; 3], u8); 5]
+
+fn trip_by(day: u8, itinerary: Itinerary) -> Game {
+  var trip = Game.new(day)
+  for (saves, pass) in itinerary {
+    posts = trip.posts_ahead()
+    for gate in saves { feints.get_saved(edit trip, posts[gate % posts.size]) }
+    feints.beat(edit trip, posts[pass % posts.size])
+  }
+
+  trip
+}
+
+test "a keeper counts what their card's words say, whoever has saved you before" (
+  day: u8,
+  itinerary: Itinerary,
+) {
+  set_time_limit(120s)
+  trip = trip_by(day, itinerary)
+  for number, attempt in trip.attempts {
+    rule = words.rule(trip.keeper_of(attempt).method)
+    named = named_by(rule, trip, number)
+    lefts = named.count(note => note.direction == :left)
+    rights = named.count(note => note.direction == :right)
+    made = attempt.commitment.guess
+    expect (rule, made.lefts, made.rights) == (rule, lefts, rights)
+  }
+}

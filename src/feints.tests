@@ -44,7 +44,7 @@ pub fn grand_tour(day: Int) -> Game {
 }
 
 // Goes to the day's side unless that would get past, so some of these saves are by a trailing leg.
-fn get_saved(edit trip: Game, post: Post) {
+pub fn get_saved(edit trip: Game, post: Post) {
   walk_to(edit trip, post.gate.spot)
   side = Side.all[trip.day % 2]
   var trial = copy trip
