@@ -10,16 +10,17 @@ None.
 4. If I sell a keeper one side and take the other, I get past. Otherwise I don't.
 5. I can't get across town without beating a keeper at every wall.
 6. I'm never stuck: any keeper can still be fooled, whatever I've shown them.
+7. What a card says about a keeper is true of that keeper.
 
 ## Other rules
 - A step is seen only if it both starts and ends in the keeper's view. Buildings, trees, hedges and the like block the view, and water and flowers don't.
 - Friends talk after every attempt, and otherwise 20 steps after they last did. They pass on only what they saw themselves. Biscuit has no friends.
 - An attempt is a step like any other, for the counts and for the score. Bumping into something isn't a step, and nor is rolling back three cells after a save.
-- A step that a keeper missed breaks a sequence. "Your last 8 steps" and "the 5 steps after your last save" mean those that the keeper knows of.
+- A step that a keeper missed breaks a sequence. "Your last 8 steps" and "5 steps after his own last save" mean those that the keeper knows of.
 - A keeper who isn't sure still dives, but covers both sides, so a wrong guess alone doesn't let you by.
 - On a tie, a keeper dives left and covers both sides.
 - One keeper at each wall is sleepy, which takes a third, rounded down, off the lead that fools them.
-- Warden Grudge isn't told of other keepers' saves, so he has to save you once before he can be fooled. That's the price of his gate.
+- Warden Grudge isn't told of other keepers' saves, so he has to save you once before he can be fooled. That's the price of his gate, and his card says so from when you meet him until he has saved you.
 - A card's latest arrows stay on show while you're on a spot. Working out Biscuit's dive from them is fair play.
 - Pip and Dot show their counts as you walk, to teach the game. The others show theirs only after an attempt.
 - You can back off a spot with ↓, and the keeper chooses afresh when you return. You can't go back through a gate.

@@ -11,7 +11,7 @@ It needs a UTF-8 terminal of at least 80 by 24, and looks best in full color. Wi
 ## How to play
 Five walls stand between you and the pitch, and each has two or three gates. Step up onto a gate's spot, `()`, and its keeper picks a dive. Then go ← or →.
 
-The dive comes from two counts, of your ← and → steps. Each keeper counts different ones: all of them, only the latest, those that followed the same run-up, those after your last save, or those at gates. Some dive against your habit, because they expect a feint. A keeper covers both sides until one count leads by enough, so you have to show off a habit first.
+The dive comes from two counts, of your ← and → steps. Each keeper counts different ones: all of them, only the latest, those that followed the same run-up, or those at gates. Some dive against your habit, because they expect a feint. Warden Grudge counts from the last time that he saved you, so he has to save you once before he can be fooled. A keeper covers both sides until one count leads by enough, so you have to show off a habit first.
 
 A keeper sees only the dotted ground of their color. Friends wear the same shirt, and tell each other what they saw. Step into a keeper's view to learn how they count, and whether they're sleepy today.
 
@@ -33,7 +33,7 @@ These hold for every day and every run of keys. They're about the game, and stop
 - Every dive is worked out from the keeper's notebook as it stood before your key.
 - A notebook has each step that the keeper saw, or that a friend saw before friends last talked. It has each once, as you took it, and has nothing else. A step is seen just when it starts and ends in the keeper's view. Which cells are in a view is only tested.
 - Friends are those in the same shirt, and Biscuit has none. They talk after every attempt, and otherwise 20 steps after they last did.
-- Each kind of keeper counts just the steps of the notebook that its rule names: all of them, the last 8, those after the same run-up, the 5 after the last save, or those at gates.
+- Each kind of keeper counts just the steps of the notebook that its rule names: all of them, the last 8, those after the same run-up, those at gates, or for Warden Grudge the 5 after the last save in it. That this is the last time that he himself saved you is only tested.
 - The notebook that's fetched for a past attempt is the one that the keeper had then, and gives exactly the counts and the dive that decided it.
 - A keeper dives to the side with the higher count, or the lower if they expect a feint, and left on a tie. You get past just when you go the other way and the lead is large enough. For a sleepy keeper, that's two thirds of their usual lead, rounded up.
 - The ball moves only to a free cell next to it, back from a gate after a save, or through a gate whose keeper you've beaten. Where it lands after an attempt is only tested. A step is refused only if something is in the way or the trip is over.
@@ -46,6 +46,7 @@ The limits in package.stet also stop a screen from calling the code that makes a
 - What a keeper can see. Every gate's view is compared with plain geometry, apart from lines that only graze something, and two views are compared with pictures.
 - That every gate has a keeper and can be walked to, and that you're never stuck. A scripted player follows the game's tips to beat every keeper at every gate, and also has to finish after random blunders.
 - That the screens tell the truth. On three whole trips, in which every keeper both saves and is beaten, the tests read back the street and the cards at every step, each replay, each page of the inspector, and the finish. The map's dots are compared with the keepers' views on generated days.
+- That each keeper counts what the words on their card say, on generated trips with saves at any gates. Warden Grudge's warning is read and tried at each of his gates, awake and sleepy.
 - That a waiting dive isn't given away. At each gate of those trips, the street, the menu and the help have to look the same under different counts, apart from each card's latest arrows and Pip's and Dot's counting.
 - That no character is the color of its background, in 16, 256 or full color, on the screens of those trips.
 - The score and the keys.

@@ -31,10 +31,11 @@ fn draw_card(edit frame: Frame, column: Int, row: Int, game: Game, post: Post) {
     return paint.paragraph(edit frame, column, row + 1, width, hint, ink(paint.gray))
   }
 
-  paint.paragraph(edit frame, column, row + 1, width, words.rule(keeper.method), ink(paint.chalk))
-  frame.put(column, row + 3, "Fooled by a lead of ", ink(paint.gray))
-  frame.append("{post.reach()}", bold(paint.gold))
-  if post.is_sleepy { frame.append(" sleepy", ink(paint.green)) }
+  if game.needs_first_save(post) {
+    draw_rule_with_warning(edit frame, column, row, post)
+  } else {
+    draw_rule(edit frame, column, row, post)
+  }
 
   draw_tape(edit frame, column, row + 4, game, post)
   if game.counts_aloud(post) is some((lefts, rights)) {
@@ -42,6 +43,26 @@ fn draw_card(edit frame: Frame, column: Int, row: Int, game: Game, post: Post) {
     frame.append("← {lefts}  → {rights}", bold(color))
   } else {
     frame.put(column, row + 5, friends_line(post), ink(paint.gray))
+  }
+}
+
+fn draw_rule(edit frame: Frame, column: Int, row: Int, post: Post) {
+  rule = words.rule(post.keeper.method)
+  paint.paragraph(edit frame, column, row + 1, width, rule, ink(paint.chalk))
+  frame.put(column, row + 3, "Fooled by a lead of ", ink(paint.gray))
+  frame.append("{post.reach()}", bold(paint.gold))
+  if post.is_sleepy { frame.append(" sleepy", ink(paint.green)) }
+}
+
+// The warning fills the lead's row, so "sleepy" moves down to the end of the card's last one.
+fn draw_rule_with_warning(edit frame: Frame, column: Int, row: Int, post: Post) {
+  rule = "{words.rule(post.keeper.method)} Must save you once"
+  paint.paragraph(edit frame, column, row + 1, width, rule, ink(paint.chalk))
+  frame.put(column, row + 3, "before a lead of ", ink(paint.chalk))
+  frame.append("{post.reach()}", bold(paint.gold))
+  frame.append(" fools him.", ink(paint.chalk))
+  if post.is_sleepy {
+    frame.put(column + width - 7, row + 5, "sleepy", ink(paint.green))
   }
 }
 

@@ -22,11 +22,19 @@ fn expect_cards(edit player: Player) {
     }
 
     notes = notebook.notes_of(post, trip.lineup, trip.steps, trip.shared)
-    expect lines[1..3].join(" ") == words.rule(post.keeper.method)
-    expect lines[3]
-      == "Fooled by a lead of {post.reach()}{if post.is_sleepy { " sleepy" } else { "" }}"
     expect_tape(card[4], notes, trip.steps.size)
-    expect lines[5] == last_line(post, notes)
+    rule = words.rule(post.keeper.method)
+    has_saved = trip.steps.any(step => step.outcome == :saved and step.from == post.gate.spot)
+    if post.keeper is :warden and not has_saved {
+      expect lines[1..4].join(" ")
+        == "{rule} Must save you once before a lead of {post.reach()} fools him."
+      expect lines[5] == "Friends: Ca Co{if post.is_sleepy { "        sleepy" } else { "" }}"
+    } else {
+      expect lines[1..3].join(" ") == rule
+      expect lines[3]
+        == "Fooled by a lead of {post.reach()}{if post.is_sleepy { " sleepy" } else { "" }}"
+      expect lines[5] == last_line(post, notes)
+    }
   }
 }
 
@@ -80,7 +88,8 @@ test "the lead on a card is the one that the dive is judged by, awake or sleepy"
         card = text_of(player.cells()[4 + 7 * i][51..])
         _ = player.dribble("l")
         attempt = player.app.game.attempts.last() else panic("that was an attempt")
-        expect card.words().get(5)?.to_int() == attempt.commitment.guess.reach
+        lead = card.cut_text("a lead of ").1 else panic("the card has no lead")
+        expect lead.words().first()?.to_int() == attempt.commitment.guess.reach
       }
 
       feints.beat(edit trip, trip.posts_ahead()[0])
@@ -90,6 +99,32 @@ test "the lead on a card is the one that the dive is judged by, awake or sleepy"
   expect tried.size == 2 * cast.Keeper.all.size
 }
 
+test "Warden Grudge's card warns you until he has saved you, at each gate, awake or sleepy" {
+  set_time_limit(120s)
+  var tried = Set<(town.Point, Bool)>()
+  for day in 1..=40 {
+    var trip = Game.new(day)
+    warden = playing.post_of(trip, :warden)
+    if tried.has((warden.gate.spot, warden.is_sleepy)) { continue }
+    tried.add((warden.gate.spot, warden.is_sleepy))
+    while town.district_at(trip.ball) != :park { feints.beat(edit trip, trip.posts_ahead()[0]) }
+    feints.get_saved(edit trip, playing.post_of(trip, :tamsin))
+    playing.walk_to(edit trip, warden.gate.spot)
+
+    for side in ["l", "r"] {
+      var player = Player.resume(trip)
+      expect_cards(edit player)
+      expect player.press("").contains("Must save you once")
+      _ = player.dribble(side)
+      expect player.press(" ").contains("SAVED!")
+      expect not player.press(" ").contains("Must save you once")
+      expect_cards(edit player)
+    }
+  }
+
+  expect tried.size == 6
+}
+
 test "a card's rule describes that keeper's own way of counting" {
   (method, phrase) = each(
     (cast.Method.favorite, "stepped to most"),
@@ -97,7 +132,7 @@ test "a card's rule describes that keeper's own way of counting" {
     (cast.Method.after_one, "straight after an ↑"),
     (cast.Method.after_two, "2-step run-ups"),
     (cast.Method.after_three, "3-step run-ups"),
-    (cast.Method.after_save, "5 steps you took after your last save"),
+    (cast.Method.after_save, "5 steps after his own last save"),
     (cast.Method.at_gates, "picked at gates"),
     (cast.Method.contrary, "used LEAST"),
   )
@@ -109,7 +144,9 @@ test "a card's rule describes that keeper's own way of counting" {
 // and by what happened on the trip, so that a rule can't be reworded without being tried again.
 fn named_by(rule: Str, trip: Game, number: Size) -> List<Note> {
   notes = trip.notes_behind(number)
-  saves = trip.attempts[..number].filter(attempt => attempt.is_saved())
+  keeper = trip.keeper_of(trip.attempts[number])
+  own_saves =
+    trip.attempts[..number].filter(each => each.is_saved() and trip.keeper_of(each) == keeper)
   steps = trip.steps[..trip.attempts[number].commitment.taken]
   match rule {
     "Dives to the side that you've stepped to most."
@@ -120,7 +157,7 @@ fn named_by(rule: Str, trip: Game, number: Size) -> List<Note> {
       after_run_up(notes, steps.last_items(2).map(step => step.direction))
     "Knows your 3-step run-ups, and what came after each." =>
       after_run_up(notes, steps.last_items(3).map(step => step.direction))
-    "Counts the 5 steps you took after your last save." => five_after(notes, saves.last())
+    "Counts 5 steps after his own last save." => five_after(notes, own_saves.last())
     "Counts only the sides that you've picked at gates." =>
       notes.filter(note => town.tile_at(steps[note.number].from) is :spot)
     else => panic("there's no reading of: {rule}")

@@ -199,6 +199,12 @@ pub fn Game.watchers(self) -> List<Post> { @lineup.filter(post => post.view.has(
 
 pub fn Game.has_met(self, post: Post) -> Bool { @steps.any(step => post.view.has(step.to)) }
 
+// Whether the keeper has nothing to count, and so can't be fooled, until they've saved you.
+pub fn Game.needs_first_save(self, post: Post) -> Bool {
+  post.keeper.method is :after_save
+    and not @attempts.any(attempt => attempt.is_saved() and @keeper_of(attempt) == post.keeper)
+}
+
 pub fn Game.keeper_of(self, attempt: Attempt) -> cast.Keeper {
   @lineup[attempt.commitment.post].keeper
 }

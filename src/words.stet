@@ -9,7 +9,7 @@ pub table rule(method: Method) -> Text {
   :after_one   => "Counts only the steps that come straight after an ↑."
   :after_two   => "Knows your 2-step run-ups, and what came after each."
   :after_three => "Knows your 3-step run-ups, and what came after each."
-  :after_save  => "Counts the {guess.steps_after_save} steps you took after your last save."
+  :after_save  => "Counts {guess.steps_after_save} steps after his own last save."
   :at_gates    => "Counts only the sides that you've picked at gates."
   :contrary    => "Expects a feint: dives to the side you've used LEAST."
 }
