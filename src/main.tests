@@ -14,7 +14,7 @@ test "q quits, and the terminal is put back" {
   // If the q were lost, the program would rightly keep running.
   run_as_written()
   Stdin.after(1s, " w")
-  Stdin.after(2s, "qq")
+  Stdin.after(2s, each("qq", "QQ"))
   expect main() == 0 and Terminal.mode is :normal
   expect Stdout.out.contains("Pudding Lane")
 }

@@ -319,3 +319,30 @@ test "Warden Grudge says that only his own save counts, and that it has to come 
   expect through.contains("THROUGH!") and through.contains("←   0") and through.contains("→   3")
   expect player.press(" ").contains("Score 133")
 }
+
+test "capitals beat Pip as small letters do, and open and close the inspector" {
+  var player = Player()
+  _ = player.press(each("WWWWWWAWWWAAAAAWD", "KKKKKKHKKKHHHHHKL", "WwWwWwAwWwAaAaAwD"))
+  replay = player.press(" ")
+  expect replay.contains("THROUGH! You went →, and Pip dived ←.")
+  expect replay.contains("←   5") and replay.contains("→   0")
+  expect player.press("I").contains("Pip's notebook")
+  expect player.press("I").contains("Score 17")
+}
+
+test "capitals work the menu, and one that's no key does nothing" {
+  var player = Player()
+  expect player.press("Q").contains("keep playing")
+  expect player.press("N").contains("Score 0") and player.app.game.day == 2
+  expect player.press("W").contains("Score 1")
+  restarted = player.press("QR")
+  expect restarted.contains("Score 0") and player.press("X") == restarted
+  _ = player.press("QQ")
+  expect player.session.has_quit()
+}
+
+test "Q quits in a terminal that's too small" {
+  var player = Player((60, 20))
+  _ = player.press("Q")
+  expect player.session.has_quit()
+}
