@@ -346,3 +346,47 @@ test "Q quits in a terminal that's too small" {
   _ = player.press("Q")
   expect player.session.has_quit()
 }
+
+// The game on each of its screens, with attempts to turn to and a notebook that scrolls both ways.
+fn on_every_screen() -> List<App> {
+  trip = playing.day_one_after("{to_pip}luuu{"du".repeat(200)}luuul")
+  attempt = trip.attempts[0]
+  screens: List<app.Screen> = [
+    :help,
+    :street,
+    :replay(attempt, 0),
+    :replay(attempt, last_tick),
+    :inspector(1, 1),
+    :menu,
+  ]
+  screens.map(screen => App { game: trip, screen })
+    + [App { game: feints.grand_tour(1), screen: :finish }]
+}
+
+// All that comes of typing these keys.
+fn outcome_of(keys: Str, start: App, size: (Int, Int)) -> (Bool, Text, App) {
+  var player = Player { ..Player(size), app: start }
+  screen = player.press(keys)
+  (player.session.has_quit(), screen, player.app)
+}
+
+test "on every screen, each capital does just what its small letter does" {
+  set_time_limit(120s)
+  size = each((80, 24), (60, 20))
+  for start in on_every_screen() {
+    untouched = outcome_of("", start, size)
+    for letter in "abcdefghijklmnopqrstuvwxyz".chars {
+      small = outcome_of("{letter}", start, size)
+      is_same = outcome_of("{letter.upper_ascii()}", start, size) == small
+      expect (letter, is_same) == (letter, true)
+      expect "wasdhjklinqr".contains("{letter}") or small == untouched
+    }
+  }
+}
+
+test "a run of keys plays the same trip in capitals as in small letters" (choices: Choices) {
+  keys = "wasdhjklinqrx ?".char_list()
+  run = " wwwwwwawwwaaaaaw" + choices.map(choice => "{keys[choice % keys.size]}").join("")
+  expect outcome_of(run.upper_ascii(), App.new(1), (80, 24))
+    == outcome_of(run, App.new(1), (80, 24))
+}
