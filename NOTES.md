@@ -11,6 +11,7 @@ None.
 5. I can't get across town without beating a keeper at every wall.
 6. I'm never stuck: any keeper can still be fooled, whatever I've shown them.
 7. What a card says about a keeper is true of that keeper.
+8. A run of keys plays the same trip in capitals as in small letters.
 
 ## Other rules
 - A step is seen only if it both starts and ends in the keeper's view. Buildings, trees, hedges and the like block the view, and water and flowers don't.
@@ -24,7 +25,6 @@ None.
 - A card's latest arrows stay on show while you're on a spot. Working out Biscuit's dive from them is fair play.
 - Pip and Dot show their counts as you walk, to teach the game. The others show theirs only after an attempt.
 - You can back off a spot with ↓, and the keeper chooses afresh when you return. You can't go back through a gate.
-- Letter keys work only in lower case.
 - There's no way to lose. Saves and steps only cost score.
 - Nothing is saved. A best score lasts only while you replay the same day.
 - In a terminal that's too small, the game pauses.

@@ -23,6 +23,8 @@ A keeper sees only the dotted ground of their color. Friends wear the same shirt
 | `?` | Show how to play |
 | `q` | Open the menu, to restart, go to the next day or quit. In the menu and at the finish, quit |
 
+A capital does just what its small letter does, so Caps Lock makes no difference.
+
 A step costs 1, and being saved 15 more. A score of 220 or less wins the gold cup, and 320 the silver.
 
 For a first feint on day 1, press Space, and then ↑ six times, ← once, ↑ three times, ← five times and ↑ once. Pip has seen you go left five times, so go →.
@@ -49,7 +51,7 @@ The limits in package.stet also stop a screen from calling the code that makes a
 - That each keeper counts what the words on their card say, on generated trips with saves at any gates. Warden Grudge's warning is read and tried at each of his gates, awake and sleepy.
 - That a waiting dive isn't given away. At each gate of those trips, the street, the menu and the help have to look the same under different counts, apart from each card's latest arrows and Pip's and Dot's counting.
 - That no character is the color of its background, in 16, 256 or full color, on the screens of those trips.
-- The score and the keys.
+- The score and the keys. Every capital is compared with its small letter, on every screen.
 
 ## What's checked as it runs
 Indexes and arithmetic that the compiler couldn't prove safe are checked when they're used. The proofs don't rule out one of those failing. If one did during play, that key would be undone and the bottom row would say so.

@@ -21,13 +21,13 @@ table keys_for(direction: Direction) -> [tui.Key; 3] {
 }
 
 // This runs again after every key or timer, so change the state only inside a handler, such as
-// `if ui.is_pressed(…)` or `if ui.every(…)`.
+// `if is_pressed(…)` or `if ui.every(…)`.
 pub fn show(edit app: App) {
   ui.with_size((columns, rows) => {
     if columns < paint.columns or rows < paint.rows {
       // Steps are ignored too, since you couldn't see who was watching them.
       ui.text("Make the terminal at least {paint.columns} by {paint.rows}, or press q to quit.")
-      if ui.is_pressed(:char('q')) { ui.quit() }
+      if is_pressed(:char('q')) { ui.quit() }
     } else {
       handle_keys(edit app)
       ui.canvas((edit frame) => draw_centered(edit frame, app))
@@ -64,7 +64,7 @@ fn handle_keys(edit app: App) {
       new_trip_keys(edit app)
     }
     :finish => {
-      if ui.is_pressed(:char('i')) { app.inspect() }
+      if is_pressed(:char('i')) { app.inspect() }
       new_trip_keys(edit app)
     }
     :replay(attempt, tick) => replay_keys(edit app, attempt, tick)
@@ -72,14 +72,14 @@ fn handle_keys(edit app: App) {
   }
 
   // Q is next to W and A, so it takes two presses to abandon a trip.
-  if ui.is_pressed(:char('q')) {
+  if is_pressed(:char('q')) {
     if app.screen is :menu | :finish { ui.quit() } else { app.screen = :menu }
   }
 }
 
 fn new_trip_keys(edit app: App) {
-  if ui.is_pressed(:char('r')) { app.restart() }
-  if ui.is_pressed(:char('n')) { app.next_day() }
+  if is_pressed(:char('r')) { app.restart() }
+  if is_pressed(:char('n')) { app.next_day() }
 }
 
 fn street_keys(edit app: App) {
@@ -87,8 +87,8 @@ fn street_keys(edit app: App) {
     if is_any_pressed(keys_for(direction)) { app.step(direction) }
   }
 
-  if ui.is_pressed(:char('?')) { app.screen = :help }
-  if ui.is_pressed(:char('i')) { app.inspect() }
+  if is_pressed(:char('?')) { app.screen = :help }
+  if is_pressed(:char('i')) { app.inspect() }
 }
 
 // Directions do nothing here, so a key that's held down can't skip the counts.
@@ -100,7 +100,7 @@ fn replay_keys(edit app: App, attempt: Attempt, tick: Tick) {
     app.carry_on()
   }
 
-  if ui.is_pressed(:char('i')) { app.inspect() }
+  if is_pressed(:char('i')) { app.inspect() }
 }
 
 fn inspector_keys(edit app: App, number: Size, scroll: Size) {
@@ -114,7 +114,13 @@ fn inspector_keys(edit app: App, number: Size, scroll: Size) {
   }
 
   if is_any_pressed(keys_for(:down)) and scroll > 0 { app.screen = :inspector(number, scroll - 1) }
-  if is_any_pressed(carry_on_keys) or ui.is_pressed(:char('i')) { app.carry_on() }
+  if is_any_pressed(carry_on_keys) or is_pressed(:char('i')) { app.carry_on() }
 }
 
-fn is_any_pressed(keys: [tui.Key]) -> Bool { keys.count(key => ui.is_pressed(key)) > 0 }
+fn is_any_pressed(keys: [tui.Key]) -> Bool { keys.count(key => is_pressed(key)) > 0 }
+
+// Use this and not `ui.is_pressed`, so that a capital does what its small letter does.
+fn is_pressed(key: tui.Key) -> Bool {
+  ui.is_pressed(key)
+    or (key is :char(letter) and letter is 'a'..='z' and ui.is_pressed(:char(letter.upper_ascii())))
+}
