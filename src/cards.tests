@@ -207,3 +207,11 @@ test "a keeper counts what their card's words say, whoever has saved you before"
     expect (rule, made.lefts, made.rights) == (rule, lefts, rights)
   }
 }
+
+test "Pip's card shows both counts whole after ten thousand steps each way" {
+  var player = Player()
+  expect player.press("wwwwwwawwwaa").contains("Counts aloud: ← 2  → 0\n")
+  playing.play(edit player.app.game, "lr".repeat(10_000))
+  expect player.press("").contains("Score 20012")
+  expect text_of(player.cells()[6][51..]) == "Counts: ← 10002  → 10000"
+}
