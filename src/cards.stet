@@ -2,7 +2,7 @@
 import extra/tui { Frame }
 import ./cast { Post }
 import ./game { Game }
-import ./paint { bold, ink }
+import ./paint { Rgb, bold, ink }
 import ./words
 
 const width = 29
@@ -39,8 +39,7 @@ fn draw_card(edit frame: Frame, column: Int, row: Int, game: Game, post: Post) {
 
   draw_tape(edit frame, column, row + 4, game, post)
   if game.counts_aloud(post) is some((lefts, rights)) {
-    frame.put(column, row + 5, "Counts aloud: ", ink(paint.gray))
-    frame.append("← {lefts}  → {rights}", bold(color))
+    draw_counts(edit frame, column, row + 5, lefts, rights, color)
   } else {
     frame.put(column, row + 5, friends_line(post), ink(paint.gray))
   }
@@ -75,6 +74,11 @@ fn draw_tape(edit frame: Frame, column: Int, row: Int, game: Game, post: Post) {
     style = tui.Style { ..ink(color), underline: note.source is :told(_) }
     frame.put(column + 2 * note.number, row, note.direction.arrow, style)
   }
+}
+
+fn draw_counts(edit frame: Frame, column: Int, row: Int, lefts: Size, rights: Size, color: Rgb) {
+  frame.put(column, row, "Counts aloud: ", ink(paint.gray))
+  frame.append("← {lefts}  → {rights}", bold(color))
 }
 
 fn friends_line(post: Post) -> Text {

@@ -215,3 +215,13 @@ test "Pip's card shows both counts whole after ten thousand steps each way" {
   expect player.press("").contains("Score 20012")
   expect text_of(player.cells()[6][51..]) == "Counts: ← 10002  → 10000"
 }
+
+test "counts of up to seven digits are whole on a card, and its words shorten only to make room" {
+  (left_digits, right_digits) = (each(1..=7), each(1..=7))
+  (lefts, rights) = (Int(10).pow(left_digits) - 1, Int(10).pow(right_digits) - 2)
+  var frame = Frame.new((width, 1))
+  draw_counts(edit frame, 0, 0, lefts, rights, paint.chalk)
+  line = frame.text().trim()
+  expect line.ends_with(": ← {lefts}  → {rights}")
+  expect line.starts_with("Counts aloud: ") == (left_digits + right_digits <= 9)
+}

@@ -2,6 +2,7 @@ import ./cast { Keeper }
 import ./feints
 import ./player { Cell, Player }
 import ./playing { day_one_after, play, post_of, to_pip }
+import ./app
 
 // All that a keeper knows now.
 fn Game.notes_of(self, post: Post) -> List<Note> { @latest_notes(post, @steps.size) }
@@ -240,4 +241,20 @@ test cup_for {
   221 => :silver
   320 => :silver
   321 => :bronze
+}
+
+test "counts of seven digits are whole in the replay, in the inspector and at the finish" {
+  var trip = feints.grand_tour(1)
+  for edit attempt in trip.attempts {
+    attempt.commitment.guess.lefts += 9_000_000
+    attempt.commitment.guess.rights += 9_000_000
+  }
+
+  last = trip.attempts[trip.attempts.size - 1]
+  made = last.commitment.guess
+  var viewer = Player.resume(trip)
+  expect viewer.press("").contains("on {made.lefts} ← and {made.rights} →")
+  player.expect_counts(viewer.press("i").lines()[5..8], made)
+  viewer.app.screen = :replay(last, app.last_tick)
+  player.expect_counts(viewer.press("").lines()[17..20], made)
 }
