@@ -24,6 +24,7 @@ None.
 - Warden Grudge isn't told of other keepers' saves, so he has to save you once before he can be fooled. That's the price of his gate, and his card says so from when you meet him until he has saved you.
 - A card's latest arrows stay on show while you're on a spot. Working out Biscuit's dive from them is fair play.
 - Pip and Dot show their counts as you walk, to teach the game. The others show theirs only after an attempt.
+- A card shows both counts whole, up to seven digits each. "Counts aloud:" becomes "Counts:" only when they need the room.
 - You can back off a spot with ↓, and the keeper chooses afresh when you return. You can't go back through a gate.
 - There's no way to lose. Saves and steps only cost score.
 - Nothing is saved. A best score lasts only while you replay the same day.

@@ -49,6 +49,7 @@ The limits in package.stet also stop a screen from calling the code that makes a
 - That every gate has a keeper and can be walked to, and that you're never stuck. A scripted player follows the game's tips to beat every keeper at every gate, and also has to finish after random blunders.
 - That the screens tell the truth. On three whole trips, in which every keeper both saves and is beaten, the tests read back the street and the cards at every step, each replay, each page of the inspector, and the finish. The map's dots are compared with the keepers' views on generated days.
 - That each keeper counts what the words on their card say, on generated trips with saves at any gates. Warden Grudge's warning is read and tried at each of his gates, awake and sleepy.
+- That counts of up to seven digits are shown whole.
 - That a waiting dive isn't given away. At each gate of those trips, the street, the menu and the help have to look the same under different counts, apart from each card's latest arrows and Pip's and Dot's counting.
 - That no character is the color of its background, in 16, 256 or full color, on the screens of those trips.
 - The score and the keys. Every capital is compared with its small letter, on every screen.

@@ -76,9 +76,13 @@ fn draw_tape(edit frame: Frame, column: Int, row: Int, game: Game, post: Post) {
   }
 }
 
+// The shorter label leaves room for seven digits in each count.
 fn draw_counts(edit frame: Frame, column: Int, row: Int, lefts: Size, rights: Size, color: Rgb) {
-  frame.put(column, row, "Counts aloud: ", ink(paint.gray))
-  frame.append("← {lefts}  → {rights}", bold(color))
+  counts = "← {lefts}  → {rights}"
+  label = "Counts aloud: "
+  fits = label.char_count() + counts.char_count() <= width
+  frame.put(column, row, if fits { label } else { "Counts: " }, ink(paint.gray))
+  frame.append(counts, bold(color))
 }
 
 fn friends_line(post: Post) -> Text {
