@@ -50,3 +50,12 @@ test "a day that isn't a whole number from 0 up is refused" {
   Env.arguments = ["--day", each("-1", "soon", "4294967296")]
   expect main() == 2
 }
+
+test "n goes from the last day to day 0, and from the one before to the last" {
+  run_as_written()
+  (day, next) = each(("4294967295", "Day 0 "), ("4294967294", "Day 4294967295 "))
+  Env.arguments = ["--day", day]
+  Stdin.after(1s, "qnq")
+  Stdin.after(2s, "q")
+  expect main() == 0 and Stdout.out.contains(next)
+}

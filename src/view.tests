@@ -390,3 +390,9 @@ test "a run of keys plays the same trip in capitals as in small letters" (choice
   expect outcome_of(run.upper_ascii(), App.new(1), (80, 24))
     == outcome_of(run, App.new(1), (80, 24))
 }
+
+test "the day after the last has the keepers where day 0 has them" {
+  var player = Player.resume(Game.new(4_294_967_295))
+  _ = player.press("qn")
+  expect player.app.game.day == 0 and player.app.game.lineup == Game.new(0).lineup
+}
