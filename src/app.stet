@@ -1,5 +1,5 @@
 // The state of the interface, and what the player can do to it.
-import ./game { Attempt, Game }
+import ./game { Attempt, Day, Game }
 import ./town { Direction }
 
 // A replay runs from tick 0 to this one, and then waits.
@@ -19,7 +19,7 @@ pub type Screen =
 // the earlier trips that were finished on this day.
 pub data App { game: Game, screen: Screen = :help, latest: game.Result? = none, best: Int? = none }
 
-pub fn App.new(day: Int) -> App { App { game: Game.new(day) } }
+pub fn App.new(day: Day) -> App { App { game: Game.new(day) } }
 
 pub fn App.step(edit self, direction: Direction) {
   // An attempt always opens its own replay, and nothing else leaves the screen that you're on.

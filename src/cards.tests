@@ -66,7 +66,7 @@ fn last_line(post: Post, notes: [Note]) -> Text {
 
 test "the cards are right after every step of a trip" {
   set_time_limit(120s)
-  day = each(1..=3)
+  day = u32(each(1..=3))
   var player = Player.resume(Game.new(day))
   for step in feints.grand_tour(day).steps {
     expect_cards(edit player)
@@ -77,7 +77,7 @@ test "the cards are right after every step of a trip" {
 test "the lead on a card is the one that the dive is judged by, awake or sleepy" {
   set_time_limit(120s)
   var tried = Set<(cast.Keeper, Bool)>()
-  for day in 1..=24 {
+  for day in u32(1)..=24 {
     var trip = Game.new(day)
     while not trip.is_over() {
       for i, post in trip.posts_ahead() {
@@ -102,7 +102,7 @@ test "the lead on a card is the one that the dive is judged by, awake or sleepy"
 test "Warden Grudge's card warns you until he has saved you, at each gate, awake or sleepy" {
   set_time_limit(120s)
   var tried = Set<(town.Point, Bool)>()
-  for day in 1..=40 {
+  for day in u32(1)..=40 {
     var trip = Game.new(day)
     warden = playing.post_of(trip, :warden)
     if tried.has((warden.gate.spot, warden.is_sleepy)) { continue }

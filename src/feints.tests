@@ -1,7 +1,7 @@
 // A player who does what the game's tips say. It shows that they work, and that nobody can get
 // stuck.
 import ./cast { Post }
-import ./game { Game }
+import ./game { Day, Game }
 import ./guess { Side }
 import ./playing { walk_to }
 import ./town { Direction, Point }
@@ -32,7 +32,7 @@ pub fn beat(edit trip: Game, post: Post) {
 
 // A whole trip, with a save by each of the keepers on the way. Any three days in a row have every
 // keeper beaten too.
-pub fn grand_tour(day: Int) -> Game {
+pub fn grand_tour(day: Day) -> Game {
   var trip = Game.new(day)
   for district in town.District.all {
     keepers = cast.Keeper.all.filter(keeper => keeper.district == district)

@@ -14,6 +14,9 @@ pub const save_penalty = 15
 pub const gold_score = 220
 pub const silver_score = 320
 
+// `--day` takes this type too, so any day that a game has can be played again.
+pub type Day = u32
+
 pub type Cup = gold | silver | bronze
 
 // A dive, and the moment at which it was chosen: when you had taken `taken` steps, and friends had
@@ -35,7 +38,7 @@ pub fn Attempt.is_saved(self) -> Bool {
 pub type Result = walked | blocked(Point) | attempted(Attempt) | already_over
 
 pub type Game {
-  pub readonly day: Int,
+  pub readonly day: Day,
   pub readonly lineup: List<Post>,
   pub readonly ball: Point = town.home,
   pub readonly steps: List<Step> = [],
@@ -77,7 +80,7 @@ fn guess_from(post: Post, lineup: [Post], steps: [Step], shared: Size) -> Guess 
   guess.make(post.keeper.method, post.reach(), notebook.notes_of(post, lineup, steps, shared))
 }
 
-pub fn Game.new(day: Int) -> Game { Game { day, lineup: cast.lineup(day) } }
+pub fn Game.new(day: Day) -> Game { Game { day, lineup: cast.lineup(day) } }
 
 pub fn Game.step(edit self, direction: Direction) -> Result {
   // An attempt meets the dive that was already waiting, whichever key is pressed.

@@ -123,7 +123,7 @@ test "keepers know just what a model of their notebooks does" (day: u8, moves: M
 test "every keeper can be beaten wide awake, at each gate that they might be given" {
   set_time_limit(120s)
   var beaten = Set<(Keeper, Point)>()
-  for day in 1..=24 {
+  for day in u32(1)..=24 {
     var game = Game.new(day)
     while not game.is_over() {
       for post in game.posts_ahead() {
@@ -208,7 +208,7 @@ test "before your key, the street, menu and help look the same whatever the coun
   set_time_limit(120s)
   keys = each("", "q", "?")
   var dives = Set<(Keeper, Side)>()
-  for day in 1..=3 {
+  for day in u32(1)..=3 {
     var game = Game.new(day)
     for step in feints.grand_tour(day).steps {
       _ = game.step(step.direction)

@@ -92,7 +92,7 @@ fn expect_page(edit reader: Player, trip: Game, number: Size) {
 
 test "each page is about its own attempt, however far back you turn" {
   set_time_limit(120s)
-  trip = feints.grand_tour(each(1..=3))
+  trip = feints.grand_tour(u32(each(1..=3)))
   var reader = Player.resume(trip)
   _ = reader.press("i")
   for number in reverse 0..trip.attempts.size {

@@ -7,11 +7,12 @@ import screen_io { ScreenIo }
 import terminal
 import extra/term_ui as ui
 import ./app { App }
+import ./game { Day }
 import ./view
 
 // Dribble across town, past keepers who study your steps.
 data Options {
-  day: u32?,  // which lineup of keepers to face, instead of a random one
+  day: Day?,  // which lineup of keepers to face, instead of a random one
 }
 
 Options is cli.Cli { day as "--day N" }
@@ -39,7 +40,7 @@ fn run_on_screen(edit app: App) -> ui.Ending {
 
 fn main() -> u8 {
   options = cli.read<Options>("feints") catch e { return cli.report(e) }
-  var app = App.new(if options.day is some(day) { Int(day) } else { 1 + Random.below(random_days) })
+  var app = App.new(options.day else Day(1 + Random.below(random_days)))
   ending = run_on_screen(edit app) catch e {
     return io.report(1, "feints: can't use the terminal: {e}")
   }

@@ -4,7 +4,7 @@ import ./guess
 import ./town
 
 test "the finish lists each keeper who was beaten, with the counts that decided it" {
-  trip = feints.grand_tour(each(1..=3))
+  trip = feints.grand_tour(u32(each(1..=3)))
   var player = Player.resume(trip)
   lines = player.press("").lines().map(line => line.words().list().join(" "))
   passes = trip.attempts.filter(attempt => not attempt.is_saved())

@@ -6,7 +6,7 @@ import ./player { Cell, Player, style_in }
 const palettes: [ColorSupport; 3] = [:ansi16, :ansi256, :true_color]
 
 // Each character that's drawn in the course of a whole trip, in each style that it has.
-fn cells_of_trip(day: Int) -> Set<Cell> {
+fn cells_of_trip(day: u32) -> Set<Cell> {
   var viewer = Player { ..Player(), app: App.new(day) }, drawn = Set<Cell>()
   for keys in ["", " q", " "] { collect(edit viewer, keys, edit drawn) }
   for step in feints.grand_tour(day).steps {
@@ -30,7 +30,7 @@ fn collect(edit viewer: Player, keys: Str, edit drawn: Set<Cell>) {
 
 test "no character on any screen is the color of its background, however few colors there are" {
   set_time_limit(120s)
-  drawn = cells_of_trip(each(1..=3))
+  drawn = cells_of_trip(u32(each(1..=3)))
   for palette in palettes {
     hidden = drawn.filter(cell => {
       shown = style_in(palette, cell.style)

@@ -52,7 +52,7 @@ fn expect_replay(edit viewer: Player, keeper: Keeper, side: Side, made: guess.Gu
 test "a replay shows the dive, the ball and the counts of the attempt that was just made" {
   set_time_limit(120s)
   var kinds = Set<(Side, Side, Bool)>()
-  for day in 1..=3 {
+  for day in u32(1)..=3 {
     var viewer = Player.resume(Game.new(day))
     for step in feints.grand_tour(day).steps {
       post = viewer.app.game.facing()

@@ -16,7 +16,7 @@ fn expected_commentary(trip: Game) -> Text {
 
 test "the lines above and below the map are right after every step of a trip" {
   set_time_limit(120s)
-  day = each(1..=3)
+  day = u32(each(1..=3))
   var player = Player.resume(Game.new(day)), quiet = 0, saves = 0, passes = 0
   for taken, step in feints.grand_tour(day).steps {
     lines = player.press("").lines().map(line => line.words().list().join(" "))
