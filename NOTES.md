@@ -12,6 +12,7 @@ None.
 6. I'm never stuck: any keeper can still be fooled, whatever I've shown them.
 7. What a card says about a keeper is true of that keeper.
 8. A run of keys plays the same trip in capitals as in small letters.
+9. Any day that the game shows me can be played again with `--day`.
 
 ## Other rules
 - A step is seen only if it both starts and ends in the keeper's view. Buildings, trees, hedges and the like block the view, and water and flowers don't.
@@ -27,5 +28,6 @@ None.
 - A card shows both counts whole, up to seven digits each. "Counts aloud:" becomes "Counts:" only when they need the room.
 - You can back off a spot with ↓, and the keeper chooses afresh when you return. You can't go back through a gate.
 - There's no way to lose. Saves and steps only cost score.
+- Days run from 0 to 4294967295, and the day after that is day 0.
 - Nothing is saved. A best score lasts only while you replay the same day.
 - In a terminal that's too small, the game pauses.

@@ -46,8 +46,9 @@ pub fn App.restart(edit self) {
   self = App { game: Game.new(@game.day), screen: :street, best: @best }
 }
 
+// After the last day comes day 0.
 pub fn App.next_day(edit self) {
-  self = App { game: Game.new(@game.day + 1), screen: :street }
+  self = App { game: Game.new(@game.day +% 1), screen: :street }
 }
 
 // Opens the notebook behind your latest attempt, if you've made one.
