@@ -1,7 +1,7 @@
 # Notes
 
 ## Open questions
-None.
+- PC Ledger knows only of the attempts that Ledger or a friend in blue saw. If you come by Pip, Mabel and Gran, a first try at that gate meets counts of 0 and 0, and can't work. The card says "Counts only the sides that you've picked at gates", and shows the friends, but gives no warning like Warden Grudge's. Should it?
 
 ## Rules that must always hold
 1. A keeper has chosen the dive before I press my key, and my key can't change it.
