@@ -1,7 +1,7 @@
 # Notes
 
 ## Open questions
-- PC Ledger knows only of the attempts that Ledger or a friend in blue saw. If you come by Pip, Mabel and Gran, a first try at that gate meets counts of 0 and 0, and can't work. The card says "Counts only the sides that you've picked at gates", and shows the friends, but gives no warning like Warden Grudge's. Should it?
+- In a season, Warden Grudge's notebook can hold a save by Captain Kipper or Coach Whistle, who are his friends. These notes used to say that he isn't told of other keepers' saves. He's now told of that step like any other, but still counts from his own last save, as his card says (rule 7). Is that what you want?
 
 ## Rules that must always hold
 1. A keeper has chosen the dive before I press my key, and my key can't change it.
@@ -13,6 +13,9 @@
 7. What a card says about a keeper is true of that keeper.
 8. A run of keys plays the same trip in capitals as in small letters.
 9. Any day that the game shows me can be played again with `--day`.
+10. Leaving a season and coming back changes nothing. The same steps make the same season, in one sitting or many, so quitting never undoes being saved.
+11. A keeper knows only what they saw from that day's gate, or were told.
+12. The town talk is true, and changes only at a finish.
 
 ## Other rules
 - A step is seen only if it both starts and ends in the keeper's view. Buildings, trees, hedges and the like block the view, and water and flowers don't.
@@ -22,12 +25,19 @@
 - A keeper who isn't sure still dives, but covers both sides, so a wrong guess alone doesn't let you by.
 - On a tie, a keeper dives left and covers both sides.
 - One keeper at each wall is sleepy, which takes a third, rounded down, off the lead that fools them.
-- Warden Grudge isn't told of other keepers' saves, so he has to save you once before he can be fooled. That's the price of his gate, and his card says so from when you meet him until he has saved you.
-- A card's latest arrows stay on show while you're on a spot. Working out Biscuit's dive from them is fair play.
+- Warden Grudge counts only from a save of his own, so he has to save you once before he can be fooled. That's the price of his gate, and his card says so from when you meet him until he has saved you. Once is enough for a whole season.
+- PC Ledger's card warns you from when you meet, for as long as Ledger knows of fewer attempts than today's lead.
+- A card's latest arrows are of today's steps, and stay on show while you're on a spot. Working out Biscuit's dive from them is fair play.
 - Pip and Dot show their counts as you walk, to teach the game. The others show theirs only after an attempt.
 - A card shows both counts whole, up to seven digits each. "Counts aloud:" becomes "Counts:" only when they need the room.
 - You can back off a spot with ↓, and the keeper chooses afresh when you return. You can't go back through a gate.
 - There's no way to lose. Saves and steps only cost score.
-- Days run from 0 to 4294967295, and the day after that is day 0.
-- Nothing is saved. A best score lasts only while you replay the same day.
+- Days run from 0 to 4294967295, and the day after that is day 0, in a season too.
+- Without `--season`, nothing is saved. A best score lasts only while you replay the same day.
+- A season is five days in a row, and notebooks last through it. It has no restart, and n works only on the finish screen of the first four days. Its cup is gold for a total of 700 or less, and silver for 1000 or less.
+- Each step of a season, and each move to the next day, is stored before its result is shown. If that fails, the game ends with status 1, and the move isn't made.
+- A season's file is refused, and left as it is, if it isn't a season, can't be written, is open in another game, or starts on another day than `--day`.
+- "Day 2 of 5", on the top row of the street and the finish, is your place in the season. Anywhere else, a day's number is the one that `--day` takes.
+- A night breaks a sequence, since nobody sees your first step from home.
+- The town talk gives the counts at the latest finish, for a run-up that's all ↑. Its total leaves out a day that isn't finished.
 - In a terminal that's too small, the game pauses.
