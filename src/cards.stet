@@ -32,7 +32,9 @@ fn draw_card(edit frame: Frame, column: Int, row: Int, game: Game, post: Post) {
   }
 
   if game.needs_first_save(post) {
-    draw_rule_with_warning(edit frame, column, row, post)
+    draw_first_save_warning(edit frame, column, row, post)
+  } else if game.needs_more_attempts(post) {
+    draw_too_few_warning(edit frame, column, row, post)
   } else {
     draw_rule(edit frame, column, row, post)
   }
@@ -53,13 +55,23 @@ fn draw_rule(edit frame: Frame, column: Int, row: Int, post: Post) {
   if post.is_sleepy { frame.append(" sleepy", ink(paint.green)) }
 }
 
-// The warning fills the lead's row, so "sleepy" moves down to the end of the card's last one.
-fn draw_rule_with_warning(edit frame: Frame, column: Int, row: Int, post: Post) {
+fn draw_first_save_warning(edit frame: Frame, column: Int, row: Int, post: Post) {
   rule = "{words.rule(post.keeper.method)} Must save you once"
   paint.paragraph(edit frame, column, row + 1, width, rule, ink(paint.chalk))
-  frame.put(column, row + 3, "before a lead of ", ink(paint.chalk))
+  draw_warning(edit frame, column, row, post, "before a lead of ", " fools him.")
+}
+
+fn draw_too_few_warning(edit frame: Frame, column: Int, row: Int, post: Post) {
+  rule = words.rule(post.keeper.method)
+  paint.paragraph(edit frame, column, row + 1, width, rule, ink(paint.chalk))
+  draw_warning(edit frame, column, row, post, "Too few to fool (lead of ", ").")
+}
+
+// The words around the lead fill its row, so "sleepy" moves down to the end of the card's last one.
+fn draw_warning(edit frame: Frame, column: Int, row: Int, post: Post, before: Str, after: Str) {
+  frame.put(column, row + 3, before, ink(paint.chalk))
   frame.append("{post.reach()}", bold(paint.gold))
-  frame.append(" fools him.", ink(paint.chalk))
+  frame.append(after, ink(paint.chalk))
   if post.is_sleepy {
     frame.put(column + width - 7, row + 5, "sleepy", ink(paint.green))
   }

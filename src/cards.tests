@@ -29,6 +29,9 @@ fn expect_cards(edit player: Player) {
       expect lines[1..4].join(" ")
         == "{rule} Must save you once before a lead of {post.reach()} fools him."
       expect lines[5] == "Friends: Ca Co{if post.is_sleepy { "        sleepy" } else { "" }}"
+    } else if post.keeper is :ledger and attempts_on_blue(trip) < post.reach() {
+      expect lines[1..4].join(" ") == "{rule} Too few to fool (lead of {post.reach()})."
+      expect lines[5] == "Friends: Do Pl Ta{if post.is_sleepy { "     sleepy" } else { "" }}"
     } else {
       expect lines[1..3].join(" ") == rule
       expect lines[3]
@@ -36,6 +39,10 @@ fn expect_cards(edit player: Player) {
       expect lines[5] == last_line(post, notes)
     }
   }
+}
+
+fn attempts_on_blue(trip: Game) -> Size {
+  trip.attempts.count(attempt => trip.keeper_of(attempt).shirt == :blue)
 }
 
 fn expect_tape(row: [Cell], notes: [Note], taken: Size) {
@@ -88,8 +95,8 @@ test "the lead on a card is the one that the dive is judged by, awake or sleepy"
         card = text_of(player.cells()[4 + 7 * i][51..])
         _ = player.dribble("l")
         attempt = player.app.game.attempts.last() else panic("that was an attempt")
-        lead = card.cut_text("a lead of ").1 else panic("the card has no lead")
-        expect lead.words().first()?.to_int() == attempt.commitment.guess.reach
+        lead = card.cut_text("lead of ").1 else panic("the card has no lead")
+        expect lead.trim_suffix(").").words().first()?.to_int() == attempt.commitment.guess.reach
       }
 
       feints.beat(edit trip, trip.posts_ahead()[0])
@@ -123,6 +130,44 @@ test "Warden Grudge's card warns you until he has saved you, at each gate, awake
   }
 
   expect tried.size == 6
+}
+
+test "PC Ledger's card warns you until Ledger can be fooled, at each gate, awake or sleepy" {
+  set_time_limit(120s)
+  var tried = Set<(town.Point, Bool)>()
+  for day in u32(1)..=40 {
+    var trip = Game.new(day)
+    ledger = playing.post_of(trip, :ledger)
+    if not tried.add((ledger.gate.spot, ledger.is_sleepy)) { continue }
+    for keeper in [cast.Keeper.pip, :mabel, :gran] {
+      feints.beat(edit trip, playing.post_of(trip, keeper))
+    }
+
+    var player = Player.resume(trip)
+    playing.walk_to(edit player.app.game, ledger.gate.spot)
+    for _ in 0..if ledger.is_sleepy { 2 } else { 3 } {
+      expect_cards(edit player)
+      expect player.press("").contains("Too few to fool")
+      expect player.press("a ").contains("SAVED!")
+      _ = player.press(" www")
+    }
+
+    expect_cards(edit player)
+    expect not player.press("").contains("Too few") and player.press("d ").contains("THROUGH!")
+  }
+
+  expect tried.size == 6
+}
+
+test "PC Ledger has the warning if you come by keepers in red, and not by three in blue" {
+  var player = Player()
+  _ = player.press("wwwwwwawwwaaaaawd  wwwwwdddddddddwdwdwdwdwwdwa  wwwwwwaawaawdwwaaaaawwa  ")
+  expect not player.press("").contains("Too few")
+  expect player.press("waaawwwwwwwwwwddd").contains("Too few to fool")
+
+  _ = player.press("qrwwwwwwdwdddwwddwa  wwwwwaaaaaaaaaawwwaawwddddddwwa  ")
+  met = player.press("wwaawwawawwwawwaswwasswwaswwd  wwwwwwwwwwwdddddddd")
+  expect met.contains("picked at gates.") and not met.contains("Too few")
 }
 
 test "a card's rule describes that keeper's own way of counting" {

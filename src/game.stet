@@ -208,6 +208,13 @@ pub fn Game.needs_first_save(self, post: Post) -> Bool {
     and not @attempts.any(attempt => attempt.is_saved() and @keeper_of(attempt) == post.keeper)
 }
 
+// Whether the keeper counts only attempts, and knows of too few for either side to have the lead.
+pub fn Game.needs_more_attempts(self, post: Post) -> Bool {
+  if post.keeper.method is not :at_gates { return false }
+  notes = notebook.notes_of(post, @lineup, @steps, @shared)
+  notes.count(note => note.outcome != :walked) < post.reach()
+}
+
 pub fn Game.keeper_of(self, attempt: Attempt) -> cast.Keeper {
   @lineup[attempt.commitment.post].keeper
 }
