@@ -36,3 +36,12 @@ test "a keeper always sees the last three steps onto their spot" {
     }
   }
 }
+
+test "nobody sees home, or any spot but their own" {
+  keeper = each(Keeper.all)
+  for gate in keeper.district.gates() {
+    view = Post(keeper, gate).view
+    expect view.filter(cell => town.tile_at(cell) is :spot or cell == town.home).keys()
+      == [gate.spot]
+  }
+}

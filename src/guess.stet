@@ -128,7 +128,10 @@ spec fn repeats_run_up(notes: [Note], at: Int, length: Int) -> Bool {
 spec fn is_last_save(notes: [Note], at: Int) -> Bool {
   0 <= at < notes.size
     and notes[at].outcome == :saved
-    and every later in at + 1..notes.size { notes[later].outcome != :saved }
+    and notes[at].source == :seen
+    and every later in at + 1..notes.size {
+      notes[later].outcome != :saved or notes[later].source != :seen
+    }
 }
 
 fn sideways(notes: [Note]) -> List<Note> { notes.filter(note => note.direction is :left | :right) }
@@ -178,7 +181,9 @@ fn leads_up_to(before: [Note], next: Note, pattern: [Direction]) -> Bool {
   true
 }
 
+// A keeper sees no spot but their own, so a save that they were told of is someone else's.
 fn since_last_save(notes: [Note]) -> [Note] {
-  last_save = notes.find_last_where(note => note.outcome == :saved) else return notes[..0]
+  last_save = notes.find_last_where(note => note.outcome == :saved and note.source == :seen)
+    else return notes[..0]
   notes[last_save + 1..]
 }

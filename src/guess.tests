@@ -48,6 +48,13 @@ test counts {
   :at_gates, "llll>lRllL"           => (1, 2, :right)
 }
 
+test "a save that a friend told of doesn't start the count again" {
+  var notes = notes_from("LllluuRrrrrr")
+  notes[6].source = :told(:coach)
+  expect evidence(:after_save, notes) == notes[1..4]
+  expect evidence(:after_save, notes[1..]).is_empty()
+}
+
 test "a keeper who knows nothing stops both sides" {
   expect make(each(Method.all), 1, []).stops(each(Side.all))
 }
