@@ -3,12 +3,14 @@ import ./notebook { Note }
 import ./player { Cell, Player }
 import ./town
 import ./playing
+import ./seasons
 
 fn text_of(cells: [Cell]) -> Text { cells.map(cell => "{cell.symbol}").join("").trim() }
 
 // Checks the cards beside the map.
 fn expect_cards(edit player: Player) {
   trip = player.app.game
+  days = trip.days()
   cells = player.cells()
   posts = trip.lineup.filter(post => post.keeper.district == town.district_at(trip.ball))
   for i, post in posts {
@@ -16,7 +18,7 @@ fn expect_cards(edit player: Player) {
     lines = card.map(row => text_of(row))
     expect lines[0].starts_with("{post.keeper.initials} {post.keeper.title}")
     expect lines[0].ends_with("watching") == post.view.has(trip.ball)
-    if not trip.steps.any(step => post.view.has(step.to)) {
+    if not any_step(days, post.keeper, (then, step) => then.view.has(step.to)) {
       expect lines[1..].join(" ").trim() == "A stranger. Step into view to size them up."
       continue
     }
@@ -24,25 +26,41 @@ fn expect_cards(edit player: Player) {
     notes = notebook.notes_of(post, trip.lineup, trip.steps, trip.shared)
     expect_tape(card[4], notes, trip.steps.size)
     rule = words.rule(post.keeper.method)
-    has_saved = trip.steps.any(step => step.outcome == :saved and step.from == post.gate.spot)
+    has_saved = any_step(
+      days,
+      post.keeper,
+      (then, step) => step.outcome == :saved and step.from == then.gate.spot,
+    )
     if post.keeper is :warden and not has_saved {
       expect lines[1..4].join(" ")
         == "{rule} Must save you once before a lead of {post.reach()} fools him."
       expect lines[5] == "Friends: Ca Co{if post.is_sleepy { "        sleepy" } else { "" }}"
-    } else if post.keeper is :ledger and attempts_on_blue(trip) < post.reach() {
+    } else if post.keeper is :ledger and attempts_on_blue(days) < post.reach() {
       expect lines[1..4].join(" ") == "{rule} Too few to fool (lead of {post.reach()})."
       expect lines[5] == "Friends: Do Pl Ta{if post.is_sleepy { "     sleepy" } else { "" }}"
     } else {
       expect lines[1..3].join(" ") == rule
       expect lines[3]
         == "Fooled by a lead of {post.reach()}{if post.is_sleepy { " sleepy" } else { "" }}"
-      expect lines[5] == last_line(post, notes)
+      expect lines[5] == last_line(post, trip.memory.notes(post.keeper) + notes)
     }
   }
 }
 
-fn attempts_on_blue(trip: Game) -> Size {
-  trip.attempts.count(attempt => trip.keeper_of(attempt).shirt == :blue)
+// Whether a step on any day so far passes a test, which is given the keeper's post on that day.
+fn any_step(
+  days: [Frozen<Game>],
+  keeper: cast.Keeper,
+  passes: fn(Post, notebook.Step) -> Bool,
+) -> Bool {
+  days.any(day => {
+    post = playing.post_of(day.value, keeper)
+    day.steps.any(step => passes(post, step))
+  })
+}
+
+fn attempts_on_blue(days: [Frozen<Game>]) -> Int {
+  days.sum(day => day.attempts.count(attempt => day.keeper_of(attempt).shirt == :blue))
 }
 
 fn expect_tape(row: [Cell], notes: [Note], taken: Size) {
@@ -78,6 +96,18 @@ test "the cards are right after every step of a trip" {
   for step in feints.grand_tour(day).steps {
     expect_cards(edit player)
     _ = player.app.game.step(step.direction)
+  }
+}
+
+test "the cards are right after every step of a season's later days" {
+  set_time_limit(120s)
+  finished = each(1..5)
+  var player = Player.resume(seasons.after_days(finished))
+  player.app.game.next_day()
+  player.app.carry_on()
+  for key in seasons.runs[finished].join("").chars {
+    expect_cards(edit player)
+    seasons.play(edit player.app.game, "{key}")
   }
 }
 
@@ -186,13 +216,25 @@ test "a card's rule describes that keeper's own way of counting" {
 }
 
 // The known steps that a reader of `rule` would expect to be counted. This goes by the rule's words
-// and by what happened on the trip, so that a rule can't be reworded without being tried again.
+// and by what happened on the trips, so that a rule can't be reworded without being tried again.
 fn named_by(rule: Str, trip: Game, number: Size) -> List<Note> {
   notes = trip.notes_behind(number)
   keeper = trip.keeper_of(trip.attempts[number])
-  own_saves =
-    trip.attempts[..number].filter(each => each.is_saved() and trip.keeper_of(each) == keeper)
-  steps = trip.steps[..trip.attempts[number].commitment.taken]
+  var steps = List<notebook.Step>(), own_save: Int? = none
+  for day in trip.days() {
+    spot = playing.post_of(day.value, keeper).gate.spot
+    taken = if day.day == trip.day {
+      trip.attempts[number].commitment.taken
+    } else {
+      day.steps.size
+    }
+
+    for step in day.steps[..taken] {
+      if step.outcome == :saved and step.from == spot { own_save = steps.size }
+      steps.push(step)
+    }
+  }
+
   match rule {
     "Dives to the side that you've stepped to most."
       | "Expects a feint: dives to the side you've used LEAST." => notes
@@ -202,7 +244,7 @@ fn named_by(rule: Str, trip: Game, number: Size) -> List<Note> {
       after_run_up(notes, steps.last_items(2).map(step => step.direction))
     "Knows your 3-step run-ups, and what came after each." =>
       after_run_up(notes, steps.last_items(3).map(step => step.direction))
-    "Counts 5 steps after his own last save." => five_after(notes, own_saves.last())
+    "Counts 5 steps after his own last save." => five_after(notes, own_save)
     "Counts only the sides that you've picked at gates." =>
       notes.filter(note => town.tile_at(steps[note.number].from) is :spot)
     else => panic("there's no reading of: {rule}")
@@ -218,8 +260,8 @@ fn after_run_up(notes: [Note], run_up: [town.Direction]) -> List<Note> {
   })
 }
 
-fn five_after(notes: [Note], save: game.Attempt?) -> List<Note> {
-  taken = save?.commitment.taken else return []
+fn five_after(notes: [Note], save: Int?) -> List<Note> {
+  taken = save else return []
   copy notes.filter(note => note.number > taken).first_items(5)
 }
 
@@ -242,7 +284,18 @@ test "a keeper counts what their card's words say, whoever has saved you before"
   itinerary: Itinerary,
 ) {
   set_time_limit(120s)
-  trip = trip_by(day, itinerary)
+  expect_counts_as_worded(trip_by(day, itinerary))
+}
+
+test "a keeper counts what their card's words say, whoever saved you on earlier days" (
+  day: u8,
+  routes: [seasons.Route; 3],
+) {
+  set_time_limit(120s)
+  expect_counts_as_worded(seasons.by_routes(day, routes))
+}
+
+fn expect_counts_as_worded(trip: Game) {
   for number, attempt in trip.attempts {
     rule = words.rule(trip.keeper_of(attempt).method)
     named = named_by(rule, trip, number)

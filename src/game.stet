@@ -1,6 +1,8 @@
-// One trip across town. A Game changes only by `step`, and knows nothing about the screen.
+// One trip across town, and in a season the trips before it. A Game changes only by `step` and
+// `next_day`, and knows nothing about the screen.
 import ./cast { Post }
 import ./guess { Guess, Side }
+import ./memory { Memory }
 import ./notebook { Note, Step }
 import ./town { Direction, District, Point }
 
@@ -14,13 +16,15 @@ pub const save_penalty = 15
 pub const gold_score = 220
 pub const silver_score = 320
 
+pub const season_days = 5
+
 // `--day` takes this type too, so any day that a game has can be played again.
 pub type Day = u32
 
 pub type Cup = gold | silver | bronze
 
-// A dive, and the moment at which it was chosen: when you had taken `taken` steps, and friends had
-// told each other about `shared` of them. `post` is a position in the lineup.
+// A dive, and the moment at which it was chosen: when you had taken `taken` steps that day, and
+// friends had told each other about `shared` of them. `post` is a position in the lineup.
 pub data Commitment { post: Size, taken: Size, shared: Size, guess: Guess }
 
 pub data Attempt { commitment: Commitment, side: Side }
@@ -44,6 +48,10 @@ pub type Game {
   pub readonly steps: List<Step> = [],
   pub readonly shared: Size = 0,
   pub readonly attempts: List<Attempt> = [],
+  pub readonly is_season: Bool,
+  // The season's earlier days, each as it finished. They're frozen because every key copies a Game.
+  pub readonly earlier: List<Frozen<Game>> = [],
+  pub readonly memory: Frozen<Memory>,
   // The dive of the keeper whose spot you're on. It's private, so that the screen can't show it.
   committed: Commitment? = none,
 }
@@ -51,12 +59,12 @@ pub type Game {
   claim @shared <= @steps.size < @shared + 20
   // Every dive, whether it's waiting or past, follows from the steps that came before it.
   claim if @committed is some(waiting) {
-    is_fair(waiting, @lineup, @steps)
+    is_fair(waiting, @memory.value, @lineup, @steps)
       and waiting.taken == @steps.size
       and waiting.shared == @shared
       and @lineup[waiting.post].gate.spot == @ball
   }
-  claim every attempt in @attempts { is_fair(attempt.commitment, @lineup, @steps) }
+  claim every attempt in @attempts { is_fair(attempt.commitment, @memory.value, @lineup, @steps) }
   claim every post in @lineup { post.gate.spot.y == post.keeper.district.top + 1 }
   // The ball is never inside a wall, and is beyond just those at which you've beaten a keeper.
   claim every district: District {
@@ -69,18 +77,43 @@ spec fn is_won(district: District, lineup: [Post], attempts: [Attempt]) -> Bool 
   }
 }
 
-spec fn is_fair(commitment: Commitment, lineup: [Post], steps: [Step]) -> Bool {
+spec fn is_fair(commitment: Commitment, past: Memory, lineup: [Post], steps: [Step]) -> Bool {
   Commitment { post, taken, shared, guess } = commitment
   post < lineup.size
     and shared <= taken <= steps.size
-    and guess == guess_from(lineup[post], lineup, steps[..taken], shared)
+    and guess == guess_from(lineup[post], past, lineup, steps[..taken], shared)
 }
 
-fn guess_from(post: Post, lineup: [Post], steps: [Step], shared: Size) -> Guess {
-  guess.make(post.keeper.method, post.reach(), notebook.notes_of(post, lineup, steps, shared))
+fn guess_from(post: Post, past: Memory, lineup: [Post], steps: [Step], shared: Size) -> Guess {
+  guess.make(post.keeper.method, post.reach(), past.notes_with(post, lineup, steps, shared))
 }
 
-pub fn Game.new(day: Day) -> Game { Game { day, lineup: cast.lineup(day) } }
+pub fn Game.new(day: Day, is_season: Bool = false) -> Game {
+  Game { day, lineup: cast.lineup(day), is_season, memory: Frozen.of(Memory.new()) }
+}
+
+// Which of the season's days this is, from 1.
+pub fn Game.day_of_season(self) -> Int { @earlier.size + 1 }
+
+pub fn Game.can_start_next_day(self) -> Bool {
+  @is_season and @is_over() and @day_of_season() < season_days
+}
+
+// After the last day comes day 0.
+pub fn Game.next_day(edit self) {
+  require @can_start_next_day()
+
+  self = Game {
+    day: @day +% 1,
+    lineup: cast.lineup(@day +% 1),
+    is_season: true,
+    earlier: @days(),
+    memory: Frozen.of(@memory.after_day(@lineup, @steps)),
+  }
+}
+
+// Every day so far, ending with today.
+pub fn Game.days(self) -> List<Frozen<Game>> { @earlier + [Frozen.of(self)] }
 
 pub fn Game.step(edit self, direction: Direction) -> Result {
   // An attempt meets the dive that was already waiting, whichever key is pressed.
@@ -168,7 +201,7 @@ fn Game.walk(edit self, direction: Direction, next: Point) {
     post,
     taken: @steps.size,
     shared: @shared,
-    guess: guess_from(@lineup[post], @lineup, @steps, @shared),
+    guess: guess_from(@lineup[post], @memory.value, @lineup, @steps, @shared),
   })
 }
 
@@ -200,18 +233,23 @@ pub fn Game.posts_ahead(self) -> List<Post> {
 
 pub fn Game.watchers(self) -> List<Post> { @lineup.filter(post => post.view.has(@ball)) }
 
-pub fn Game.has_met(self, post: Post) -> Bool { @steps.any(step => post.view.has(step.to)) }
+pub fn Game.has_met(self, post: Post) -> Bool { @memory.has_met_with(post, @steps) }
 
 // Whether the keeper has nothing to count, and so can't be fooled, until they've saved you.
 pub fn Game.needs_first_save(self, post: Post) -> Bool {
   post.keeper.method is :after_save
-    and not @attempts.any(attempt => attempt.is_saved() and @keeper_of(attempt) == post.keeper)
+    and not @was_saved_by(post.keeper)
+    and not @earlier.any(trip => trip.was_saved_by(post.keeper))
+}
+
+fn Game.was_saved_by(self, keeper: cast.Keeper) -> Bool {
+  @attempts.any(attempt => attempt.is_saved() and @keeper_of(attempt) == keeper)
 }
 
 // Whether the keeper counts only attempts, and knows of too few for either side to have the lead.
 pub fn Game.needs_more_attempts(self, post: Post) -> Bool {
   if post.keeper.method is not :at_gates { return false }
-  notes = notebook.notes_of(post, @lineup, @steps, @shared)
+  notes = @memory.notes_with(post, @lineup, @steps, @shared)
   notes.count(note => note.outcome != :walked) < post.reach()
 }
 
@@ -232,7 +270,7 @@ fn cup_for(score: Int) -> Cup {
 
 pub fn Game.steps_until_chat(self) -> Int { chat_interval - (@steps.size - @shared) }
 
-// What a keeper knows now of your last `count` steps, which are numbered from 0.
+// What a keeper knows now of your last `count` steps today, which are numbered from 0.
 pub fn Game.latest_notes(self, post: Post, count: Size) -> List<Note> {
   require count <= @steps.size
 
@@ -257,18 +295,18 @@ pub fn Game.counts_aloud(self, post: Post) -> (Size, Size)? {
   }
 
   if post.keeper.district is not :lane { return none }
-  so_far = guess_from(post, @lineup, @steps, @shared)
+  so_far = guess_from(post, @memory.value, @lineup, @steps, @shared)
   (so_far.lefts, so_far.rights)
 }
 
-// What the keeper knew when they chose the dive for one of your attempts.
+// What the keeper knew when they chose the dive for one of today's attempts.
 pub fn Game.notes_behind(self, number: Size) -> List<Note> {
   require number < @attempts.size
 
   claim {
     chosen = @attempts[number].commitment
     result
-      == notebook.notes_of(@lineup[chosen.post], @lineup, @steps[..chosen.taken], chosen.shared)
+      == @memory.notes_with(@lineup[chosen.post], @lineup, @steps[..chosen.taken], chosen.shared)
   }
 
   // Counting these notes again gives the very guess that decided the attempt.
@@ -279,5 +317,5 @@ pub fn Game.notes_behind(self, number: Size) -> List<Note> {
   }
 
   Commitment { post, taken, shared, .. } = @attempts[number].commitment
-  notebook.notes_of(@lineup[post], @lineup, @steps[..taken], shared)
+  @memory.notes_with(@lineup[post], @lineup, @steps[..taken], shared)
 }

@@ -3,6 +3,7 @@ import ./feints
 import ./player { Cell, Player }
 import ./playing { day_one_after, play, post_of, to_pip }
 import ./app
+import ./seasons
 
 // All that a keeper knows now.
 fn Game.notes_of(self, post: Post) -> List<Note> { @latest_notes(post, @steps.size) }
@@ -120,6 +121,57 @@ test "keepers know just what a model of their notebooks does" (day: u8, moves: M
   }
 }
 
+test "over a season, each dive comes from what the model's notebook had by then" (
+  day: u8,
+  routes: [seasons.Route; 3],
+) {
+  set_time_limit(120s)
+  var model = Model { seen: Map(), heard: Map(), taken: 0, quiet: 0 }, history = List<Step>()
+  for trip in seasons.by_routes(day, routes).days() {
+    var number = 0
+    for step in trip.steps {
+      if step.outcome is not :walked {
+        keeper = trip.keeper_of(trip.attempts[number])
+        seen = model.seen.get(keeper) else panic("they saw you step onto the spot")
+        notes = trip.notes_behind(number)
+        expect notes.map(note => Int(note.number)) == model.known_to(keeper)
+        expect notes.all(note => note.direction == history[note.number].direction)
+        expect notes.all(note => note.outcome == history[note.number].outcome)
+        expect notes.all(note => (note.source == :seen) == seen.has(note.number))
+        number += 1
+      }
+
+      model.record(trip.lineup, step.from, step.to, step.outcome is not :walked)
+      history.push(step)
+    }
+  }
+}
+
+test "a habit from yesterday pays off today" {
+  trip = seasons.after_days(2)
+  decided = trip.attempts.map(attempt => {
+    (trip.keeper_of(attempt), attempt.commitment.guess.lefts, attempt.commitment.guess.rights)
+  })
+
+  expect decided
+    == [(:pip, 13, 16), (:mabel, 4, 10), (:warden, 3, 0), (:juno, 2, 6), (:coach, 1, 10)]
+}
+
+test "a season has five days, each with its own score" {
+  trip = seasons.after_days(5)
+  expect trip.days().map(day => day.score()) == [154, 113, 105, 91, 99]
+  expect trip.is_over() and not trip.can_start_next_day()
+}
+
+test "a season's next day starts at home with its usual lineup, and the last is followed by day 0" {
+  (first, next) = each((Day(7), Day(8)), (Day(4_294_967_295), Day(0)))
+  var trip = seasons.by_routes(first, [[(0, 0); 5]])
+  trip.next_day()
+  expect trip.day == next and trip.lineup == Game.new(next).lineup
+  expect trip.ball == town.home and trip.score() == 0 and trip.steps_until_chat() == 20
+  expect not trip.can_start_next_day()
+}
+
 test "every keeper can be beaten wide awake, at each gate that they might be given" {
   set_time_limit(120s)
   var beaten = Set<(Keeper, Point)>()
@@ -182,7 +234,7 @@ fn Game.misremembered(self, first: Size, way: Direction) -> Game {
     attempts: @attempts.filter(attempt => attempt.commitment.taken < first),
     committed: @committed.map(waiting => Commitment {
       ..waiting,
-      guess: guess_from(@lineup[waiting.post], @lineup, steps, @shared),
+      guess: guess_from(@lineup[waiting.post], @memory.value, @lineup, steps, @shared),
     }),
   }
 }

@@ -1,0 +1,81 @@
+// Helpers for tests that play a season.
+import ./feints
+import ./game { Day, Game }
+import ./playing
+
+// A season that starts on day 1. Each run of keys ends with an attempt.
+pub const runs: List<List<Text>> = [
+  [
+    "wwwwwwawwwaaaaawd",
+    "wwwwwdddddddddwdwdwdwdwwdwa",
+    "wwwwwwaawwwwwddwd",
+    "aaawwdddwd",
+    "wwwwwwwdwwwdasswwwdaasswwwa",
+    "wawwwwaaaaaaaaawwdaawwdwwdasswwdaaaaaswwa",
+  ],
+  [
+    "wwwwwwdwdddddwwwa",
+    "wwwwwwwwwwaaaaaawwa",
+    "wwddwwdwdwwwdwwwdddwd",
+    "wwaaaawwwaawwwdwwwdassswwwdaaaasswwwa",
+    "wwwwwwddwwdwwdddwwa",
+  ],
+  [
+    "wwwwwwawwwaaaaawd",
+    "wwwwwwwddwdwdwdwdwa",
+    "wwaawwawaawawwwwwaawa",
+    "wwwwwwwwwddwdsawdsawddddddwwa",
+    "wwwwwwwaawawawaawwa",
+  ],
+  [
+    "wwwwddddwwwwwddwd",
+    "wwwwwwwwwwdwdwa",
+    "wwwwwwddwwawwawdawa",
+    "wwwwwwwaaaaawwaaawwwa",
+    "wwwwwwwaawawawaawwa",
+  ],
+  [
+    "wwwwwwawaaawwaawd",
+    "wwwwwwwwwwdddddwdwa",
+    "wwaawwawawwdwdwdwwdwa",
+    "waaawaaaawwwwwdwwaawwwa",
+    "wdwwwwdddwwaawwwwwa",
+  ],
+]
+
+// Takes a step for each of the keys w, a, s and d.
+pub fn play(edit trip: Game, keys: Str) {
+  playing.play(
+    edit trip,
+    keys.replace("d", "r").replace("s", "d").replace("a", "l").replace("w", "u"),
+  )
+}
+
+// That season, at the finish of this many days.
+pub fn after_days(days: Size) -> Game {
+  var trip = Game.new(1, is_season: true)
+  for i, day in runs[..days] {
+    if i > 0 { trip.next_day() }
+    play(edit trip, day.join(""))
+  }
+
+  trip
+}
+
+// For each district, the gate at which you're saved and then the one that you get past.
+pub type Route = [(u8, u8); 5]
+
+// A season at the finish of a day for each route.
+pub fn by_routes(first_day: Day, routes: [Route]) -> Game {
+  var trip = Game.new(first_day, is_season: true)
+  for i, route in routes {
+    if i > 0 { trip.next_day() }
+    for (save, pass) in route {
+      posts = trip.posts_ahead()
+      feints.get_saved(edit trip, posts[save % posts.size])
+      feints.beat(edit trip, posts[pass % posts.size])
+    }
+  }
+
+  trip
+}
