@@ -38,7 +38,16 @@ pub fn App.carry_on(edit self) {
   @screen = if @game.is_over() { :finish } else { :street }
 }
 
+pub fn App.can_restart(self) -> Bool { not @game.is_season }
+
+// A season's days can't be skipped.
+pub fn App.can_go_to_next_day(self) -> Bool {
+  not @game.is_season or (@screen is :finish and @game.can_start_next_day())
+}
+
 pub fn App.restart(edit self) {
+  require @can_restart()
+
   if @game.is_over() and not (@best is some(best) and best <= @game.score()) {
     @best = @game.score()
   }
@@ -48,7 +57,14 @@ pub fn App.restart(edit self) {
 
 // After the last day comes day 0.
 pub fn App.next_day(edit self) {
-  self = App { game: Game.new(@game.day +% 1), screen: :street }
+  require @can_go_to_next_day()
+
+  if @game.is_season {
+    @game.next_day()
+    (@screen, @latest) = (:street, none)
+  } else {
+    self = App { game: Game.new(@game.day +% 1), screen: :street }
+  }
 }
 
 // Opens the notebook behind your latest attempt, if you've made one.

@@ -3,6 +3,8 @@ import extra/tui { Frame }
 import ./app { App }
 import ./game { Cup }
 import ./paint { bold, ink }
+import ./season
+import ./words
 
 const banner = [
   "▀█▀ █ █ █▀▀ █ █   █ █ █▄ █ █▀█ █   █   █ █ █▀█ █ █ █▀█",
@@ -65,17 +67,11 @@ pub fn draw_help(edit frame: Frame) {
 }
 
 // This is drawn over the street.
-pub fn draw_menu(edit frame: Frame, day: Int) {
-  lines = [
-    "",
-    "Day {day}",
-    "",
-    "Space  keep playing",
-    "r      restart this day",
-    "n      go to the next day",
-    "q      quit",
-    "",
-  ]
+pub fn draw_menu(edit frame: Frame, state: App) {
+  var lines: List<Text> = ["", "Day {state.game.day}", "", "Space  keep playing"]
+  if state.can_restart() { lines.push("r      restart this day") }
+  if state.can_go_to_next_day() { lines.push("n      go to the next day") }
+  lines.append(["q      quit", ""])
   for i, line in lines {
     paint.centered(edit frame, 7 + i, "   {line.pad_end(28)}", bold(paint.night, on: paint.chalk))
   }
@@ -115,8 +111,24 @@ pub fn draw_finish(edit frame: Frame, state: App) {
     )
   }
 
-  keys = [("r", "same day again"), ("n", "next day"), ("i", "inspect attempts"), ("q", "quit")]
+  if trip.is_season {
+    frame.put(1, 0, words.day_of_season(trip), bold(paint.chalk))
+  }
+
+  if season.is_over(trip) { draw_season_cup(edit frame, season.total(trip)) }
+
+  var keys = List<(Str, Str)>()
+  if state.can_restart() { keys.push(("r", "same day again")) }
+  if state.can_go_to_next_day() { keys.push(("n", "next day")) }
+  keys.append([("i", "inspect attempts"), ("q", "quit")])
   paint.key_help(edit frame, keys)
+}
+
+fn draw_season_cup(edit frame: Frame, total: Int) {
+  cup = season.cup_for(total)
+  cups = "Gold is {season.gold_total} or less, and silver {season.silver_total}."
+  text = "Season total {total}: the {cup.name} cup. {cups}"
+  paint.centered(edit frame, 21, text, bold(cup_color(cup)))
 }
 
 fn comparison(state: App) -> Text {

@@ -6,6 +6,7 @@ import ./game { Game }
 import ./map_view
 import ./paint { Rgb, bold, ink }
 import ./town { District }
+import ./words
 
 pub fn draw(edit frame: Frame, app: App) {
   draw_header(edit frame, app.game)
@@ -20,15 +21,25 @@ pub fn draw(edit frame: Frame, app: App) {
 }
 
 fn draw_header(edit frame: Frame, game: Game) {
+  (place_column, score_column, gap) = if game.is_season { (13, 32, " ") } else { (1, 22, "  ") }
+  if game.is_season {
+    frame.put(1, 0, words.day_of_season(game), bold(paint.chalk))
+  }
+
   if town.district_at(game.ball) is some(district) {
-    frame.put(1, 0, district.title, bold(paint.gold))
+    frame.put(place_column, 0, district.title, bold(paint.gold))
     frame.append(" {Int(district) + 1}/{District.all.size}", ink(paint.gray))
   }
 
-  frame.put(22, 0, "Score {game.score()}", bold(paint.chalk))
-  frame.append("  {game.saves().with_noun("save", "saves")}", ink(paint.gray))
+  score = "Score {game.score()}"
+  saves = gap + game.saves().with_noun("save", "saves")
+  frame.put(score_column, 0, score, bold(paint.chalk))
+  frame.append(saves, ink(paint.gray))
+
+  // This stands over the cards, unless a large score needs the room.
+  chat_column = max(map_view.columns, score_column + score.size + saves.size) + 1
   wait = game.steps_until_chat().with_noun("step", "steps")
-  frame.put(map_view.columns + 1, 0, "Friends talk in {wait}", ink(paint.gray))
+  frame.put(chat_column, 0, "Friends talk in {wait}", ink(paint.gray))
 }
 
 fn commentary(app: App) -> (Text, Rgb) {

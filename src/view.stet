@@ -43,7 +43,7 @@ fn draw_centered(edit frame: Frame, app: App) {
     :street => street.draw(edit screen, app)
     :menu => {
       street.draw(edit screen, app)
-      pages.draw_menu(edit screen, app.game.day)
+      pages.draw_menu(edit screen, app)
     }
     :finish => pages.draw_finish(edit screen, app)
     :replay(attempt, tick) => replay.draw(edit screen, app.game.keeper_of(attempt), attempt, tick)
@@ -78,8 +78,8 @@ fn handle_keys(edit app: App) {
 }
 
 fn new_trip_keys(edit app: App) {
-  if is_pressed(:char('r')) { app.restart() }
-  if is_pressed(:char('n')) { app.next_day() }
+  if app.can_restart() and is_pressed(:char('r')) { app.restart() }
+  if app.can_go_to_next_day() and is_pressed(:char('n')) { app.next_day() }
 }
 
 fn street_keys(edit app: App) {

@@ -1,6 +1,9 @@
-// What the screens say about the keepers.
+// What the screens say about the keepers and the season.
 import ./cast { Keeper, Method }
+import ./game { Game }
 import ./guess
+
+pub fn day_of_season(trip: Game) -> Text { "Day {trip.day_of_season()} of {game.season_days}" }
 
 // This has to fit in two lines of a keeper's card.
 pub table rule(method: Method) -> Text {

@@ -1,0 +1,25 @@
+// What a season's days add up to.
+import ./game { Cup, Game }
+
+// The highest totals that win each cup. Any other season wins bronze.
+pub const gold_total = 700
+pub const silver_total = 1000
+
+pub fn finished_days(trip: Game) -> List<Frozen<Game>> {
+  if trip.is_over() { trip.days() } else { trip.earlier }
+}
+
+pub fn is_over(trip: Game) -> Bool { finished_days(trip).size == game.season_days }
+
+pub fn total(trip: Game) -> Int { finished_days(trip).sum(day => day.score()) }
+
+pub fn cup_for(points: Int) -> Cup {
+  if points <= gold_total { :gold } else if points <= silver_total { :silver } else { :bronze }
+}
+
+test cup_for {
+  700  => :gold
+  701  => :silver
+  1000 => :silver
+  1001 => :bronze
+}

@@ -1,0 +1,51 @@
+import ./player { Player }
+import ./seasons
+
+test "a season is played from its first day to its cup" {
+  var player = Player.resume(seasons.after_days(0))
+  for i, score in [154, 113, 105, 91, 99] {
+    top_row = player.press(if i == 0 { "" } else { "n " }).lines()[0].words().list().join(" ")
+    expect top_row == "Day {i + 1} of 5 Pudding Lane 1/5 Score 0 0 saves Friends talk in 20 steps"
+
+    for run in seasons.runs[i] { _ = player.press("{run}  ") }
+    finish = player.press("")
+    expect finish.lines()[0].trim() == "Day {i + 1} of 5"
+    expect finish.contains("The gold cup for day {i + 1}") and finish.contains("Score {score},")
+    expect finish.contains("Season total") == (i == 4)
+  }
+
+  expect player.press("").contains("Season total 562: the gold cup.")
+}
+
+test "the season's cup goes by its total, and not by the last day" {
+  (wasted, cup) = each((69, "gold"), (70, "silver"), (219, "silver"), (220, "bronze"))
+  var trip = seasons.after_days(4)
+  trip.next_day()
+  seasons.play(edit trip, "ad".repeat(wasted) + seasons.runs[4].join(""))
+  var player = Player.resume(trip)
+  expect player.press("").contains("Season total {562 + 2 * wasted}: the {cup} cup.")
+}
+
+test "in a season's street and menu, r and n aren't offered and do nothing" {
+  var player = Player.resume(seasons.after_days(0))
+  screen = player.press(each("w", "wq", "{seasons.runs[0].join("  ")}q"))
+  before = player.app
+  expect player.press(each("r", "n", "R", "N")) == screen and player.app == before
+  expect not screen.contains("restart") and not screen.contains("next day")
+}
+
+test "at a season's finish r does nothing, and nor does n on the fifth day" {
+  days = each(1..=5)
+  var player = Player.resume(seasons.after_days(days))
+  finish = player.press("")
+  expect player.press("r") == finish and not finish.contains("again")
+  expect finish.contains("n next day") == (days < 5)
+  expect (player.press("n") == finish) == (days == 5)
+}
+
+test "a season's top row has room for ten thousand steps that were all saves" {
+  var trip = seasons.after_days(0)
+  seasons.play(edit trip, "wwwwwwawwwaaaaaw{"awww".repeat(2500)}a")
+  var player = Player.resume(trip)
+  expect player.press("").lines()[0].contains("Score 47532 2,501 saves Friends talk in 20 steps")
+}
