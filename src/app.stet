@@ -1,5 +1,6 @@
 // The state of the interface, and what the player can do to it.
 import ./game { Attempt, Day, Game }
+import ./season
 import ./town { Direction }
 
 // A replay runs from tick 0 to this one, and then waits.
@@ -69,5 +70,6 @@ pub fn App.next_day(edit self) {
 
 // Opens the notebook behind your latest attempt, if you've made one.
 pub fn App.inspect(edit self) {
-  if not @game.attempts.is_empty() { @screen = :inspector(@game.attempts.size - 1, 0) }
+  attempts = season.attempt_count(@game)
+  if attempts > 0 { @screen = :inspector(attempts - 1, 0) }
 }

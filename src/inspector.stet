@@ -2,11 +2,12 @@
 import extra/tui { Frame, Style }
 import ./cast { Keeper }
 import ./counts
-import ./game { Game }
+import ./game { Game, season_days }
 import ./guess
 import ./notebook { Note }
 import ./paint { bold, ink }
 import ./replay
+import ./season
 import ./words
 
 const margin = 4
@@ -14,16 +15,22 @@ const marks_per_row = 36
 const tape_top = 12
 const tape_rows = 8
 
-// What the tape shows: a note, or a stretch of steps that the keeper missed.
-type Mark = note(Note, is_counted: Bool) | gap
+// What the tape shows: a note, a stretch of steps that the keeper missed, or the end of a day.
+type Mark = note(Note, is_counted: Bool) | gap | night
 
-// `scroll` is how many rows of the tape are hidden below the screen.
+// `number` counts attempts through the whole season, and `scroll` is how many rows of the tape are
+// hidden below the screen.
 pub fn draw(edit frame: Frame, game: Game, number: Size, scroll: Size) {
-  attempt = game.attempts[number]
-  keeper = game.keeper_of(attempt)
-  notes = game.notes_behind(number)
+  (trip, of_day) = season.find_attempt(game, number)
+  attempt = trip.attempts[of_day]
+  keeper = trip.keeper_of(attempt)
+  notes = trip.notes_behind(of_day)
   frame.put(margin, 1, "{keeper.title}'s notebook", bold(paint.shirt_color(keeper.shirt)))
-  frame.append("   attempt {number + 1} of {game.attempts.size}", ink(paint.gray))
+  frame.append("   attempt {number + 1} of {season.attempt_count(game)}", ink(paint.gray))
+  if game.is_season {
+    frame.append(", on day {trip.day} ({trip.day_of_season()} of {season_days})", ink(paint.gray))
+  }
+
   color = if attempt.is_saved() { paint.red } else { paint.green }
   frame.put(margin, 2, replay.verdict(keeper, attempt), ink(color))
 
@@ -38,12 +45,12 @@ pub fn draw(edit frame: Frame, game: Game, number: Size, scroll: Size) {
   frame.put(
     margin,
     9,
-    "Knew {notes.size} of your {attempt.commitment.taken} steps.",
+    "Knew {notes.size} of your {trip.memory.taken + attempt.commitment.taken} steps.",
     ink(paint.chalk),
   )
   frame.put(margin, 10, sources(notes), ink(paint.gray))
   draw_tape(edit frame, keeper, marks(game, number), scroll)
-  draw_legend(edit frame, keeper)
+  draw_legend(edit frame, keeper, game.is_season)
   paint.key_help(edit frame, [("←→", "other attempts"), ("↑↓", "scroll"), ("Space", "back")])
 }
 
@@ -62,11 +69,19 @@ fn sources(notes: [Note]) -> Text {
 }
 
 fn marks(game: Game, number: Size) -> List<Mark> {
-  notes = game.notes_behind(number)
-  method = game.keeper_of(game.attempts[number]).method
+  (trip, of_day) = season.find_attempt(game, number)
+  notes = trip.notes_behind(of_day)
+  method = trip.keeper_of(trip.attempts[of_day]).method
   counted = Set.of(guess.evidence(method, notes).map(note => note.number))
-  var tape = List<Mark>(), expected = 0
+  day_ends = trip.earlier.map(day => day.memory.taken + day.steps.size)
+  var tape = List<Mark>(), expected = 0, nights = 0
   for note in notes {
+    while day_ends.get(nights) is some(end) and end <= note.number {
+      if end > expected { tape.push(:gap) }
+      tape.push(:night)
+      (expected, nights) = (end, nights + 1)
+    }
+
     if note.number > expected { tape.push(:gap) }
     tape.push(:note(note, counted.has(note.number)))
     expected = note.number + 1
@@ -82,6 +97,7 @@ fn draw_tape(edit frame: Frame, keeper: Keeper, tape: [Mark], scroll: Size) {
     (column, row) = (margin + 2 * (i % marks_per_row), tape_top + i / marks_per_row)
     match mark {
       :gap => frame.put(column, row, "…", ink(paint.gray))
+      :night => frame.put(column, row, "☾", ink(paint.gold))
       :note(note, is_counted) => {
         frame.put(
           column,
@@ -112,7 +128,7 @@ fn mark_style(keeper: Keeper, is_told: Bool, is_counted: Bool) -> Style {
   Style { ..style, underline: is_told }
 }
 
-fn draw_legend(edit frame: Frame, keeper: Keeper) {
+fn draw_legend(edit frame: Frame, keeper: Keeper, has_nights: Bool) {
   frame.put(margin, tape_top + tape_rows + 1, "", ink(paint.gray))
   for (symbol, style, meaning) in [
     ("◄", mark_style(keeper, false, true), "counted"),
@@ -123,5 +139,10 @@ fn draw_legend(edit frame: Frame, keeper: Keeper) {
   ] {
     frame.append(symbol, style)
     frame.append(" {meaning}   ", ink(paint.gray))
+  }
+
+  if has_nights {
+    frame.append("☾", ink(paint.gold))
+    frame.append(" night", ink(paint.gray))
   }
 }

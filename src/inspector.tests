@@ -1,6 +1,7 @@
 import ./feints
 import ./player { Cell, Player }
 import ./playing { to_pip }
+import ./seasons
 
 // A place on the tape: its two characters, and whether the first is underlined.
 type Shown = (Text, Bool)
@@ -124,4 +125,67 @@ test "the steps that a friend told are underlined, as in the legend, and no othe
   expect reader.press("").lines()[21].trim()
     == "◄ counted   ← told by a friend   … missed   x saved   ! got past"
   expect reader.cells()[21].filter(cell => cell.style.underline).map(cell => cell.symbol) == ['←']
+}
+
+test "in a season, the numbers are the season's, and each attempt has its day" {
+  var trip = seasons.after_days(1)
+  trip.next_day()
+  var reader = Player.resume(trip)
+  expect reader.press("").contains("i inspect attempts")
+  expect reader.press("i").contains("attempt 6 of 6, on day 1")
+
+  latest = reader.press(" {seasons.runs[1][..3].join("  ")}i")
+  expect latest.contains("Warden Grudge's notebook   attempt 9 of 9, on day 2")
+  expect latest.contains("Knew 56 of your 195 steps.") and latest.contains("Saw 30.")
+  expect latest.contains("☾ night")
+
+  first = reader.dribble("l".repeat(9))
+  expect first.contains("Pip's notebook   attempt 1 of 9, on day 1")
+  expect first.contains("←   5") and first.contains("→   0") and first.contains("of your 16 steps")
+  expect reader.dribble("r".repeat(9)) == latest
+}
+
+test "an attempt's day is the one that --day takes, with its place in the season" {
+  var reader = Player.resume(seasons.by_routes(4_294_967_294, [[(0, 0); 5]; 2]))
+  expect reader.press("i").contains(", on day 4294967295 (2 of 5)")
+}
+
+test "every page of a season has a mark for each night so far, between the right steps" {
+  set_time_limit(120s)
+  days = seasons.after_days(5).days()
+  var reader = Player.resume(days[4].value), page = 26
+  _ = reader.press("i")
+  for nights, trip in reverse days {
+    for number, attempt in reverse trip.attempts {
+      keeper = trip.keeper_of(attempt)
+      screen = reader.press("")
+      expect screen.contains("{keeper.title}'s notebook   attempt {page} of 26, on day {trip.day}")
+      player.expect_counts(screen.lines()[5..8], attempt.commitment.guess)
+
+      notes = trip.notes_behind(number)
+      counted = guess.evidence(keeper.method, notes)
+      var expected = List<Shown>(), start = 0
+      for i, day in days[..=nights] {
+        of_day = notes_between(notes, start, start + day.steps.size)
+        expected.append(
+          expected_tape(of_day, notes_between(counted, start, start + day.steps.size))
+        )
+        start += day.steps.size
+        if i == nights { break }
+        if of_day.last()?.number != day.steps.size - 1 { expected.push(("… ", false)) }
+        expected.push(("☾ ", false))
+      }
+
+      expect read_tape(edit reader) == expected
+      _ = reader.dribble("l")
+      page -= 1
+    }
+  }
+}
+
+// The notes of one day, numbered from its start.
+fn notes_between(notes: [Note], start: Int, end: Int) -> List<Note> {
+  notes
+    .filter(note => start <= note.number < end)
+    .map(note => Note { ..note, number: note.number - start })
 }

@@ -13,6 +13,22 @@ pub fn is_over(trip: Game) -> Bool { finished_days(trip).size == game.season_day
 
 pub fn total(trip: Game) -> Int { finished_days(trip).sum(day => day.score()) }
 
+pub fn attempt_count(trip: Game) -> Size {
+  trip.earlier.sum(day => day.attempts.size) + trip.attempts.size
+}
+
+// Attempts are numbered from 0 through the whole season. Returns the day that this one was on, and
+// its number on that day.
+pub fn find_attempt(trip: Game, number: Size) -> (Frozen<Game>, Size) {
+  var left = number
+  for day in trip.days() {
+    if left < day.attempts.size { return (day, left) }
+    left -= day.attempts.size
+  }
+
+  panic("there's no such attempt")
+}
+
 pub fn cup_for(points: Int) -> Cup {
   if points <= gold_total { :gold } else if points <= silver_total { :silver } else { :bronze }
 }

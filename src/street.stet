@@ -5,6 +5,7 @@ import ./cards
 import ./game { Game }
 import ./map_view
 import ./paint { Rgb, bold, ink }
+import ./season
 import ./town { District }
 import ./words
 
@@ -16,7 +17,7 @@ pub fn draw(edit frame: Frame, app: App) {
   paint.paragraph(edit frame, 1, map_view.rows + 1, paint.columns - 2, text, ink(color))
 
   var keys: List<(Str, Str)> = [("←↑→↓", "dribble"), ("?", "how to play"), ("q", "menu")]
-  if not app.game.attempts.is_empty() { keys.insert(1, ("i", "inspect attempts")) }
+  if season.attempt_count(app.game) > 0 { keys.insert(1, ("i", "inspect attempts")) }
   paint.key_help(edit frame, keys)
 }
 

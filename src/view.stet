@@ -7,6 +7,7 @@ import ./inspector
 import ./pages
 import ./paint
 import ./replay
+import ./season
 import ./street
 import ./town { Direction }
 
@@ -105,7 +106,7 @@ fn replay_keys(edit app: App, attempt: Attempt, tick: Tick) {
 
 fn inspector_keys(edit app: App, number: Size, scroll: Size) {
   if is_any_pressed(keys_for(:left)) and number > 0 { app.screen = :inspector(number - 1, 0) }
-  if is_any_pressed(keys_for(:right)) and number + 1 < app.game.attempts.size {
+  if is_any_pressed(keys_for(:right)) and number + 1 < season.attempt_count(app.game) {
     app.screen = :inspector(number + 1, 0)
   }
 
