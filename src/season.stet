@@ -19,14 +19,14 @@ pub fn attempt_count(trip: Game) -> Size {
 
 // Attempts are numbered from 0 through the whole season. Returns the day that this one was on, and
 // its number on that day.
-pub fn find_attempt(trip: Game, number: Size) -> (Frozen<Game>, Size) {
+pub fn find_attempt(trip: Game, number: Size) -> (read Game, Size) {
   var left = number
-  for day in trip.days() {
-    if left < day.attempts.size { return (day, left) }
+  for day in trip.earlier {
+    if left < day.attempts.size { return (day.value, left) }
     left -= day.attempts.size
   }
 
-  panic("there's no such attempt")
+  (trip, left)
 }
 
 pub fn cup_for(points: Int) -> Cup {
