@@ -15,6 +15,7 @@ pub type Screen =
   | inspector(number: Size, scroll: Size)
   | menu
   | finish
+  | talk
 
 // `latest` is what came of the last direction that was pressed, and `best` is the lowest score of
 // the earlier trips that were finished on this day.
@@ -62,7 +63,7 @@ pub fn App.next_day(edit self) {
 
   if @game.is_season {
     @game.next_day()
-    (@screen, @latest) = (:street, none)
+    (@screen, @latest) = (:talk, none)
   } else {
     self = App { game: Game.new(@game.day +% 1), screen: :street }
   }

@@ -61,6 +61,14 @@ pub fn make(method: Method, reach: Int, notes: [Note]) -> Guess {
   Guess { lefts, rights, reach, dive: if dives_right { :right } else { :left } }
 }
 
+// The ← and → counts away from any gate, where there's no run-up yet. So a method that's about
+// sequences counts for one that's all ↑.
+pub fn standing_counts(method: Method, notes: [Note]) -> (Size, Size) {
+  pattern = straight_run_up(method)
+  counted = if pattern.is_empty() { evidence(method, notes) } else { sequels(notes, pattern) }
+  (counted.count(note => note.direction == :left), counted.count(note => note.direction == :right))
+}
+
 // The sideways steps that a method counts, oldest first.
 pub fn evidence(method: Method, notes: [Note]) -> List<Note> {
   claim every note in result { notes.has(note) }
@@ -140,6 +148,10 @@ fn sideways(notes: [Note]) -> List<Note> { notes.filter(note => note.direction i
 // isn't about sequences.
 pub fn run_up(method: Method, notes: [Note]) -> List<Direction> {
   notes.last_items(run_up_length(method)).map(note => note.direction)
+}
+
+pub fn straight_run_up(method: Method) -> List<Direction> {
+  List.filled(run_up_length(method), Direction.up)
 }
 
 table run_up_length(method: Method) -> Size {

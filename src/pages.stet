@@ -1,7 +1,7 @@
 // The screens around a trip: how to play, the pause menu and the result.
 import extra/tui { Frame }
 import ./app { App }
-import ./game { Cup }
+import ./game
 import ./paint { bold, ink }
 import ./season
 import ./words
@@ -15,7 +15,7 @@ const banner = [
   "▀   ▀▀▀ ▀ ▀  ▀  ▀  ▀▀▀",
 ]
 
-const lessons = [
+const lessons: List<(Text, Text)> = [
   (
     "The trip",
     "Take your ball to the pitch, through five walls. Every gate has a keeper, and some are much easier than others.",
@@ -38,6 +38,10 @@ const lessons = [
   ),
 ]
 
+// This has to fit on one line.
+const season_lesson: (Text, Text) =
+  ("A season", "Keepers remember all five days. In town, t opens the town talk.")
+
 const trophy = [
   ` ▄█████████▄ `,
   `█ █████████ █`,
@@ -47,20 +51,18 @@ const trophy = [
   `   ▄█████▄   `,
 ]
 
-table cup_color(cup: Cup) -> paint.Rgb {
-  :gold   => paint.gold
-  :silver => (205, 212, 224)
-  :bronze => (205, 135, 80)
-}
-
-pub fn draw_help(edit frame: Frame) {
+pub fn draw_help(edit frame: Frame, is_season: Bool) {
+  // A season's page starts a row higher, to make room for its lesson.
+  top = if is_season { 0 } else { 1 }
   for i, line in banner {
-    paint.centered(edit frame, 1 + i, line, ink(if i < 3 { paint.chalk } else { paint.gold }))
+    paint.centered(edit frame, top + i, line, ink(if i < 3 { paint.chalk } else { paint.gold }))
   }
 
-  for i, (title, text) in lessons {
-    frame.put(3, 8 + 3 * i, title, bold(paint.gold))
-    paint.paragraph(edit frame, 13, 8 + 3 * i, 65, text, ink(paint.chalk))
+  var shown: List<(Text, Text)> = lessons
+  if is_season { shown.push(season_lesson) }
+  for i, (title, text) in shown {
+    frame.put(3, top + 7 + 3 * i, title, bold(paint.gold))
+    paint.paragraph(edit frame, 13, top + 7 + 3 * i, 65, text, ink(paint.chalk))
   }
 
   paint.key_help(edit frame, [("Space", "play"), ("←↑→↓, WASD or HJKL", "dribble"), ("q", "menu")])
@@ -81,7 +83,7 @@ pub fn draw_menu(edit frame: Frame, state: App) {
 
 pub fn draw_finish(edit frame: Frame, state: App) {
   trip = state.game
-  color = cup_color(trip.cup())
+  color = paint.cup_color(trip.cup())
   paint.centered(
     edit frame,
     1,
@@ -120,7 +122,9 @@ pub fn draw_finish(edit frame: Frame, state: App) {
   var keys = List<(Str, Str)>()
   if state.can_restart() { keys.push(("r", "same day again")) }
   if state.can_go_to_next_day() { keys.push(("n", "next day")) }
-  keys.append([("i", "inspect attempts"), ("q", "quit")])
+  keys.push(("i", "inspect attempts"))
+  if trip.is_season { keys.push(("t", "town talk")) }
+  keys.push(("q", "quit"))
   paint.key_help(edit frame, keys)
 }
 
@@ -128,7 +132,7 @@ fn draw_season_cup(edit frame: Frame, total: Int) {
   cup = season.cup_for(total)
   cups = "Gold is {season.gold_total} or less, and silver {season.silver_total}."
   text = "Season total {total}: the {cup.name} cup. {cups}"
-  paint.centered(edit frame, 21, text, bold(cup_color(cup)))
+  paint.centered(edit frame, 21, text, bold(paint.cup_color(cup)))
 }
 
 fn comparison(state: App) -> Text {

@@ -3,6 +3,7 @@
 // such pair near black.
 import extra/tui { Frame, Style }
 import ./cast { Shirt }
+import ./game { Cup }
 
 // Every screen is drawn at this size, in the middle of the terminal.
 pub const columns = 80
@@ -24,6 +25,12 @@ pub table shirt_color(shirt: Shirt) -> Rgb {
   :blue   => (110, 180, 255)
   :yellow => (250, 215, 90)
   :bare   => (185, 235, 160)
+}
+
+pub table cup_color(cup: Cup) -> Rgb {
+  :gold   => gold
+  :silver => (205, 212, 224)
+  :bronze => (205, 135, 80)
 }
 
 pub fn ink(color: Rgb, on: Rgb = night) -> Style {

@@ -17,6 +17,7 @@ pub fn draw(edit frame: Frame, app: App) {
   paint.paragraph(edit frame, 1, map_view.rows + 1, paint.columns - 2, text, ink(color))
 
   var keys: List<(Str, Str)> = [("←↑→↓", "dribble"), ("?", "how to play"), ("q", "menu")]
+  if app.game.is_season { keys.insert(1, ("t", "town talk")) }
   if season.attempt_count(app.game) > 0 { keys.insert(1, ("i", "inspect attempts")) }
   paint.key_help(edit frame, keys)
 }

@@ -9,6 +9,7 @@ import ./paint
 import ./replay
 import ./season
 import ./street
+import ./talk
 import ./town { Direction }
 
 const tick_time = 70ms
@@ -40,13 +41,14 @@ fn draw_centered(edit frame: Frame, app: App) {
   var screen = Frame.new((paint.columns, paint.rows))
   paint.clear(edit screen)
   match app.screen {
-    :help => pages.draw_help(edit screen)
+    :help => pages.draw_help(edit screen, app.game.is_season)
     :street => street.draw(edit screen, app)
     :menu => {
       street.draw(edit screen, app)
       pages.draw_menu(edit screen, app)
     }
     :finish => pages.draw_finish(edit screen, app)
+    :talk => talk.draw(edit screen, app.game)
     :replay(attempt, tick) => replay.draw(edit screen, app.game.keeper_of(attempt), attempt, tick)
     :inspector(number, scroll) => inspector.draw(edit screen, app.game, number, scroll)
   }
@@ -66,8 +68,10 @@ fn handle_keys(edit app: App) {
     }
     :finish => {
       if is_pressed(:char('i')) { app.inspect() }
+      talk_key(edit app)
       new_trip_keys(edit app)
     }
+    :talk => if is_any_pressed(carry_on_keys) or is_pressed(:char('t')) { app.carry_on() }
     :replay(attempt, tick) => replay_keys(edit app, attempt, tick)
     :inspector(number, scroll) => inspector_keys(edit app, number, scroll)
   }
@@ -83,6 +87,10 @@ fn new_trip_keys(edit app: App) {
   if app.can_go_to_next_day() and is_pressed(:char('n')) { app.next_day() }
 }
 
+fn talk_key(edit app: App) {
+  if app.game.is_season and is_pressed(:char('t')) { app.screen = :talk }
+}
+
 fn street_keys(edit app: App) {
   for direction in Direction.all {
     if is_any_pressed(keys_for(direction)) { app.step(direction) }
@@ -90,6 +98,7 @@ fn street_keys(edit app: App) {
 
   if is_pressed(:char('?')) { app.screen = :help }
   if is_pressed(:char('i')) { app.inspect() }
+  talk_key(edit app)
 }
 
 // Directions do nothing here, so a key that's held down can't skip the counts.
