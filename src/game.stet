@@ -95,6 +95,8 @@ pub fn Game.new(day: Day, is_season: Bool = false) -> Game {
   Game { day, lineup: cast.lineup(day), is_season, memory: Frozen.of(Memory.new()) }
 }
 
+pub fn Game.first_day(self) -> Day { @earlier.first()?.day else @day }
+
 // Which of the season's days this is, from 1.
 pub fn Game.day_of_season(self) -> Int { @earlier.size + 1 }
 
