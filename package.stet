@@ -3,6 +3,7 @@ stet 55 sha384:26ddffcae810c9e652173bd82c143449b901fbec22662ef3d37be99e9c436ea6b
 // All that this program may access. If its code needs more, stet check says what to add.
 limits src/main.stet
   may run nothing
+  may edit $--season
   // A screen gets a guess from the game, and can't work out a dive that's still waiting.
   only src/game may use src/guess.make, src/guess.standing_counts
   only src/game may use src/memory.Memory.notes_with, src/memory.Memory.after_day

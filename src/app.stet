@@ -1,4 +1,5 @@
 // The state of the interface, and what the player can do to it.
+import io
 import ./game { Attempt, Day, Game }
 import ./season
 import ./town { Direction }
@@ -18,8 +19,14 @@ pub type Screen =
   | talk
 
 // `latest` is what came of the last direction that was pressed, and `best` is the lowest score of
-// the earlier trips that were finished on this day.
-pub data App { game: Game, screen: Screen = :help, latest: game.Result? = none, best: Int? = none }
+// the earlier trips that were finished on this day. `store_failure` is why a season had to stop.
+pub data App {
+  game: Game,
+  screen: Screen = :help,
+  latest: game.Result? = none,
+  best: Int? = none,
+  store_failure: io.Error? = none,
+}
 
 pub fn App.new(day: Day) -> App { App { game: Game.new(day) } }
 

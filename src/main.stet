@@ -1,4 +1,4 @@
-// feints [--day N]
+// feints [--day N] [--season FILE]
 //
 // They Know Your Feints: dribble across town, past keepers who study your steps.
 import cli
@@ -7,15 +7,33 @@ import screen_io { ScreenIo }
 import terminal
 import extra/term_ui as ui
 import ./app { App }
-import ./game { Day }
+import ./game { Day, Game }
+import ./season_file { SeasonFile }
 import ./view
 
 // Dribble across town, past keepers who study your steps.
 data Options {
-  day: Day?,  // which lineup of keepers to face, instead of a random one
+  day: Day?,          // which lineup of keepers to face, instead of a random one
+  season: cli.File?,  // carry on the five-day season in FILE, or start one there
 }
 
-Options is cli.Cli { day as "--day N" }
+Options is cli.Cli { day as "--day N", season as "--season FILE" }
+
+// The view runs as a task, so it reaches the season's file through a port. A port's methods can't
+// wait for the disk, so the file is taken out for each move.
+shared port OpenSeason = Drawer { take_out, put_back }
+
+type Drawer { file: SeasonFile? }
+
+fn Drawer.take_out(edit self) -> SeasonFile? { @file.take() }
+
+fn Drawer.put_back(edit self, take file: SeasonFile) { @file = file }
+
+fn store_move(game: Game) {
+  var file = OpenSeason.take_out() else panic("the game ends at the first move that isn't stored")
+  file.store_move(game)
+  OpenSeason.put_back(file)
+}
 
 // A random day is one of the first few, so that its number is easy to pass on.
 const random_days = 9999
@@ -24,12 +42,12 @@ const random_days = 9999
 const time_to_stop = 5s
 
 // Takes over the terminal, runs the view until it ends, and then puts the terminal back.
-fn run_on_screen(edit app: App) -> ui.Ending {
+fn run_on_screen(edit app: App, store: concurrent fn(Game) fails io.Error) -> ui.Ending {
   (ending, received) = terminal.full_screen(time_to_stop, screen => with ScreenIo = screen.io() {
     ui.run(
       edit app,
       ui.Options { uses_mouse: false },
-      (edit draft, edit provider) => with ui.View = edit provider { view.show(edit draft) },
+      (edit draft, edit provider) => with ui.View = edit provider { view.show(edit draft, store) },
     )
   })
 
@@ -38,15 +56,30 @@ fn run_on_screen(edit app: App) -> ui.Ending {
   ending
 }
 
-fn main() -> u8 {
-  options = cli.read<Options>("feints") catch e { return cli.report(e) }
-  var app = App.new(options.day else Day(1 + Random.below(random_days)))
-  ending = run_on_screen(edit app) catch e {
+// Returns the exit status.
+fn play(take game: Game, store: concurrent fn(Game) fails io.Error) -> u8 {
+  var app = App { game }
+  ending = run_on_screen(edit app, store) catch e {
     return io.report(1, "feints: can't use the terminal: {e}")
   }
 
+  if app.store_failure is some(e) { return io.report(1, "feints: can't store the season: {e}") }
   match ending {
     :quit => 0
     :interrupted => 130  // as a shell reports Ctrl-C
   }
+}
+
+pub fn main() -> u8 {
+  options = cli.read<Options>("feints") catch e { return cli.report(e) }
+  any_day = Day(1 + Random.below(random_days))
+  name = options.season else return play(Game.new(options.day else any_day), _ => {})
+  (file, game) = season_file.open(name.path(), options.day, any_day) catch e {
+    return match e {
+      season_file.Refusal(reason) => io.report(1, "feints: {name}: {reason}")
+      io.Error(failure) => io.report(1, "feints: can't open the season: {failure}")
+    }
+  }
+
+  with OpenSeason = Drawer { file } { play(game, moved => store_move(moved)) }
 }

@@ -25,7 +25,9 @@ pub fn Player.resume(trip: Game) -> Player {
 }
 
 pub fn Player.look(edit self) -> Frame {
-  @session.render((edit provider) => with ui.View = edit provider { view.show(edit @app) })
+  @session.render((edit provider) => with ui.View = edit provider {
+    view.show(edit @app, _ => {})
+  })
 }
 
 // Returns the text on the screen after these keys are typed.

@@ -13,6 +13,9 @@ pub fn is_over(trip: Game) -> Bool { finished_days(trip).size == game.season_day
 
 pub fn total(trip: Game) -> Int { finished_days(trip).sum(day => day.score()) }
 
+// Each step is a move, and so is going to the next day.
+pub fn move_count(trip: Game) -> Int { trip.memory.taken + trip.earlier.size + trip.steps.size }
+
 pub fn attempt_count(trip: Game) -> Size {
   trip.earlier.sum(day => day.attempts.size) + trip.attempts.size
 }

@@ -1,8 +1,9 @@
 // Which screen is shown, and what each key does.
+import io
 import extra/term_ui as ui
 import extra/tui { Frame, Style }
 import ./app { App, Tick, last_tick }
-import ./game { Attempt }
+import ./game { Attempt, Game }
 import ./inspector
 import ./pages
 import ./paint
@@ -23,16 +24,25 @@ table keys_for(direction: Direction) -> [tui.Key; 3] {
 }
 
 // This runs again after every key or timer, so change the state only inside a handler, such as
-// `if is_pressed(…)` or `if ui.every(…)`.
-pub fn show(edit app: App) {
+// `if is_pressed(…)` or `if ui.every(…)`. `store` is called after each move of a season.
+pub fn show(edit app: App, store: fn(Game) fails io.Error) {
   ui.with_size((columns, rows) => {
     if columns < paint.columns or rows < paint.rows {
       // Steps are ignored too, since you couldn't see who was watching them.
       ui.text("Make the terminal at least {paint.columns} by {paint.rows}, or press q to quit.")
       if is_pressed(:char('q')) { ui.quit() }
     } else {
+      moves = season.move_count(app.game)
       handle_keys(edit app)
-      ui.canvas((edit frame) => draw_centered(edit frame, app))
+      if app.game.is_season and season.move_count(app.game) > moves {
+        store(app.game) catch e {
+          app.store_failure = e
+          ui.quit()
+        }
+      }
+
+      // You never see the result of a move that wasn't stored.
+      if app.store_failure is none { ui.canvas((edit frame) => draw_centered(edit frame, app)) }
     }
   })
 }
