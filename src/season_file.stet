@@ -21,7 +21,8 @@ pub type SeasonFile { log: io.Appender }
 // Carries on the season at `path`, or starts one on `asked_day`, or else on `any_day`.
 pub fn open(path: Path, asked_day: Day?, any_day: Day) -> (SeasonFile, Game) {
   // The file appears whole, since a kill that left it empty would have it refused from then on.
-  if not io.exists(path) {
+  // `io.exists` wouldn't do, as it's true of a link to nothing.
+  if io.stat(path) is none {
     io.save_new(path, diary.encode(Game.new(asked_day else any_day, is_season: true)))
   }
 

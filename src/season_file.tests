@@ -1,3 +1,4 @@
+import file_details
 import system { FakeDisk }
 import ./seasons
 
@@ -64,4 +65,10 @@ test "a move that a panic undid is replaced by the next" {
   file.store_move(game_after("w"))
   file.store_move(game_after("a"))
   expect io.read("one") == diary.encode(game_after("a"))
+}
+
+test "a link to nothing is refused, and no empty file is left where it leads" {
+  file_details.make_symlink("gone", "one")
+  expect stored_game() fails io.Error { reason: :exists, .. }
+  expect not io.exists("gone")
 }
