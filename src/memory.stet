@@ -35,17 +35,19 @@ pub fn Memory.notes_with(
   shared: Size,
 ) -> List<Note> {
   claim {
-    (earlier, today) = (@notes(post.keeper), notebook.notes_of(post, lineup, steps, shared))
-    result.size == earlier.size + today.size
-      and result[..earlier.size] == earlier
-      and every i, note in today {
-        kept = result[earlier.size + i]
+    (before, added) = (@notes(post.keeper), notebook.notes_of(post, lineup, steps, shared))
+    result.size == before.size + added.size
+      and result[..before.size] == before
+      and every i, note in added {
+        kept = result[before.size + i]
         kept.number == @taken + note.number and Note { ..kept, number: note.number } == note
       }
   }
 
+  earlier = @notes(post.keeper)
   today = notebook.notes_of(post, lineup, steps, shared)
-  @notes(post.keeper) + today.map(note => Note { ..note, number: @taken + note.number })
+  if earlier.is_empty() and @taken == 0 { return today }  // This spares a first day two copies.
+  earlier + today.map(note => Note { ..note, number: @taken + note.number })
 }
 
 // Whether you've been in the keeper's view, on an earlier day or with these steps.
