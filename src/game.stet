@@ -58,6 +58,14 @@ pub type Game {
   // The dive of the keeper whose spot you're on. It's private, so that the screen can't show it.
   committed: Commitment? = none,
 }
+  // A season never has a sixth day, and any other game has just one.
+  claim @earlier.size < if @is_season { 5 } else { 1 }
+  // On a first day, nobody remembers anything.
+  claim if @earlier.is_empty() {
+    every keeper: cast.Keeper {
+      @memory.notes(keeper).is_empty() and not @memory.has_met(keeper)
+    }
+  }
   // Friends are never told of a step before it's taken, and never fall 20 steps behind.
   claim @shared <= @steps.size < @shared + 20
   // Every dive, whether it's waiting or past, follows from the steps that came before it.
@@ -101,12 +109,26 @@ pub fn Game.first_day(self) -> Day { @earlier.first()?.day else @day }
 pub fn Game.day_of_season(self) -> Int { @earlier.size + 1 }
 
 pub fn Game.can_start_next_day(self) -> Bool {
+  claim result == (@is_season and @is_over() and @earlier.size != 4)
+
   @is_season and @is_over() and @day_of_season() < season_days
 }
 
 // After the last day comes day 0.
 pub fn Game.next_day(edit self) {
   require @can_start_next_day()
+
+  // It starts at home with no score, and has its usual lineup.
+  claim @ball == town.home and @steps.is_empty() and @attempts.is_empty()
+  claim @day == old @day +% 1 and identical(@lineup, cast.lineup(@day))
+
+  // The finished day is kept as it was, and the keepers remember it from that day's gates.
+  claim @earlier.size == old @earlier.size + 1
+  claim identical(@earlier[@earlier.size - 1].value, old self)
+  claim identical(@memory.value, (old @memory).after_day(old @lineup, old @steps))
+
+  // The town talk doesn't change overnight.
+  claim @town_talk() == (old self).town_talk()
 
   self = Game {
     day: @day +% 1,
@@ -180,6 +202,12 @@ pub fn Game.step(edit self, direction: Direction) -> Result {
 
   // No key moves a keeper, wakes one or changes what they can see.
   claim identical(@lineup, old @lineup) and @day == old @day
+
+  // No key changes an earlier day, or what the keepers remember of one.
+  claim identical(@earlier, old @earlier) and identical(@memory, old @memory)
+
+  // The town talk changes only at a finish.
+  claim if not @is_over() { @town_talk() == (old self).town_talk() }
 
   if @is_over() { return :already_over }
   if @committed is some(commitment) and Side.toward(direction) is some(side) {

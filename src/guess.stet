@@ -64,8 +64,19 @@ pub fn make(method: Method, reach: Int, notes: [Note]) -> Guess {
 // The ← and → counts away from any gate, where there's no run-up yet. So a method that's about
 // sequences counts for one that's all ↑.
 pub fn standing_counts(method: Method, notes: [Note]) -> (Size, Size) {
+  // These are the counts of a dive, if the run-up that the method looks at was all ↑.
+  claim if run_up(method, notes) == straight_run_up(method) {
+    made = make(method, 1, notes)
+    result == (made.lefts, made.rights)
+  }
+
   pattern = straight_run_up(method)
-  counted = if pattern.is_empty() { evidence(method, notes) } else { sequels(notes, pattern) }
+  counted = if pattern.is_empty() {
+    evidence(method, notes)
+  } else {
+    sideways(sequels(notes, pattern))
+  }
+
   (counted.count(note => note.direction == :left), counted.count(note => note.direction == :right))
 }
 

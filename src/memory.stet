@@ -68,6 +68,11 @@ pub fn Memory.after_day(self, lineup: [Post], steps: [Step]) -> Memory {
     }
   }
 
+  // Nobody who has met you forgets it.
+  claim every post in lineup {
+    if @has_met_with(post, steps) { result.has_met(post.keeper) }
+  }
+
   recollections = lineup.map(post => Recollection {
     keeper: post.keeper,
     has_met: @has_met_with(post, steps),
