@@ -2,6 +2,7 @@ import colors { ColorSupport }
 import ./app { App }
 import ./feints
 import ./player { Cell, Player, style_in }
+import ./seasons
 
 const palettes: [ColorSupport; 3] = [:ansi16, :ansi256, :true_color]
 
@@ -23,6 +24,13 @@ fn cells_of_trip(day: u32) -> Set<Cell> {
   drawn
 }
 
+// The same for the last finish of a season, its town talk and a notebook with nights in it.
+fn cells_of_season() -> Set<Cell> {
+  var viewer = Player.resume(seasons.after_days(5)), drawn = Set<Cell>()
+  for keys in ["", "t", "ti"] { collect(edit viewer, keys, edit drawn) }
+  drawn
+}
+
 fn collect(edit viewer: Player, keys: Str, edit drawn: Set<Cell>) {
   _ = viewer.press(keys)
   for row in viewer.cells() { drawn.extend(row.filter(cell => cell.symbol != ' ')) }
@@ -30,7 +38,7 @@ fn collect(edit viewer: Player, keys: Str, edit drawn: Set<Cell>) {
 
 test "no character on any screen is the color of its background, however few colors there are" {
   set_time_limit(120s)
-  drawn = cells_of_trip(u32(each(1..=3)))
+  drawn = cells_of_trip(u32(each(1..=3))).union(cells_of_season())
   for palette in palettes {
     hidden = drawn.filter(cell => {
       shown = style_in(palette, cell.style)

@@ -3,6 +3,7 @@ import ./feints
 import ./game { Game }
 import ./player { Player }
 import ./playing { to_pip }
+import ./seasons
 
 test "arrows, WASD and HJKL all dribble" {
   var player = Player()
@@ -361,6 +362,8 @@ fn on_every_screen() -> List<App> {
   ]
   screens.map(screen => App { game: trip, screen })
     + [App { game: feints.grand_tour(1), screen: :finish }]
+    + [App { game: seasons.after_days(0), screen: :street }]
+    + [app.Screen.finish, :talk].map(screen => App { game: seasons.after_days(1), screen })
 }
 
 // All that comes of typing these keys.
@@ -379,7 +382,8 @@ test "on every screen, each capital does just what its small letter does" {
       small = outcome_of("{letter}", start, size)
       is_same = outcome_of("{letter.upper_ascii()}", start, size) == small
       expect (letter, is_same) == (letter, true)
-      expect "wasdhjklinqr".contains("{letter}") or small == untouched
+      keys = if start.game.is_season { "wasdhjklinqt" } else { "wasdhjklinqr" }
+      expect keys.contains("{letter}") or small == untouched
     }
   }
 }
