@@ -37,6 +37,7 @@
 - A season is five days in a row, and notebooks last through it. It has no restart, and n works only on the finish screen of the first four days. Its cup is gold for a total of 700 or less, and silver for 1000 or less.
 - Each step of a season, and each move to the next day, is stored before its result is shown. If that fails, the game ends with status 1, and the move isn't made.
 - A season's file is refused, and left as it is, if it isn't a season, can't be written, is open in another game, or starts on another day than `--day`.
+- A season's file is a list of its moves, and one that holds a move that couldn't be made isn't a season. It has no checksum, so a file that's cut short or edited into other possible moves is taken at its word.
 - "Day 2 of 5", on the top row of the street and the finish, is your place in the season. Anywhere else, a day's number is the one that `--day` takes.
 - A night breaks a sequence, since nobody sees your first step from home.
 - The town talk gives the counts at the latest finish, for a run-up that's all ↑. Its total leaves out a day that isn't finished.
