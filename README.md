@@ -46,7 +46,7 @@ These hold for every day and every run of keys. They're about the game, and stop
 - Every dive is worked out from the keeper's notebook as it stood before your key.
 - A day's notes have each step that the keeper saw from that day's gate, or that a friend saw before friends last talked. They have each once, as you took it, and nothing else. A step is seen just when it starts and ends in the keeper's view. Which cells are in a view is only tested.
 - A notebook is the notes of the season's earlier days, and then today's. On a first day, nobody remembers anything. A keeper who has a gate keeps their whole notebook overnight, and doesn't forget meeting you.
-- A season's next day starts only from a finish, at home, with no steps or saves and with its usual lineup. There's never a sixth.
+- A season's next day starts at home, with no steps or saves and with its usual lineup, and there's never a sixth. That it starts only from a finish is checked on every call.
 - The town talk's counts and strangers change only at a finish. That they're the right ones is only tested.
 - Friends are those in the same shirt, and Biscuit has none. They talk after every attempt, and otherwise 20 steps after they last did.
 - Each kind of keeper counts just the steps of the notebook that its rule names: all of them, the last 8, those after the same run-up, those at gates, or for Warden Grudge the 5 after the last save that he saw. That he sees no saves but his own is only tested.
