@@ -1,7 +1,7 @@
 # Notes
 
 ## Open questions
-- In a season, Warden Grudge's notebook can hold a save by Captain Kipper or Coach Whistle, who are his friends. These notes used to say that he isn't told of other keepers' saves. He's now told of that step like any other, but still counts from his own last save, as his card says (rule 7). Is that what you want?
+- Adding 2 for each win would leave three keepers impossible to fool, against rule 6. Dot and Biscuit remember 8 steps, and the last is ↑ onto the spot, so no lead can pass 7. Warden Grudge counts 5, and there's no room for more than 4 to one side. So their leads stop at 7, 7 and 4. That means that a wary Biscuit who's awake takes the usual 7, and that sleepiness may take nothing off a lead that has stopped. Is that what you want, or should they remember more steps when they're wary?
 
 ## Rules that must always hold
 1. A keeper has chosen the dive before I press my key, and my key can't change it.
@@ -16,6 +16,9 @@
 10. Leaving a season and coming back changes nothing. The same steps make the same season, in one sitting or many, so quitting never undoes being saved.
 11. A keeper knows only what they saw from that day's gate, or were told.
 12. The town talk is true, and changes only at a finish.
+13. The lead on a keeper's card is the lead that decides my attempt.
+14. Having beaten a keeper never lowers the lead that fools them.
+15. A season that's already stored keeps every result that it had.
 
 ## Other rules
 - A step is seen only if it both starts and ends in the keeper's view. Buildings, trees, hedges and the like block the view, and water and flowers don't.
@@ -25,7 +28,11 @@
 - A keeper who isn't sure still dives, but covers both sides, so a wrong guess alone doesn't let you by.
 - On a tie, a keeper dives left and covers both sides.
 - One keeper at each wall is sleepy, which takes a third, rounded down, off the lead that fools them.
-- Warden Grudge counts only from a save of his own, so he has to save you once before he can be fooled. That's the price of his gate, and his card says so from when you meet him until he has saved you. Once is enough for a whole season.
+- In a season, a keeper you've got past is wary from the next morning to the end, and their card says so. Each earlier day on which you beat them adds 2 to their lead. Saves, and wins over their friends, change nothing.
+- A sleepy keeper's third comes off the wary lead. Only then is it held to the most that you could show them: 7 for Dot and Biscuit, and 4 for Warden Grudge.
+- The tip after a save is one that works against that day's lead, so Dot and Warden Grudge each have a second one.
+- A season that was started before keepers got wary, even one with no moves yet, has nobody wary to its end. Its file stays in format 1, and a new season's is in format 2.
+- Warden Grudge counts only from a save of his own, and not from one that a friend tells him of, so he has to save you once before he can be fooled. That's the price of his gate, and his card says so from when you meet him until he has saved you. Once is enough for a whole season.
 - PC Ledger's card warns you from when you meet, for as long as Ledger knows of fewer attempts than today's lead.
 - A card's latest arrows are of today's steps, and stay on show while you're on a spot. Working out Biscuit's dive from them is fair play.
 - Pip and Dot show their counts as you walk, to teach the game. The others show theirs only after an attempt.
