@@ -41,20 +41,50 @@ pub fn Keeper.is_friend_of(self, other: Keeper) -> Bool {
   self != other and @shirt is not :bare and @shirt == other.shirt
 }
 
-// `view` is every cell that the keeper can see from the gate.
-pub data Post { keeper: Keeper, gate: Gate, is_sleepy: Bool, view: Set<Point> }
+// What each earlier day on which you beat a keeper adds to their reach.
+const reach_per_defeat = 2
+
+// The largest lead that you can show a keeper who counts only a few steps.
+table largest_lead(method: Method) -> Int? {
+  :recent     => 7  // The last of their 8 steps is always ↑, onto the spot.
+  :after_save => 4  // Where the ball rolls back to, there's no room for all 5 to go one way.
+  :favorite or :after_one or :after_two or :after_three or :at_gates or :contrary => none
+}
+
+// `view` is every cell that the keeper can see from the gate, and `defeats` is how many earlier
+// days have made them wary.
+pub data Post { keeper: Keeper, gate: Gate, is_sleepy: Bool, view: Set<Point>, defeats: Size = 0 }
 
 pub fn Post.new(keeper: Keeper, gate: Gate, is_sleepy: Bool = false) -> Post {
   Post { keeper, gate, is_sleepy, view: gate.view(keeper.sight) }
 }
 
-// A sleepy keeper loses a third of their reach.
+pub fn Post.is_wary(self) -> Bool { @defeats > 0 }
+
+// A wary keeper's reach grows, and a sleepy one loses a third of it. It stops at the largest lead
+// that you can show them, or they could never be fooled again.
 pub fn Post.reach(self) -> Int {
   claim result >= 1
-  claim if @is_sleepy { result == (2 * @keeper.reach).ceil_div(3) } else { result == @keeper.reach }
+  claim {
+    wary = @keeper.reach + 2 * @defeats
+    today = if @is_sleepy { (2 * wary).ceil_div(3) } else { wary }
+    result == match @keeper {
+      :dot | :biscuit if @is_wary() => min(today, 7)
+      :warden if @is_wary() => min(today, 4)
+      else => today
+    }
+  }
 
-  full = @keeper.reach
-  if @is_sleepy { full - full / 3 } else { full }
+  full = @keeper.reach + reach_per_defeat * @defeats
+  today = if @is_sleepy { full - full / 3 } else { full }
+  if largest_lead(@keeper.method) is some(most) { min(today, most) } else { today }
+}
+
+// Having beaten a keeper never lowers the lead that fools them.
+pub proof fn defeats_never_help(post: Post, more: Size) {
+  require more >= post.defeats
+
+  claim Post { ..post, defeats: more }.reach() >= post.reach()
 }
 
 // Each district's keepers are dealt out to its gates, and one of them is sleepy.

@@ -17,6 +17,42 @@ test "a sleepy keeper is always weaker" {
   expect Post { ..post, is_sleepy: true }.reach() < post.reach()
 }
 
+// The lead that fools a keeper after no defeats, and after each of four.
+fn leads(keeper: Keeper, is_sleepy: Bool) -> List<Int> {
+  post = Post(keeper, keeper.district.gates()[0], is_sleepy)
+  List.filled_by(5, defeats => Post { ..post, defeats }.reach())
+}
+
+test leads {
+  :pip, false     => [4, 6, 8, 10, 12]
+  :pip, true      => [3, 4, 6, 7, 8]
+  :gran, true     => [8, 10, 11, 12, 14]
+  :ledger, false  => [3, 5, 7, 9, 11]
+  :dot, false     => [4, 6, 7, 7, 7]
+  :dot, true      => [3, 4, 6, 7, 7]
+  :biscuit, false => [7, 7, 7, 7, 7]
+  :biscuit, true  => [5, 6, 7, 7, 7]
+  :warden, false  => [3, 4, 4, 4, 4]
+  :warden, true   => [2, 4, 4, 4, 4]
+}
+
+// These two show that no keeper's lead stops sooner than it has to.
+test "the only step onto a spot is ↑, so 8 steps can't give a lead of 8" {
+  spot = each(District.all.flat_map(district => district.gates())).spot
+  expect town.Direction.all.filter(way => town.is_walkable(spot.toward(way, -1))) == [:up]
+}
+
+test "after his save, Warden Grudge sees you turn before you've gone 5 steps to one side" {
+  post = Post(:warden, each(District.park.gates()))
+  side = each(town.Direction.left, town.Direction.right)
+  expect not town.is_walkable(post.gate.rebound().toward(side, 4))
+  for steps in 0..4 {
+    cell = post.gate.rebound().toward(side, steps)
+    ways_on = town.Direction.all.map(way => cell.toward(way)).filter(next => town.is_walkable(next))
+    expect ways_on.all(next => post.view.has(next))
+  }
+}
+
 test "friends wear the same shirt" {
   expect Keeper.all.filter(other => Keeper.pip.is_friend_of(other)) == [:mabel, :gran, :juno, :sis]
   expect not Keeper.all.any(other => Keeper.biscuit.is_friend_of(other))
