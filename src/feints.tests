@@ -53,7 +53,9 @@ pub fn get_saved(edit trip: Game, post: Post) {
 }
 
 fn run_at_gate(edit trip: Game, post: Post, habit: Direction) {
-  if post.keeper.method is :recent {
+  if words.tip(post.keeper, post.reach()).starts_with("Cross their view, go back unseen") {
+    cross_twice(edit trip, post, habit)
+  } else if post.keeper.method is :recent {
     perform(edit trip, post.gate.rebound().toward(habit, post.keeper.sight), [:up, :up])
   } else {
     walk_to(edit trip, post.gate.rebound())
@@ -62,12 +64,22 @@ fn run_at_gate(edit trip: Game, post: Post, habit: Direction) {
   walk_to(edit trip, post.gate.spot)
 }
 
+// Each crossing starts from the middle of town, and the second one stops at the gate.
+fn cross_twice(edit trip: Game, post: Post, inward: Direction) {
+  outward: Direction = if inward is :left { :right } else { :left }
+  (mouth, sight) = (post.gate.mouth(), post.keeper.sight)
+  perform(edit trip, mouth.toward(:down, sight - 1).toward(inward, 4), List.filled(8, outward))
+  unseen = playing.route(trip.ball, mouth.toward(inward, sight + 1), avoiding: post.view)
+  perform(edit trip, trip.ball, unseen + List.filled(sight + 1, outward))
+}
+
 // This goes by the tip's words, so that a tip can't change without being tried again.
 fn drill(edit trip: Game, post: Post, habit: Direction) {
   back: Direction = if habit is :left { :right } else { :left }
-  match words.tip(post.keeper.method) {
+  match words.tip(post.keeper, post.reach()) {
     // run_at_gate does it all.
-    "At the edge of their view go ↑ ↑, run along the wall, and cut back." => {}
+    "At the edge of their view go ↑ ↑, run along the wall, and cut back."
+      | "Cross their view, go back unseen, and cross again along the wall." => {}
     "Cross their view one way, come back out of sight, and repeat."
         | "Build up a habit as usual, and then don't break it." => {
       start = hiding_place(post, habit)
@@ -86,6 +98,11 @@ fn drill(edit trip: Game, post: Post, habit: Direction) {
       run_at_gate(edit trip, post, habit)
       _ = trip.step(habit)  // The tip comes after this save.
       perform(edit trip, post.gate.rebound(), [habit, habit, habit, :up, :up])
+    }
+    "Right now, go 3 steps toward a tree, ↑, and 1 more to that side." => {
+      get_saved(edit trip, post)
+      expect town.tile_at(trip.ball.toward(habit, 4)) is :tree
+      perform(edit trip, trip.ball, [habit, habit, habit, :up, habit])
     }
     else => panic("there's no drill for {post.keeper}'s tip")
   }

@@ -195,6 +195,52 @@ test "every keeper can be beaten wide awake, at each gate that they might be giv
   expect beaten.size == Keeper.all.sum(keeper => keeper.district.gates().size)
 }
 
+// A day's start, as if you had already beaten every keeper this many times.
+fn wary_town(day: Day, defeats: Size) -> Game {
+  Game { ..Game.new(day), lineup: cast.lineup(day).map(post => Post { ..post, defeats }) }
+}
+
+test "however wary, every keeper can be beaten at each gate, awake or sleepy" {
+  set_time_limit(120s)
+  defeats = each(1..season_days)
+  var beaten = Set<(Keeper, Point, Bool)>()
+  for day in u32(1)..=60 {
+    var game = wary_town(day, defeats)
+    untried = game.lineup.filter(post => beaten.add((post.keeper, post.gate.spot, post.is_sleepy)))
+    for post in untried {
+      while not game.posts_ahead().has(post) { feints.beat(edit game, game.posts_ahead()[0]) }
+      var trial = copy game
+      feints.beat(edit trial, post)
+    }
+  }
+
+  expect beaten.size == 2 * Keeper.all.sum(keeper => keeper.district.gates().size)
+}
+
+test "a wary Dot's tip beats her at her largest lead, if you do just what it says" {
+  var trip = wary_town(1, 4)
+  playing.walk_to(edit trip, post_of(trip, :dot).gate.spot)
+  var player = Player.resume(trip)
+  expect player.press("a ")
+    .contains("Tip: Cross their view, go back unseen, and cross again along the wall.")
+
+  (cross, go_back, cross_again) = ("ssaaaadddddddd", "ssaaaaaaaaaawwwawww", "ddddddd")
+  replay = player.press(" {cross}{go_back}{cross_again}wa ")
+  expect replay.contains("THROUGH!") and replay.contains("The lead was 7, and it takes 7.")
+}
+
+test "a wary Warden Grudge's tip beats him, if you do just what it says" {
+  var trip = wary_town(1, 4)
+  for keeper in [Keeper.pip, :biscuit] { feints.beat(edit trip, post_of(trip, keeper)) }
+  playing.walk_to(edit trip, post_of(trip, :warden).gate.spot)
+  var player = Player.resume(trip)
+  expect player.press("a ")
+    .contains("Tip: Right now, go 3 steps toward a tree, ↑, and 1 more to that side.")
+
+  replay = player.press(" aaawawddddwd ")
+  expect replay.contains("THROUGH!") and replay.contains("The lead was 4, and it takes 4.")
+}
+
 type Blunders = List<(Direction, u8)> where it.size <= 8
 
 test "whatever you've shown them, you can still get across" (

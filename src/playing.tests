@@ -28,7 +28,7 @@ pub fn post_of(playing: Game, keeper: Keeper) -> Post {
 }
 
 // The shortest way between two cells of a district.
-pub fn route(from: Point, to: Point) -> List<Direction> {
+pub fn route(from: Point, to: Point, avoiding: Set<Point> = Set()) -> List<Direction> {
   var routes = Map<Point, List<Direction>>(), waiting = Deque<Point>()
   routes[from] = []
   waiting.push_back(from)
@@ -37,7 +37,7 @@ pub fn route(from: Point, to: Point) -> List<Direction> {
     if point == to { return so_far }
     for direction in Direction.all {
       next = point.toward(direction)
-      if town.is_walkable(next) and not routes.has(next) {
+      if town.is_walkable(next) and not avoiding.has(next) and not routes.has(next) {
         routes[next] = so_far + [direction]
         waiting.push_back(next)
       }

@@ -39,7 +39,7 @@ pub fn draw(edit frame: Frame, keeper: Keeper, attempt: Attempt, tick: Tick) {
   frame.put(6, 16, words.rule(keeper.method), ink(paint.gray))
   counts.draw(edit frame, 6, 17, keeper, made)
   if attempt.is_saved() {
-    frame.put(6, 21, "Tip: {words.tip(keeper.method)}", ink(paint.gold))
+    frame.put(6, 21, "Tip: {words.tip(keeper, made.reach)}", ink(paint.gold))
   }
 
   paint.key_help(edit frame, [("Space", "carry on"), ("i", "inspect the notebook")])

@@ -46,7 +46,7 @@ fn expect_replay(edit viewer: Player, keeper: Keeper, side: Side, made: guess.Gu
   expect lines[13] == "\"{if is_through { excuse } else { boast }}\""
   expect lines[16] == words.rule(keeper.method)
   player.expect_counts(lines[17..20], made)
-  expect lines[21] == if is_through { "" } else { "Tip: {words.tip(keeper.method)}" }
+  expect lines[21] == if is_through { "" } else { "Tip: {words.tip(keeper, made.reach)}" }
 }
 
 test "a replay shows the dive, the ball and the counts of the attempt that was just made" {

@@ -18,7 +18,17 @@ pub table rule(method: Method) -> Text {
 }
 
 // This is offered after a save, and has to fit on one line.
-pub table tip(method: Method) -> Str {
+pub fn tip(keeper: Keeper, reach: Int) -> Str {
+  // These two usual tips build only so much of a lead, and a wary keeper can take more.
+  match keeper.method {
+    :recent if reach > keeper.sight =>
+      "Cross their view, go back unseen, and cross again along the wall."
+    :after_save if reach > 3 => "Right now, go 3 steps toward a tree, ↑, and 1 more to that side."
+    else => usual_tip(keeper.method)
+  }
+}
+
+table usual_tip(method: Method) -> Str {
   :favorite    => "Cross their view one way, come back out of sight, and repeat."
   :recent      => "At the edge of their view go ↑ ↑, run along the wall, and cut back."
   :after_one   => "Circle in view, always turning the same way after ↑."
