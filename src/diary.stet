@@ -1,12 +1,15 @@
 // A season as it's stored: a title, its first day, and then a letter for each move. All else is
 // worked out again by playing those. A move adds one byte, so no kill can leave half of one.
 //
-// A change to the map, the lineups or the way that keepers count would make old diaries mean
-// something else, so give the title a new format number then.
+// A change to the map, the lineups, the leads or the way that keepers count would make old diaries
+// mean something else, so give the title a new format number then, and keep the old rules for them.
 import ./game { Day, Game }
 import ./town { Direction }
 
-pub const title = "They Know Your Feints, season format 1\n"
+pub const title = "They Know Your Feints, season format 2\n"
+
+// In these seasons, nobody gets wary.
+const old_title = "They Know Your Feints, season format 1\n"
 
 const next_day_letter: u8 = 'n'
 
@@ -18,7 +21,7 @@ table letter_for(direction: Direction) -> u8 {
 }
 
 pub fn encode(trip: Game) -> List<u8> {
-  var bytes = concat([title, "{trip.first_day()}\n"])
+  var bytes = concat([if trip.has_old_rules { old_title } else { title }, "{trip.first_day()}\n"])
   for day in trip.earlier {
     bytes.append(day.steps.map(step => letter_for(step.direction)))
     bytes.push(next_day_letter)
@@ -28,13 +31,17 @@ pub fn encode(trip: Game) -> List<u8> {
   bytes
 }
 
+// This needs only the first `title.size` bytes, since each format's title is that long.
+pub fn has_title(bytes: [u8]) -> Bool { bytes.starts_with(title) or bytes.starts_with(old_title) }
+
 // Returns none unless every move is one that could have been made.
 pub fn decode(bytes: [u8]) -> Game? {
-  (digits, moves) = (try bytes.strip_prefix(title)).cut('\n')
+  if not has_title(bytes) { return none }
+  (digits, moves) = bytes[title.size..].cut('\n')
   day = try Day.of(try digits.to_int())
   if digits != "{day}".bytes { return none }
 
-  var trip = Game.new(day, is_season: true)
+  var trip = Game.new(day, is_season: true, has_old_rules: bytes.starts_with(old_title))
   for letter in try moves {
     if letter == next_day_letter {
       if not trip.can_start_next_day() { return none }

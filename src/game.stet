@@ -52,6 +52,8 @@ pub type Game {
   pub readonly shared: Size = 0,
   pub readonly attempts: List<Attempt> = [],
   pub readonly is_season: Bool,
+  // A season that was started before keepers got wary carries on without that.
+  pub readonly has_old_rules: Bool,
   // The season's earlier days, each as it finished. They're frozen because every key copies a Game.
   pub readonly earlier: List<Frozen<Game>> = [],
   pub readonly memory: Frozen<Memory>,
@@ -99,8 +101,8 @@ fn guess_from(post: Post, past: Memory, lineup: [Post], steps: [Step], shared: S
   guess.make(post.keeper.method, post.reach(), past.notes_with(post, lineup, steps, shared))
 }
 
-pub fn Game.new(day: Day, is_season: Bool = false) -> Game {
-  Game { day, lineup: cast.lineup(day), is_season, memory: Frozen.of(Memory.new()) }
+pub fn Game.new(day: Day, is_season: Bool = false, has_old_rules: Bool = false) -> Game {
+  Game { day, lineup: cast.lineup(day), is_season, has_old_rules, memory: Frozen.of(Memory.new()) }
 }
 
 pub fn Game.first_day(self) -> Day { @earlier.first()?.day else @day }
@@ -134,6 +136,7 @@ pub fn Game.next_day(edit self) {
     day: @day +% 1,
     lineup: cast.lineup(@day +% 1),
     is_season: true,
+    has_old_rules: @has_old_rules,
     earlier: @days(),
     memory: Frozen.of(@memory.after_day(@lineup, @steps)),
   }

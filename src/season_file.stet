@@ -42,7 +42,7 @@ pub fn open(path: Path, asked_day: Day?, any_day: Day) -> (SeasonFile, Game) {
 
 fn season_in(file: io.File) -> Game? {
   // Some other file may be too large to read whole.
-  if try file.read_exact(0, diary.title.size) != diary.title.bytes { return none }
+  if not diary.has_title(try file.read_exact(0, diary.title.size)) { return none }
 
   // A power cut can leave a zero in place of a move whose result was never shown.
   bytes = file.read_all()

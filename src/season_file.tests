@@ -28,6 +28,16 @@ test "a new season starts on the day that's asked for, or else on any, and then 
   expect open("one", none, 99).1.day == first
 }
 
+test "a new season is in format 2, and one in format 1 stays in it, even with no moves yet" {
+  format = each(1, 2)
+  start = "They Know Your Feints, season format {format}\n1\n"
+  if format == 1 { Fs.files["one"] = copy start.bytes }
+
+  var stored = 0
+  for keys in ["ww", "a"] { sit(keys, edit stored) }
+  expect io.read_text("one") == "{start}wwa" and stored_game().has_old_rules == (format == 1)
+}
+
 test "a power cut at any moment keeps each move that was stored, and the season can go on" {
   keys = "wwaw"
   var stored = 0

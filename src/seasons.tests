@@ -52,8 +52,8 @@ pub fn play(edit trip: Game, keys: Str) {
 }
 
 // That season, at the finish of this many days.
-pub fn after_days(days: Size) -> Game {
-  var trip = Game.new(1, is_season: true)
+pub fn after_days(days: Size, has_old_rules: Bool = false) -> Game {
+  var trip = Game.new(1, is_season: true, has_old_rules)
   for i, day in runs[..days] {
     if i > 0 { trip.next_day() }
     play(edit trip, day.join(""))
