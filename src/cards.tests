@@ -101,11 +101,11 @@ test "the cards are right after every step of a trip" {
 
 test "the cards are right after every step of a season's later days" {
   set_time_limit(120s)
-  finished = each(1..5)
-  var player = Player.resume(seasons.after_days(finished))
+  (finished, has_old_rules) = (each(1..5), each(false, true))
+  var player = Player.resume(seasons.after_days(finished, has_old_rules))
   player.app.game.next_day()
   player.app.carry_on()
-  for key in seasons.runs[finished].join("").chars {
+  for key in seasons.runs_under(has_old_rules)[finished].join("").chars {
     expect_cards(edit player)
     seasons.play(edit player.app.game, "{key}")
   }

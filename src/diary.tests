@@ -2,7 +2,7 @@ import ./seasons
 
 test "a whole season is stored as its keys, and stays readable" {
   (format, has_old_rules) = each((1, true), (2, false))
-  keys = seasons.runs.map(day => day.join("")).join("n")
+  keys = seasons.runs_under(has_old_rules).map(day => day.join("")).join("n")
   stored = "They Know Your Feints, season format {format}\n1\n{keys}"
   expect encode(seasons.after_days(5, has_old_rules)) == stored.bytes
   expect decode(stored) == seasons.after_days(5, has_old_rules)

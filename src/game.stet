@@ -120,9 +120,14 @@ pub fn Game.can_start_next_day(self) -> Bool {
 pub fn Game.next_day(edit self) {
   require @can_start_next_day()
 
-  // It starts at home with no score, and has its usual lineup.
+  // It starts at home with no score, and has its usual lineup, apart from who's wary.
   claim @ball == town.home and @steps.is_empty() and @attempts.is_empty()
-  claim @day == old @day +% 1 and identical(@lineup, cast.lineup(@day))
+  claim @day == old @day +% 1 and @has_old_rules == old @has_old_rules
+  claim {
+    usual = cast.lineup(@day)
+    @lineup.size == usual.size
+      and every i, post in @lineup { identical(post, Post { ..usual[i], defeats: post.defeats }) }
+  }
 
   // The finished day is kept as it was, and the keepers remember it from that day's gates.
   claim @earlier.size == old @earlier.size + 1
@@ -132,12 +137,18 @@ pub fn Game.next_day(edit self) {
   // The town talk doesn't change overnight.
   claim @town_talk() == (old self).town_talk()
 
+  earlier = @days()
+  lineup = cast.lineup(@day +% 1).map(post => Post {
+    ..post,
+    defeats: if @has_old_rules { 0 } else { earlier.count(trip => trip.has_beaten(post.keeper)) },
+  })
+
   self = Game {
     day: @day +% 1,
-    lineup: cast.lineup(@day +% 1),
+    lineup,
     is_season: true,
     has_old_rules: @has_old_rules,
-    earlier: @days(),
+    earlier,
     memory: Frozen.of(@memory.after_day(@lineup, @steps)),
   }
 }
@@ -280,6 +291,10 @@ pub fn Game.needs_first_save(self, post: Post) -> Bool {
 
 fn Game.was_saved_by(self, keeper: cast.Keeper) -> Bool {
   @attempts.any(attempt => attempt.is_saved() and @keeper_of(attempt) == keeper)
+}
+
+fn Game.has_beaten(self, keeper: cast.Keeper) -> Bool {
+  @attempts.any(attempt => not attempt.is_saved() and @keeper_of(attempt) == keeper)
 }
 
 // Whether the keeper counts only attempts, and knows of too few for either side to have the lead.

@@ -2,12 +2,12 @@ import ./player { Player }
 import ./seasons
 
 test "a season is played from its first day to its cup" {
-  var player = Player.resume(seasons.after_days(0))
+  var player = Player.resume(seasons.after_days(0, has_old_rules: true))
   for i, score in [154, 113, 105, 91, 99] {
     top_row = player.press(if i == 0 { "" } else { "n " }).lines()[0].words().list().join(" ")
     expect top_row == "Day {i + 1} of 5 Pudding Lane 1/5 Score 0 0 saves Friends talk in 20 steps"
 
-    for run in seasons.runs[i] { _ = player.press("{run}  ") }
+    for run in seasons.old_runs[i] { _ = player.press("{run}  ") }
     finish = player.press("")
     expect finish.lines()[0].trim() == "Day {i + 1} of 5"
     expect finish.contains("The gold cup for day {i + 1}") and finish.contains("Score {score},")
@@ -19,9 +19,9 @@ test "a season is played from its first day to its cup" {
 
 test "the season's cup goes by its total, and not by the last day" {
   (wasted, cup) = each((69, "gold"), (70, "silver"), (219, "silver"), (220, "bronze"))
-  var trip = seasons.after_days(4)
+  var trip = seasons.after_days(4, has_old_rules: true)
   trip.next_day()
-  seasons.play(edit trip, "ad".repeat(wasted) + seasons.runs[4].join(""))
+  seasons.play(edit trip, "ad".repeat(wasted) + seasons.old_runs[4].join(""))
   var player = Player.resume(trip)
   expect player.press("").contains("Season total {562 + 2 * wasted}: the {cup} cup.")
 }

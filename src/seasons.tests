@@ -3,8 +3,8 @@ import ./feints
 import ./game { Day, Game }
 import ./playing
 
-// A season that starts on day 1. Each run of keys ends with an attempt.
-pub const runs: List<List<Text>> = [
+// A season that starts on day 1, under the old rules. Each run of keys ends with an attempt.
+pub const old_runs: List<List<Text>> = [
   [
     "wwwwwwawwwaaaaawd",
     "wwwwwdddddddddwdwdwdwdwwdwa",
@@ -43,6 +43,54 @@ pub const runs: List<List<Text>> = [
   ],
 ]
 
+// One with the same first day, in which the keepers get wary.
+pub const runs: List<List<Text>> = [
+  old_runs[0],
+  [
+    "ddwwwwwwwasdwasdwasdwasdwasdwasdwddddwwwd",
+    "aaawwwwwwwaaaawwwwaaaaaaawd",
+    "ddddddddddddddwwwwwwwwddwwwwa",
+    "aaawaddddswwwd",
+    "aaaaaaaaaaawwwwwwwwww{"dsaw".repeat(19)}aaaaaswwwa",
+    "ddddddddddwwwwwddwwddwwwwwa",
+  ],
+  [
+    "dwwwwwwwwwdddddwa",
+    "aaawwwwwwwaaaawwwwaaaaaaawd",
+    "ddwwwwwwwwaawwwwa",
+    "wwwwwwwwwwwwd",
+    "wwwd",
+    "wwwd",
+    "wwwd",
+    "wwwa",
+    "ddddddddddwwwwwddwwddwwwwwa",
+  ],
+  [
+    "aawwwwwaaaaaaaasdsddddddddddwwwwwawaaaaaawd",
+    "dddwwwwwwwwwwdsawdsawdsawdsawdsawdsawdsawdsawdsawdsawdsawdsawaaaaaswwwa",
+    "ddddwwwwwwwdwdddwwwwd",
+    "aaawwwwdwwwddwwwwdsssawwwdsssawwwdsssawwwdsssawwwdsssawwwdsssawwwwa",
+    "aawwwwwaawwaawwwwdsssawwwwa",
+  ],
+  [
+    "aawwwwwaaaaaaaasdsddddddddddwwwwwawaaaaaawd",
+    "dddddddddddddwwwwwwwdwwwwwa",
+    "aaaawwwwwwwawaaawwwdsssawwwwa",
+    "ddddddddwwwwwwwwwwwwa",
+    "wwwa",
+    "wwwa",
+    "wwwa",
+    "wwwa",
+    "wwwa",
+    "wwwd",
+    "aaaaaaaaaawwwwwaawwaawwwwwa",
+  ],
+]
+
+pub fn runs_under(has_old_rules: Bool) -> List<List<Text>> {
+  if has_old_rules { old_runs } else { runs }
+}
+
 // Takes a step for each of the keys w, a, s and d.
 pub fn play(edit trip: Game, keys: Str) {
   playing.play(
@@ -51,10 +99,10 @@ pub fn play(edit trip: Game, keys: Str) {
   )
 }
 
-// That season, at the finish of this many days.
+// One of those seasons, at the finish of this many days.
 pub fn after_days(days: Size, has_old_rules: Bool = false) -> Game {
   var trip = Game.new(1, is_season: true, has_old_rules)
-  for i, day in runs[..days] {
+  for i, day in runs_under(has_old_rules)[..days] {
     if i > 0 { trip.next_day() }
     play(edit trip, day.join(""))
   }

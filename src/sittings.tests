@@ -72,10 +72,15 @@ test "after a kill, the dive is still waiting, and a save still stands" with sce
 test "a season with a new sitting after each attempt and each night ends as it does in one"
     with scenarios {
   set_time_limit(120s)
+  (has_old_rules, total) = each((true, "562: the gold cup"), (false, "1081: the bronze cup"))
   scenarios.run(main.main, autostart: false, () => {
+    if has_old_rules {
+      write_file("two", "They Know Your Feints, season format 1\n1\n")
+    }
+
     var process = launch("--season two --day 1")
     var talk = press(process, " t", "no talk yet")
-    for i, day in seasons.runs {
+    for i, day in seasons.runs_under(has_old_rules) {
       if i > 0 { talk = press(process, "n", "Total so far") }
       for run in day {
         process.type_text("qq")
@@ -86,11 +91,11 @@ test "a season with a new sitting after each attempt and each night ends as it d
       }
     }
 
-    finish = press(process, "n", "Season total 562: the gold cup")
+    finish = press(process, "n", "Season total {total}")
     kill(process)
     process = launch("--season two")
     expect press(process, " ", "Season total") == finish
-    expect diary.decode(read_file("two") else "") == seasons.after_days(5)
+    expect diary.decode(read_file("two") else "") == seasons.after_days(5, has_old_rules)
   })
 }
 
