@@ -8,6 +8,9 @@ import ./words
 const width = 29
 const card_rows = 7
 
+// Where "watching" starts, on a card's first row.
+const watching_offset = width - 9
+
 // How many of your latest steps a card shows.
 const tape_steps = 14
 
@@ -23,7 +26,7 @@ fn draw_card(edit frame: Frame, column: Int, row: Int, game: Game, post: Post) {
   frame.put(column, row, keeper.initials, bold(paint.night, on: color))
   frame.append(" {keeper.title}", bold(color))
   if post.view.has(game.ball) {
-    frame.put(column + width - 9, row, "watching", bold(paint.chalk))
+    frame.put(column + watching_offset, row, "watching", bold(paint.chalk))
   }
 
   if not game.has_met(post) {
@@ -31,6 +34,7 @@ fn draw_card(edit frame: Frame, column: Int, row: Int, game: Game, post: Post) {
     return paint.paragraph(edit frame, column, row + 1, width, hint, ink(paint.gray))
   }
 
+  if post.is_wary() { draw_wary(edit frame, column, row, post.keeper) }
   if game.needs_first_save(post) {
     draw_first_save_warning(edit frame, column, row, post)
   } else if game.needs_more_attempts(post) {
@@ -44,6 +48,17 @@ fn draw_card(edit frame: Frame, column: Int, row: Int, game: Game, post: Post) {
     draw_counts(edit frame, column, row + 5, lefts, rights, color)
   } else {
     frame.put(column, row + 5, friends_line(post), ink(paint.gray))
+  }
+}
+
+// The lead's row is full, so this follows the name. The longest names leave no room for it, but
+// those keepers have few friends, so there it ends the card's last row.
+fn draw_wary(edit frame: Frame, column: Int, row: Int, keeper: cast.Keeper) {
+  (word, offset) = ("wary", "{keeper.initials} {keeper.title} ".size)
+  if offset + word.size < watching_offset {
+    frame.put(column + offset, row, word, ink(paint.gold))
+  } else {
+    frame.put(column + width - 1 - word.size, row + 5, word, ink(paint.gold))
   }
 }
 

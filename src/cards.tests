@@ -15,7 +15,16 @@ fn expect_cards(edit player: Player) {
   posts = trip.lineup.filter(post => post.keeper.district == town.district_at(trip.ball))
   for i, post in posts {
     card = cells[1 + 7 * i..7 + 7 * i].map(row => copy row[51..])
-    lines = card.map(row => text_of(row))
+    whole_lines = card.map(row => text_of(row))
+    is_wary = not trip.has_old_rules
+      and any_step(
+        trip.earlier,
+        post.keeper,
+        (then, step) => step.outcome == :passed and step.from == then.gate.spot,
+      )
+    expect whole_lines.join(" ").words().has("wary") == is_wary
+
+    lines = whole_lines.map(line => copy line.trim_suffix(" wary").trim())
     expect lines[0].starts_with("{post.keeper.initials} {post.keeper.title}")
     expect lines[0].ends_with("watching") == post.view.has(trip.ball)
     if not any_step(days, post.keeper, (then, step) => then.view.has(step.to)) {
@@ -125,8 +134,7 @@ test "the lead on a card is the one that the dive is judged by, awake or sleepy"
         card = text_of(player.cells()[4 + 7 * i][51..])
         _ = player.dribble("l")
         attempt = player.app.game.attempts.last() else panic("that was an attempt")
-        lead = card.cut_text("lead of ").1 else panic("the card has no lead")
-        expect lead.trim_suffix(").").words().first()?.to_int() == attempt.commitment.guess.reach
+        expect lead_on(card) == attempt.commitment.guess.reach
       }
 
       feints.beat(edit trip, trip.posts_ahead()[0])
@@ -134,6 +142,89 @@ test "the lead on a card is the one that the dive is judged by, awake or sleepy"
   }
 
   expect tried.size == 2 * cast.Keeper.all.size
+}
+
+test "in a season, the lead on a card decides the attempt, and the replay and inspector give it" (
+  day: u8,
+  routes: [seasons.Route; 5],
+) {
+  set_time_limit(120s)
+  var player = Player.resume(Game.new(day, is_season: true))
+  for number, trip in seasons.by_routes(day, routes).days() {
+    if number > 0 { player.app.game.next_day() }
+    for step in trip.steps {
+      if step.outcome is :walked {
+        _ = player.app.game.step(step.direction)
+        continue
+      }
+
+      at = player.app.game.posts_ahead().find_where(post => post.gate.spot == step.from)
+        else panic("an attempt is made on a spot")
+      lead = lead_on(text_of(player.cells()[4 + 7 * at][51..]))
+      _ = player.dribble(step.direction.name[..1])
+      for key in [" ", "i"] { expect player.press(key).contains(", and it takes {lead}. ") }
+      _ = player.press(" ")
+
+      attempt = player.app.game.attempts.last() else panic("that was an attempt")
+      made = attempt.commitment.guess
+      is_fooled = attempt.side != made.dive and (made.lefts - made.rights).abs() >= lead
+      expect is_fooled == (step.outcome == :passed)
+    }
+
+    player.app.screen = :street
+  }
+}
+
+fn lead_on(line: Str) -> Int {
+  rest = line.cut_text("lead of ").1 else panic("the card has no lead")
+  rest.trim_suffix(").").words().first()?.to_int() else panic("its lead isn't a number")
+}
+
+// The words on a keeper's card while they're watching. Warden Grudge has saved you, as he must have
+// to be wary, and PC Ledger has the warning.
+fn words_on_card(post: Post) -> List<Text> {
+  var trip = seasons.after_days(1)
+  trip.next_day()
+  seasons.play(edit trip, "w")
+  var frame = Frame.new((width, card_rows))
+  draw_card(edit frame, 0, 0, trip, Post { ..post, view: Set.of([trip.ball]) })
+  frame.text().words().map(word => copy word)
+}
+
+test "a wary keeper's card has room for all that it said before, and today's lead" {
+  keeper = each(cast.Keeper.all)
+  usual = Post(keeper, keeper.district.gates()[0], is_sleepy: each(false, true))
+  wary = Post { ..usual, defeats: each(1..5) }
+  shown = words_on_card(wary)
+  expect shown.has("wary") and shown.has("watching") and shown.has("sleepy") == usual.is_sleepy
+  expect shown.filter(word => word != "wary").join(" ")
+    == words_on_card(usual).join(" ").replace("lead of {usual.reach()}", "lead of {wary.reach()}")
+}
+
+test "PC Ledger's warning comes back with a wary lead, until there have been enough attempts" {
+  // Ledger is sleepy on day 2, so three attempts are enough then.
+  var trip = Game.new(2, is_season: true)
+  for day in 0..2 {
+    if day > 0 { trip.next_day() }
+    for keeper in [cast.Keeper.pip, :mabel, :gran] {
+      feints.beat(edit trip, playing.post_of(trip, keeper))
+    }
+
+    playing.walk_to(edit trip, playing.post_of(trip, :ledger).gate.spot)
+    if day > 0 { break }
+    seasons.play(edit trip, "awwwawwwd")
+    feints.beat(edit trip, playing.post_of(trip, :sis))
+  }
+
+  var player = Player.resume(trip)
+  for _ in 0..2 {
+    expect_cards(edit player)
+    expect player.press("").contains("Too few to fool (lead of 5).")
+    _ = player.press("a  www")
+  }
+
+  expect_cards(edit player)
+  expect player.press("").contains("Fooled by a lead of 5")
 }
 
 test "Warden Grudge's card warns you until he has saved you, at each gate, awake or sleepy" {
