@@ -15,20 +15,20 @@ fn screen(process: HostProcess) -> Text {
 }
 
 // Types the keys, and returns the screen once it shows the text.
-fn press(process: HostProcess, keys: Str, expected: Str) -> Text {
+pub fn press(process: HostProcess, keys: Str, expected: Str) -> Text {
   process.type_text(keys)
   expect becomes_true(2s, () => screen(process).contains(expected))
   screen(process)
 }
 
 // Returns at the opening screen.
-fn launch(arguments: Str) -> HostProcess {
+pub fn launch(arguments: Str) -> HostProcess {
   process = start_command(arguments, has_terminal: true)
   _ = press(process, "", "Take your ball")
   process
 }
 
-fn kill(process: HostProcess) {
+pub fn kill(process: HostProcess) {
   process.signal(:kill)
   _ = process.wait_for_exit(1s)
 }
