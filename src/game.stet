@@ -79,6 +79,10 @@ pub type Game {
   }
   claim every attempt in @attempts { is_fair(attempt.commitment, @memory.value, @lineup, @steps) }
   claim every post in @lineup { post.gate.spot.y == post.keeper.district.top + 1 }
+  // A keeper is wary for each earlier day on which you beat them, and never under the old rules.
+  claim every post in @lineup {
+    post.defeats == if @has_old_rules { 0 } else { days_beaten(post.keeper, @earlier) }
+  }
   // The ball is never inside a wall, and is beyond just those at which you've beaten a keeper.
   claim every district: District {
     @ball.y != district.top and (@ball.y < district.top) == is_won(district, @lineup, @attempts)
@@ -90,10 +94,17 @@ spec fn is_won(district: District, lineup: [Post], attempts: [Attempt]) -> Bool 
   }
 }
 
+spec fn days_beaten(keeper: cast.Keeper, days: [Frozen<Game>]) -> Int {
+  days.count(trip => any attempt in trip.attempts {
+    not attempt.is_saved() and trip.lineup.get(attempt.commitment.post)?.keeper == keeper
+  })
+}
+
 spec fn is_fair(commitment: Commitment, past: Memory, lineup: [Post], steps: [Step]) -> Bool {
   Commitment { post, taken, shared, guess } = commitment
   post < lineup.size
     and shared <= taken <= steps.size
+    and guess.reach == lineup[post].reach()
     and guess == guess_from(lineup[post], past, lineup, steps[..taken], shared)
 }
 
@@ -165,6 +176,12 @@ pub fn Game.step(edit self, direction: Direction) -> Result {
       and @attempts == old @attempts + [attempt]
   }
 
+  // It's judged by today's lead for the keeper whose spot you were on.
+  claim if result is :attempted(attempt) {
+    post = @lineup[attempt.commitment.post]
+    post.gate.spot == old @ball and attempt.commitment.guess.reach == post.reach()
+  }
+
   claim if result is not :attempted(_) { @attempts == old @attempts }
 
   // Once a keeper has committed, a step to either side is always an attempt.
@@ -216,6 +233,9 @@ pub fn Game.step(edit self, direction: Direction) -> Result {
 
   // No key moves a keeper, wakes one or changes what they can see.
   claim identical(@lineup, old @lineup) and @day == old @day
+
+  // No key changes which rules a season has.
+  claim @has_old_rules == old @has_old_rules
 
   // No key changes an earlier day, or what the keepers remember of one.
   claim identical(@earlier, old @earlier) and identical(@memory, old @memory)
