@@ -34,6 +34,10 @@ For a first feint on day 1, press Space, and then ↑ six times, ← once, ↑ t
 ## A season
 `--season FILE` carries on the season in FILE, or starts one if there's no such file. A new one has the day given by `--day`, or a random one, and the next four. Notebooks last all season, so a habit that you plant today can pay off tomorrow, and the inspector reaches back to the first day, with a ☾ for each night.
 
+A keeper you've got past is wary from the next morning until the season ends, and their card says so. Each earlier day on which you beat them adds 2 to the lead that fools them, so Pip's 4 becomes 6, and then 8. If they're sleepy, a third of that larger lead comes off, rounded down. Being saved changes nothing, and nor does beating their friends. Three keepers count so few steps that their lead has to stop, or you could never fool them again: Dot's and Biscuit's at 7, and Warden Grudge's at 4. Cards and replays give today's lead, and the inspector the one that an attempt took on its own day.
+
+A season that was started before keepers got wary carries on to its end with nobody wary.
+
 There's no restarting or skipping: `n` goes on only from a finish. Each day wins its own cup. A total of 700 or less wins the season's gold, and 1000 the silver.
 
 The town talk has your scores, and the counts of each keeper you've met, as they stood at the latest finish. For those who know run-ups, they're the counts for a run-up that's all ↑.
@@ -46,12 +50,15 @@ These hold for every day and every run of keys. They're about the game, and stop
 - Every dive is worked out from the keeper's notebook as it stood before your key.
 - A day's notes have each step that the keeper saw from that day's gate, or that a friend saw before friends last talked. They have each once, as you took it, and nothing else. A step is seen just when it starts and ends in the keeper's view. Which cells are in a view is only tested.
 - A notebook is the notes of the season's earlier days, and then today's. On a first day, nobody remembers anything. A keeper who has a gate keeps their whole notebook overnight, and doesn't forget meeting you.
-- A season's next day starts at home, with no steps or saves and with its usual lineup, and there's never a sixth. That it starts only from a finish is checked on every call.
+- A season's next day starts at home, with no steps or saves and with its usual lineup apart from who's wary, and there's never a sixth. That it starts only from a finish is checked on every call.
 - The town talk's counts and strangers change only at a finish. That they're the right ones is only tested.
 - Friends are those in the same shirt, and Biscuit has none. They talk after every attempt, and otherwise 20 steps after they last did.
 - Each kind of keeper counts just the steps of the notebook that its rule names: all of them, the last 8, those after the same run-up, those at gates, or for Warden Grudge the 5 after the last save that he saw. That he sees no saves but his own is only tested.
 - The notebook that's fetched for a past attempt is the one that the keeper had then, and gives exactly the counts and the dive that decided it.
-- A keeper dives to the side with the higher count, or the lower if they expect a feint, and left on a tie. You get past just when you go the other way and the lead is large enough. For a sleepy keeper, that's two thirds of their usual lead, rounded up.
+- A keeper dives to the side with the higher count, or the lower if they expect a feint, and left on a tie. You get past just when you go the other way and the lead is large enough.
+- The lead that decides an attempt is that day's lead for the keeper whose spot you're on. It's their usual one, plus 2 for each earlier day of the season on which you beat them. For a sleepy keeper, it's two thirds of that, rounded up. It then stops at 7 for a wary Dot or Biscuit, and at 4 for a wary Warden Grudge. That their card shows it is only tested.
+- Beating a keeper on more days never lowers their lead, awake or sleepy.
+- Nobody is wary without a season, or in a season with the old rules, and a season never changes its rules. That an old file is given those rules is only tested.
 - The ball moves only to a free cell next to it, back from a gate after a save, or through a gate whose keeper you've beaten. Where it lands after an attempt is only tested. A step is refused only if something is in the way or the trip is over.
 - No wall has a gap. You're beyond just the walls at which you've beaten a keeper, and the trip is over just when you've beaten one at all five.
 - Pip and Dot count aloud, and nobody else does. On their spot, those are the counts behind the waiting dive.
@@ -60,11 +67,12 @@ The limits in package.stet also stop a screen from calling the code that makes a
 
 ## What's only tested
 - What a keeper can see. Every gate's view is compared with plain geometry, apart from lines that only graze something, and two views are compared with pictures.
-- That every gate has a keeper and can be walked to, and that you're never stuck. A scripted player follows the game's tips to beat every keeper at every gate, and also has to finish after random blunders.
+- That every gate has a keeper and can be walked to, and that you're never stuck. A scripted player follows the game's tips to beat every keeper at every gate, however wary, and also has to finish after random blunders.
 - That the screens tell the truth. On three whole trips, in which every keeper both saves and is beaten, the tests read back the street and the cards at every step, each replay, each page of the inspector, and the finish. The map's dots are compared with the keepers' views on generated days.
 - That each keeper counts what the words on their card say, on generated trips and seasons with saves at any gates. Warden Grudge's and PC Ledger's warnings are read and tried at each of their gates, awake and sleepy.
-- That a season's screens tell the truth. On one whole season, the tests read back the later days' cards at every step, each page of the inspector and each finish, and see that the talk stays the same between finishes. On generated seasons, notebooks are compared with a model, and the talk with the dives that they'd give.
-- That leaving a season and coming back changes nothing. Generated seasons are written and read back, and a whole one is played with a new sitting after each attempt. The tests also kill the program, start three at once, fill the disk, and cut the power or fail the disk at each write of a short sitting.
+- That a season's screens tell the truth. On a whole season with wary keepers and one with the old rules, the tests read back the later days' cards at every step and each page of the inspector, and see that the talk stays the same between finishes. Each finish of the old one is read too. On generated seasons, notebooks are compared with a model, the talk with the dives that they'd give, and the lead on a card with the attempt, its replay and its page. Every keeper's card is checked for room at each wary lead.
+- That leaving a season and coming back changes nothing. Generated seasons are written and read back, and a whole one under each set of rules is played with a new sitting after each attempt. The tests also kill the program, start three at once, fill the disk, and cut the power or fail the disk at each write of a short sitting.
+- That a season stored before keepers got wary keeps its results. A whole one has to give the scores that it gave then.
 - That keys are still quick after 10,000 steps of a season, in the built program.
 - That counts of up to seven digits are shown whole.
 - That a waiting dive isn't given away. At each gate of those trips, the street, the menu and the help have to look the same under different counts, apart from each card's latest arrows and Pip's and Dot's counting.
