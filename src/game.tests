@@ -288,7 +288,7 @@ test "whatever you've shown them, you can still get across" (
   blunders: Blunders,
 ) {
   set_time_limit(120s)
-  var game = Game.new(day)
+  var game = wary_town(day, defeats: each(0, 4))
   for gate in gates {
     posts = game.posts_ahead()
     post = posts[gate % posts.size]
