@@ -45,23 +45,33 @@ The town talk has your scores, and the counts of each keeper you've met, as they
 Each move is stored before you see its result, so however the game ends, you come back to where you were. It exits with status 1, and leaves FILE as it was, if FILE isn't a season, can't be written or is open in another game, or if `--day` isn't its first day. It also exits with 1 if a move can't be stored. Without `--season`, no file is touched.
 
 ## What's proved
-These hold for every day and every run of keys. They're about the game, and stop short of the screen and a season's file.
-- Your key meets the dive that was chosen when you stepped onto the spot, and can't change it.
-- Every dive is worked out from the keeper's notebook as it stood before your key.
-- A day's notes have each step that the keeper saw from that day's gate, or that a friend saw before friends last talked. They have each once, as you took it, and nothing else. A step is seen just when it starts and ends in the keeper's view. Which cells are in a view is only tested.
-- A notebook is the notes of the season's earlier days, and then today's. On a first day, nobody remembers anything. A keeper who has a gate keeps their whole notebook overnight, and doesn't forget meeting you.
-- A season's next day starts at home, with no steps or saves and with its usual lineup apart from who's wary, and there's never a sixth. That it starts only from a finish is checked on every call.
+These rules hold for every day and every run of keys. The proofs are about the game itself, so some things that the rules rely on are only tested: what the screen shows, a season's file, the map, who stands at which gate and who's sleepy, and which ground a keeper can see.
+
+At a gate:
+- The keeper picks a dive when you step onto the spot, from their notebook as it stands then. Your key can't change it.
+- They dive to the side with the higher count, or the lower if they expect a feint, and left on a tie.
+- You get past just when you go the other way and one count leads by enough.
+- The lead that it takes is their usual one, plus 2 for each earlier day of the season on which you beat them. If they're sleepy, a third of that comes off, rounded down. It never passes 7 for a wary Dot or Biscuit, or 4 for a wary Warden Grudge.
+- Beating a keeper never lowers that lead. It can still be lower than yesterday's if they're sleepy today. That you can always build such a lead is only tested.
+- After an attempt, the game can give back the notebook that the keeper had, and it yields exactly the counts and the dive that you met.
+- Pip and Dot count aloud, and nobody else does. On their spot, those are the counts behind their dive.
+
+What keepers know:
+- A keeper sees a step just when it starts and ends in their view.
+- Keepers in the same shirt are friends, and Biscuit has none. Friends talk after every attempt, and otherwise 20 steps after they last did.
+- A notebook has each step that the keeper saw, or that a friend saw and has since told them. It has each once, as you took it, and nothing else.
+- A keeper counts just the steps of their notebook that their rule names: all of them, the last 8, those after the same run-up, or those at gates. Warden Grudge counts the 5 after the last save that he saw. That he sees no saves but his own is only tested.
+
+Getting across town:
+- A step takes the ball to a free cell next to it, and is refused only if something is in the way or the trip is over. Where the ball lands after an attempt is only tested.
+- The only way through a wall is to beat one of its keepers. The trip is over just when you've done that at all five.
+
+In a season:
+- On the first day, nobody remembers anything. Overnight, keepers keep their whole notebooks, and don't forget meeting you.
+- Each new day starts at home, with no steps or saves. It has that day's usual lineup, apart from who's wary.
+- There's never a sixth day. That a new day starts only from a finish is checked each time, as the game runs.
 - The town talk's counts and strangers change only at a finish. That they're the right ones is only tested.
-- Friends are those in the same shirt, and Biscuit has none. They talk after every attempt, and otherwise 20 steps after they last did.
-- Each kind of keeper counts just the steps of the notebook that its rule names: all of them, the last 8, those after the same run-up, those at gates, or for Warden Grudge the 5 after the last save that he saw. That he sees no saves but his own is only tested.
-- The notebook that's fetched for a past attempt is the one that the keeper had then, and gives exactly the counts and the dive that decided it.
-- A keeper dives to the side with the higher count, or the lower if they expect a feint, and left on a tie. You get past just when you go the other way and the lead is large enough.
-- The lead that decides an attempt is that day's lead for the keeper whose spot you're on. It's their usual one, plus 2 for each earlier day of the season on which you beat them. For a sleepy keeper, it's two thirds of that, rounded up. It then stops at 7 for a wary Dot or Biscuit, and at 4 for a wary Warden Grudge. That their card shows it is only tested.
-- Beating a keeper on more days never lowers their lead, awake or sleepy.
-- Nobody is wary without a season, or in a season with the old rules, and a season never changes its rules. That an old file is given those rules is only tested.
-- The ball moves only to a free cell next to it, back from a gate after a save, or through a gate whose keeper you've beaten. Where it lands after an attempt is only tested. A step is refused only if something is in the way or the trip is over.
-- No wall has a gap. You're beyond just the walls at which you've beaten a keeper, and the trip is over just when you've beaten one at all five.
-- Pip and Dot count aloud, and nobody else does. On their spot, those are the counts behind the waiting dive.
+- Nobody is wary without a season, or in a season with the old rules, and a season never changes its rules.
 
 The limits in package.stet also stop a screen from calling the code that makes a guess. It could still do its own sums, or try a key on a copy of the game, which is left to a test.
 
