@@ -20,3 +20,21 @@ Keys are letters: w ↑, a ←, s ↓, d →. Press Space on the opening screen 
 - **A season's file that's cut short loses moves without a word**, as NOTES.md allows. After the ticket's case 1, `n` and `wwwwwwddwwwddddwd`, the score is 32 with 1 save. With the last byte gone it's 16 with none, and with 100 gone you're back in day 1. Play then carries on from there.
 - **A season's file with a line break added at its end is refused**, with only "it can't be read as a season". Many editors add one on saving. The file is left as it is, but nothing says what to take out.
 - **A start with no terminal still makes the season's file.** `echo | tmp/main --season three` exits with 1, and leaves a season with a random first day, so a later `--season three --day 1` would be refused.
+
+## 2027-01-09, a second look (846e28a)
+The code is as it was for the review above, so its findings stand. I looked where it didn't.
+
+I played 90 random whole seasons in the built program, 18 of them under the old rules, with 117,000 steps, 3,300 attempts and kills along the way. Some ran past the last day number. I compared each card, replay, finish, town talk and inspector page, scrolled to its top, with a model of my own, and nothing differed. The model took each day's lineup, who's sleepy and the keepers' views from the screen, so it doesn't check those. I also tried odd arguments and file names, function keys, pasted text, Ctrl-Z and `fg`, four signals, a closed terminal, tiny and huge terminals, restarts and best scores, and a season with 5,000 steps onto a spot. I found one small bug.
+
+Keys are as above, and each input starts with `--day 1` and no season.
+
+### Bugs
+1. **Following Biscuit's tip from the town's edge gets you saved again.** This one is small. It's like Dot's above, but with another tip, and it needs no wariness.
+   - Input: `wwwwwwawwwaaaaawd` beats Pip, and `wwwwwwwwwwwaawa` is saved by Biscuit, at the left gate. The tip is "At the edge of their view go ↑ ↑, run along the wall, and cut back." Go to the nearer end of Biscuit's dots, by the town's wall, and do so: `aaa`, `ww`, `ddd`, `wa`.
+   - Right answer: you get past, or the tip says which edge. NOTES.md says "The tip after a save is one that works against that day's lead".
+   - What it did: saved, with "The lead was 1, and it takes 7", and the same tip again. That side has room for a run of only 3. The far edge works: `wdddddddswwaaaaaaawd`, after the first save, gets a lead of 7.
+
+### For the owner to decide
+- **PC Ledger's warning can go while he's still sure to save you.** As NOTES.md says, it depends on how many attempts he knows of, and not on how they split. Play `wwwwwddddddddddsasaaaaaaaaasswwwwwawwwdddddddwa`, `wwwwwwwwaaawaaawwwsaaasssaasdsawdsawdsawdsawdsawdsawdsawwddwdddwwwa` and `wwaawwawawwwawaaawwwsssswwwasssdwwwwsssswwwasssdwwwwd`, and then `wwwwwwwwwwwddddddddw` onto his spot. The card says "Fooled by a lead of 3", but his counts are ← 2 and → 1, and only attempts change them. The cheapest way past him, `a`, `wwwa` and `wwwd`, costs two saves.
+- **Warden Grudge can need a second save with no warning even when he isn't wary**, so a cure for the first review's bug 1 might cover this too. Play `wwwwwwawwwaaaaawd`, `wwwwwdddddddddwdwdwdwdwwdwa` and `wwwwwwaawwwwwddwd`, which he saves. Ignore his tip, with `wwwssww`. The card says "Fooled by a lead of 3", but his counts stay at 0 and 0, and both sides are saved.
+- **A season's file that's overwritten during play by another of exactly the same size isn't noticed.** With `--season one`, play `wwwwww`, change those moves to `aaaaaa` in place, and play `ss`. The file then holds `aaaaaass`, which nobody played, and it opens as a season. An overwrite that changes the size ends the game with status 1, and the file is left alone.
