@@ -3,6 +3,7 @@ import colors { ColorSupport }
 import extra/term_ui as ui
 import extra/tui { Frame, Style }
 import ./app { App, last_tick }
+import ./cast { Keeper }
 import ./game { Game }
 import ./guess { Guess, Side }
 import ./paint
@@ -80,6 +81,14 @@ pub fn style_in(palette: ColorSupport, style: Style) -> Style {
   var terminal = tui.Pane.new(2, 1, 0)
   _ = terminal.push(tui.format_runs([tui.Run { text: "x", style }], palette))
   terminal.row(0)[0].style
+}
+
+// The words on a keeper's card, with a space after each.
+pub fn card_on(street: Str, keeper: Keeper) -> Text {
+  rows = street.lines().map(line => line.pad_end(80).char_list()[51..].map(c => "{c}").join(""))
+  top = rows.find_where(row => row.starts_with("{keeper.initials} {keeper.title}"))
+    else panic("{keeper} has no card")
+  rows[top..top + 6].join(" ").words().map(word => "{word} ").join("")
 }
 
 // Checks the three rows that give the counts behind a dive.

@@ -2,6 +2,7 @@
 import server/scenarios { HostProcess, read_file, write_file }
 import ./cast { Keeper }
 import ./main
+import ./player
 import ./sittings { kill, launch, press }
 
 const day_one: List<(Text, Keeper)> = [
@@ -14,10 +15,7 @@ const day_one: List<(Text, Keeper)> = [
 
 // Checks the lead on a keeper's card, and which of "wary" and "sleepy" it says.
 fn expect_card(street: Str, keeper: Keeper, lead: Int, moods: [Str]) {
-  rows = street.lines().map(line => line.pad_end(80).char_list()[51..].map(c => "{c}").join(""))
-  top = rows.find_where(row => row.starts_with("{keeper.initials} {keeper.title}"))
-    else panic("{keeper} has no card")
-  card = rows[top..top + 6].join(" ")
+  card = player.card_on(street, keeper)
   expect card.contains("Fooled by a lead of {lead} ")
   for mood in ["wary", "sleepy"] {
     expect (mood, card.contains(mood)) == (mood, moods.has(mood))
