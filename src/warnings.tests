@@ -1,9 +1,15 @@
 // A card's warning that its keeper is sure to save you, as a player sees it.
 import server/scenarios { HostProcess }
+import ./cast { Keeper, Post }
+import ./feints
+import ./game { Day, Game }
+import ./guess { Side }
 import ./main
-import ./player { card_on }
+import ./player { Player, card_on }
+import ./playing
 import ./seasons
 import ./sittings { expect_attempt, launch, play_runs, screen_after }
+import ./town { Direction }
 
 fn expect_warden(street: Str, lead: Int, warns: Bool) {
   words = if warns {
@@ -76,4 +82,82 @@ test "Warden Grudge warns you once you've wasted too many of his 5 steps" with s
     walk_by_warden(game, "aaawwdddw", 3, warns: false)
     expect expect_attempt(game, "d", "THROUGH!", (3, 0)).contains("Score 109 ")
   })
+}
+
+// What you do in a keeper's district. An attempt is at their gate.
+type Move = step(Direction) | attempt(Side) | run(Side, length: u8)
+type Moves = List<Move> where it.size <= 10
+
+// A day's gate in each district, with a side at which it may save you first.
+data Outing { gates: [(u8, Side?); 5], moves: Moves }
+
+fn has_warning(trip: Game, keeper: Keeper) -> Bool {
+  var viewer = Player.resume(trip)
+  not card_on(viewer.press(""), keeper).contains("Fooled by a lead of ")
+}
+
+// Whether either side gets past, if you go straight to the spot.
+fn can_get_past(trip: Game, post: Post) -> Bool {
+  Side.all.any(side => {
+    var trial = copy trip
+    playing.walk_to(edit trial, post.gate.spot)
+    trial.step(side.direction) is :attempted(attempt) and not attempt.is_saved()
+  })
+}
+
+// Whether Warden Grudge has saved you, and knows of fewer than 5 steps since.
+fn is_still_counting(trip: Game, post: Post) -> Bool {
+  notes = trip.memory.notes_with(post, trip.lineup, trip.steps, trip.shared)
+  post.keeper is :warden
+    and notes.last_items(5).any(note => note.outcome == :saved and note.source == :seen)
+}
+
+// Tries the card's word after each step, as long as you're in the district.
+fn make_moves(edit trip: Game, post: Post, moves: Moves) {
+  playing.walk_to(edit trip, post.gate.mouth())
+  var was_warned = false
+  for move in moves + [:attempt(:left)] {
+    directions: List<Direction> = match move {
+      :step(direction) => [direction]
+      :attempt(side) => playing.route(trip.ball, post.gate.spot) + [side.direction]
+      :run(side, length) => List.filled(1 + length % 4, side.direction)
+    }
+
+    for direction in directions {
+      warns = has_warning(trip, post.keeper)
+      expect warns or not was_warned  // Nothing but their save ends a warning.
+      if warns or not is_still_counting(trip, post) { expect can_get_past(trip, post) == not warns }
+
+      is_at_their_gate = trip.ball == post.gate.spot
+      was_warned = not (trip.step(direction) is :attempted(_) and is_at_their_gate) and warns
+      if not trip.posts_ahead().has(post) { return }
+    }
+  }
+}
+
+fn expect_true_warnings(keeper: Keeper, first_day: Day, outings: [Outing]) {
+  var trip = Game.new(first_day, is_season: true)
+  for i, outing in outings {
+    if i > 0 { trip.next_day() }
+    for (gate, save) in outing.gates {
+      posts = trip.posts_ahead()
+      post = posts[gate % posts.size]
+      if post.keeper.district == keeper.district {
+        make_moves(edit trip, playing.post_of(trip, keeper), outing.moves)
+      } else if save is some(side) {
+        playing.walk_to(edit trip, post.gate.spot)
+        _ = trip.step(side.direction)
+      }
+
+      if trip.posts_ahead() == posts { feints.beat(edit trip, post) }
+    }
+  }
+}
+
+test "Warden Grudge can't be passed with a warning, and can with none once he has counted" (
+  day: u8,
+  outings: [Outing; 3],
+) {
+  set_time_limit(120s)
+  expect_true_warnings(:warden, day, outings)
 }
