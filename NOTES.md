@@ -1,7 +1,7 @@
 # Notes
 
 ## Open questions
-- Adding 2 for each win would leave three keepers impossible to fool, against rule 6. Dot and Biscuit remember 8 steps, and the last is ↑ onto the spot, so no lead can pass 7. Warden Grudge counts 5, and there's no room for more than 4 to one side. So their leads stop at 7, 7 and 4. That means that a wary Biscuit who's awake takes the usual 7, and that sleepiness may take nothing off a lead that has stopped. Is that what you want, or should they remember more steps when they're wary?
+None.
 
 ## Rules that must always hold
 1. A keeper has chosen the dive before I press my key, and my key can't change it.
@@ -19,6 +19,8 @@
 13. The lead on a keeper's card is the lead that decides my attempt.
 14. Having beaten a keeper never lowers the lead that fools them.
 15. A season that's already stored keeps every result that it had.
+16. While a card warns me, neither side gets past that keeper. With no warning, one side gets past Warden Grudge once he has counted his 5 steps.
+17. A warning may give away that a lead is too small, but never which side leads.
 
 ## Other rules
 - A step is seen only if it both starts and ends in the keeper's view. Buildings, trees, hedges and the like block the view, and water and flowers don't.
@@ -29,10 +31,10 @@
 - On a tie, a keeper dives left and covers both sides.
 - One keeper at each wall is sleepy, which takes a third, rounded down, off the lead that fools them.
 - In a season, a keeper you've got past is wary from the next morning to the end, and their card says so. Each earlier day on which you beat them adds 2 to their lead. Saves, and wins over their friends, change nothing.
-- A sleepy keeper's third comes off the wary lead. Only then is it held to the most that you could show them: 7 for Dot and Biscuit, and 4 for Warden Grudge.
+- A sleepy keeper's third comes off the wary lead. Only then is it held to the most that you could show them: 7 for Dot and Biscuit, and 4 for Warden Grudge. Nobody remembers more steps when wary.
 - The tip after a save is one that works against that day's lead, so Dot and Warden Grudge each have a second one.
 - A season that was started before keepers got wary, even one with no moves yet, has nobody wary to its end. Its file stays in format 1, and a new season's is in format 2.
-- Warden Grudge counts only from a save of his own, and not from one that a friend tells him of, so he has to save you once before he can be fooled. That's the price of his gate, and his card says so from when you meet him until he has saved you. Once is enough for a whole season.
+- Warden Grudge counts only from a save of his own, and not from one that a friend tells him of, so he has to save you before he can be fooled. That's the price of his gate. He has to save you again whenever the 5 steps that he counts fall short of today's lead.
 - PC Ledger's card warns you from when you meet, for as long as Ledger knows of fewer attempts than today's lead.
 - A card's latest arrows are of today's steps, and stay on show while you're on a spot. Working out Biscuit's dive from them is fair play.
 - Pip and Dot show their counts as you walk, to teach the game. The others show theirs only after an attempt.

@@ -12,7 +12,11 @@ It needs a UTF-8 terminal of at least 80 by 24, and looks best in full color. Wi
 ## How to play
 Five walls stand between you and the pitch, and each has two or three gates. Step up onto a gate's spot, `()`, and its keeper picks a dive. Then go ← or →.
 
-The dive comes from two counts, of your ← and → steps. Each keeper counts different ones: all of them, only the latest, those that followed the same run-up, or those at gates. Some dive against your habit, because they expect a feint. Warden Grudge counts from the last time that he saved you, so he has to save you once before he can be fooled. PC Ledger counts only attempts, and the card warns you while they're too few. A keeper covers both sides until one count leads by enough, so you have to show off a habit first.
+The dive comes from two counts, of your ← and → steps. Each keeper counts different ones: all of them, only the latest, those that followed the same run-up, or those at gates. Some dive against your habit, because they expect a feint. A keeper covers both sides until one count leads by enough, so you have to show off a habit first.
+
+Two keepers can be sure to save you, however you walk up, and then their card warns you. It doesn't say which side leads, and one save may not be enough.
+- Warden Grudge counts the 5 steps after his own last save. His card warns you until he first saves you. After that, it warns just when his lead so far, plus however many of those 5 steps he has yet to count, is less than today's lead.
+- PC Ledger counts only attempts, and the card warns you while they're too few.
 
 A keeper sees only the dotted ground of their color. Friends wear the same shirt, and tell each other what they saw. Step into a keeper's view to learn how they count, and whether they're sleepy today.
 

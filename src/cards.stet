@@ -35,8 +35,8 @@ fn draw_card(edit frame: Frame, column: Int, row: Int, game: Game, post: Post) {
   }
 
   if post.is_wary() { draw_wary(edit frame, column, row, post.keeper) }
-  if game.needs_first_save(post) {
-    draw_first_save_warning(edit frame, column, row, post)
+  if game.is_sure_to_save(post) {
+    draw_must_save_warning(edit frame, column, row, post)
   } else if game.needs_more_attempts(post) {
     draw_too_few_warning(edit frame, column, row, post)
   } else {
@@ -54,12 +54,17 @@ fn draw_card(edit frame: Frame, column: Int, row: Int, game: Game, post: Post) {
 // The lead's row is full, so this follows the name. The longest names leave no room for it, but
 // those keepers have few friends, so there it ends the card's last row.
 fn draw_wary(edit frame: Frame, column: Int, row: Int, keeper: cast.Keeper) {
-  (word, offset) = ("wary", "{keeper.initials} {keeper.title} ".size)
-  if offset + word.size < watching_offset {
-    frame.put(column + offset, row, word, ink(paint.gold))
+  if wary_offset(keeper) is some(offset) {
+    frame.put(column + offset, row, "wary", ink(paint.gold))
   } else {
-    frame.put(column + width - 1 - word.size, row + 5, word, ink(paint.gold))
+    frame.put(column + width - "wary ".size, row + 5, "wary", ink(paint.gold))
   }
+}
+
+// Where "wary" starts on a card's first row, if it fits there.
+fn wary_offset(keeper: cast.Keeper) -> Int? {
+  offset = "{keeper.initials} {keeper.title} ".size
+  if offset + "wary".size < watching_offset { offset } else { none }
 }
 
 fn draw_rule(edit frame: Frame, column: Int, row: Int, post: Post) {
@@ -70,8 +75,8 @@ fn draw_rule(edit frame: Frame, column: Int, row: Int, post: Post) {
   if post.is_sleepy { frame.append(" sleepy", ink(paint.green)) }
 }
 
-fn draw_first_save_warning(edit frame: Frame, column: Int, row: Int, post: Post) {
-  rule = "{words.rule(post.keeper.method)} Must save you once"
+fn draw_must_save_warning(edit frame: Frame, column: Int, row: Int, post: Post) {
+  rule = "{words.rule(post.keeper.method)} Must save you"
   paint.paragraph(edit frame, column, row + 1, width, rule, ink(paint.chalk))
   draw_warning(edit frame, column, row, post, "before a lead of ", " fools him.")
 }
@@ -82,13 +87,20 @@ fn draw_too_few_warning(edit frame: Frame, column: Int, row: Int, post: Post) {
   draw_warning(edit frame, column, row, post, "Too few to fool (lead of ", ").")
 }
 
-// The words around the lead fill its row, so "sleepy" moves down to the end of the card's last one.
+// The words around the lead fill its row, so "sleepy" moves down to the end of the card's last one,
+// ahead of any "wary" that's there.
 fn draw_warning(edit frame: Frame, column: Int, row: Int, post: Post, before: Str, after: Str) {
   frame.put(column, row + 3, before, ink(paint.chalk))
   frame.append("{post.reach()}", bold(paint.gold))
   frame.append(after, ink(paint.chalk))
   if post.is_sleepy {
-    frame.put(column + width - 7, row + 5, "sleepy", ink(paint.green))
+    ending = if post.is_wary() and wary_offset(post.keeper) is none {
+      "sleepy wary "
+    } else {
+      "sleepy "
+    }
+
+    frame.put(column + width - ending.size, row + 5, "sleepy", ink(paint.green))
   }
 }
 

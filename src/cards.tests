@@ -35,15 +35,12 @@ fn expect_cards(edit player: Player) {
     notes = notebook.notes_of(post, trip.lineup, trip.steps, trip.shared)
     expect_tape(card[4], notes, trip.steps.size)
     rule = words.rule(post.keeper.method)
-    has_saved = any_step(
-      days,
-      post.keeper,
-      (then, step) => step.outcome == :saved and step.from == then.gate.spot,
-    )
-    if post.keeper is :warden and not has_saved {
+    known = trip.memory.notes(post.keeper) + notes
+    if post.keeper is :warden and wardens_best_lead(known) < post.reach() {
       expect lines[1..4].join(" ")
-        == "{rule} Must save you once before a lead of {post.reach()} fools him."
-      expect lines[5] == "Friends: Ca Co{if post.is_sleepy { "        sleepy" } else { "" }}"
+        == "{rule} Must save you before a lead of {post.reach()} fools him."
+      sleepy = if is_wary { "   sleepy" } else { "        sleepy" }
+      expect lines[5] == "Friends: Ca Co{if post.is_sleepy { sleepy } else { "" }}"
     } else if post.keeper is :ledger and attempts_on_blue(days) < post.reach() {
       expect lines[1..4].join(" ") == "{rule} Too few to fool (lead of {post.reach()})."
       expect lines[5] == "Friends: Do Pl Ta{if post.is_sleepy { "     sleepy" } else { "" }}"
@@ -51,7 +48,7 @@ fn expect_cards(edit player: Player) {
       expect lines[1..3].join(" ") == rule
       expect lines[3]
         == "Fooled by a lead of {post.reach()}{if post.is_sleepy { " sleepy" } else { "" }}"
-      expect lines[5] == last_line(post, trip.memory.notes(post.keeper) + notes)
+      expect lines[5] == last_line(post, known)
     }
   }
 }
@@ -66,6 +63,22 @@ fn any_step(
     post = playing.post_of(day.value, keeper)
     day.steps.any(step => passes(post, step))
   })
+}
+
+// His lead so far, plus however many of his 5 steps he has yet to count. He counts none until he
+// has saved you.
+fn wardens_best_lead(notes: [Note]) -> Int {
+  var lead = 0, to_count = 0
+  for note in notes {
+    if note.outcome == :saved and note.source == :seen {
+      (lead, to_count) = (0, 5)
+    } else if to_count > 0 {
+      lead += note.direction.dx
+      to_count -= 1
+    }
+  }
+
+  lead.abs() + to_count
 }
 
 fn attempts_on_blue(days: [Frozen<Game>]) -> Int {
@@ -180,11 +193,10 @@ fn lead_on(line: Str) -> Int {
   rest.trim_suffix(").").words().first()?.to_int() else panic("its lead isn't a number")
 }
 
-// The words on a keeper's card while they're watching. Warden Grudge has saved you, as he must have
-// to be wary, and PC Ledger has the warning.
-fn words_on_card(post: Post) -> List<Text> {
-  var trip = seasons.after_days(1)
-  trip.next_day()
+// The words on a keeper's card while they're watching, on the morning after this many days.
+fn words_on_card(post: Post, days: Size) -> List<Text> {
+  var trip = seasons.after_days(days)
+  if days > 0 { trip.next_day() }
   seasons.play(edit trip, "w")
   var frame = Frame.new((width, card_rows))
   draw_card(edit frame, 0, 0, trip, Post { ..post, view: Set.of([trip.ball]) })
@@ -195,10 +207,16 @@ test "a wary keeper's card has room for all that it said before, and today's lea
   keeper = each(cast.Keeper.all)
   usual = Post(keeper, keeper.district.gates()[0], is_sleepy: each(false, true))
   wary = Post { ..usual, defeats: each(1..5) }
-  shown = words_on_card(wary)
+
+  // Whatever his lead, Warden Grudge has the warning at first, and doesn't after two days.
+  days = each(0, 2)
+  shown = words_on_card(wary, days)
+  if keeper is :warden { expect shown.has("Must") == (days == 0) }
   expect shown.has("wary") and shown.has("watching") and shown.has("sleepy") == usual.is_sleepy
   expect shown.filter(word => word != "wary").join(" ")
-    == words_on_card(usual).join(" ").replace("lead of {usual.reach()}", "lead of {wary.reach()}")
+    == words_on_card(usual, days)
+      .join(" ")
+      .replace("lead of {usual.reach()}", "lead of {wary.reach()}")
 }
 
 test "PC Ledger's warning comes back with a wary lead, until there have been enough attempts" {
@@ -242,10 +260,10 @@ test "Warden Grudge's card warns you until he has saved you, at each gate, awake
     for side in ["l", "r"] {
       var player = Player.resume(trip)
       expect_cards(edit player)
-      expect player.press("").contains("Must save you once")
+      expect player.press("").contains("Must save you")
       _ = player.dribble(side)
       expect player.press(" ").contains("SAVED!")
-      expect not player.press(" ").contains("Must save you once")
+      expect not player.press(" ").contains("Must save you")
       expect_cards(edit player)
     }
   }

@@ -302,15 +302,12 @@ pub fn Game.watchers(self) -> List<Post> { @lineup.filter(post => post.view.has(
 
 pub fn Game.has_met(self, post: Post) -> Bool { @memory.has_met_with(post, @steps) }
 
-// Whether the keeper has nothing to count, and so can't be fooled, until they've saved you.
-pub fn Game.needs_first_save(self, post: Post) -> Bool {
-  post.keeper.method is :after_save
-    and not @was_saved_by(post.keeper)
-    and not @earlier.any(trip => trip.was_saved_by(post.keeper))
-}
-
-fn Game.was_saved_by(self, keeper: cast.Keeper) -> Bool {
-  @attempts.any(attempt => attempt.is_saved() and @keeper_of(attempt) == keeper)
+// Whether the keeper's lead is too small, and no steps could make it enough before they save you.
+pub fn Game.is_sure_to_save(self, post: Post) -> Bool {
+  if post.keeper.method is not :after_save { return false }
+  notes = @memory.notes_with(post, @lineup, @steps, @shared)
+  guess.make(post.keeper.method, post.reach(), notes).lead() + guess.steps_to_count(notes)
+    < post.reach()
 }
 
 fn Game.has_beaten(self, keeper: cast.Keeper) -> Bool {

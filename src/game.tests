@@ -314,9 +314,23 @@ fn Game.misremembered(self, first: Size, way: Direction) -> Game {
   }
 
   Game {
-    ..self,
-    steps,
+    ..@believing(steps),
     attempts: @attempts.filter(attempt => attempt.commitment.taken < first),
+  }
+}
+
+// The same trip, but with the keepers believing that each ← was →, and each → was ←.
+fn Game.mirrored(self) -> Game {
+  @believing(@steps.map(step => Step {
+    ..step,
+    direction: Side.toward(step.direction)?.other.direction else step.direction,
+  }))
+}
+
+fn Game.believing(self, steps: [Step]) -> Game {
+  Game {
+    ..self,
+    steps: copy steps,
     committed: @committed.map(waiting => Commitment {
       ..waiting,
       guess: guess_from(@lineup[waiting.post], @memory.value, @lineup, steps, @shared),
@@ -324,9 +338,9 @@ fn Game.misremembered(self, first: Size, way: Direction) -> Game {
   }
 }
 
-// The street after these keys, less what it may give away: each card's latest arrows, and Pip's
-// and Dot's counts.
-fn street_in_secret(game: Game, keys: Str) -> List<List<Cell>> {
+// The street after these keys, less what it may give away: each card's latest arrows, Pip's and
+// Dot's counts, and the rows that a warning changes on the card of any of `warners`.
+fn street_in_secret(game: Game, keys: Str, warners: [Post] = []) -> List<List<Cell>> {
   var player = Player.resume(game)
   _ = player.press(keys)
   var cells = player.cells()
@@ -336,6 +350,9 @@ fn street_in_secret(game: Game, keys: Str) -> List<List<Cell>> {
     }
 
     if post.keeper is :pip | :dot { cells[6 + 7 * i].truncate(51 + "Counts aloud: ".size) }
+    if warners.has(post) {
+      for row in [3, 4, 6] { cells[row + 7 * i].truncate(51) }
+    }
   }
 
   cells
@@ -358,9 +375,13 @@ test "before your key, the street, menu and help look the same whatever the coun
       since_attempt = game.attempts.last().map(attempt => attempt.commitment.taken + 1) else 0
       for first in [0, since_attempt] {
         worlds = [Direction.left, :right, :down].map(way => game.misremembered(first, way))
-        expected = street_in_secret(worlds[0], keys)
         for world in worlds {
-          expect street_in_secret(world, keys) == expected
+          // A warning may give away that a lead is too small, but never which side leads.
+          warners = game.posts_ahead()
+            .filter(post => world.is_sure_to_save(post) != worlds[0].is_sure_to_save(post))
+          expect street_in_secret(world, keys, warners)
+            == street_in_secret(worlds[0], keys, warners)
+          expect street_in_secret(world.mirrored(), keys) == street_in_secret(world, keys)
           if world.committed is some(waiting) {
             dives.add((world.lineup[waiting.post].keeper, waiting.guess.dive))
           }

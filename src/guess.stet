@@ -205,8 +205,17 @@ fn leads_up_to(before: [Note], next: Note, pattern: [Direction]) -> Bool {
 }
 
 // A keeper sees no spot but their own, so a save that they were told of is someone else's.
+fn last_save(notes: [Note]) -> Size? {
+  notes.find_last_where(note => note.outcome == :saved and note.source == :seen)
+}
+
 fn since_last_save(notes: [Note]) -> [Note] {
-  last_save = notes.find_last_where(note => note.outcome == :saved and note.source == :seen)
-    else return notes[..0]
-  notes[last_save + 1..]
+  save = last_save(notes) else return notes[..0]
+  notes[save + 1..]
+}
+
+// How many more steps the `after_save` method will count, unless there's a new save.
+pub fn steps_to_count(notes: [Note]) -> Size {
+  save = last_save(notes) else return 0
+  max(save + 1 + steps_after_save - notes.size, 0)
 }

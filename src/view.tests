@@ -301,7 +301,7 @@ fn third_card(screen: Str) -> Text {
 
 test "Warden Grudge says that only his own save counts, and that it has to come first" {
   rule = "Counts 5 steps after his own last save."
-  warning = "Must save you once before a lead of 3 fools him."
+  warning = "Must save you before a lead of 3 fools him."
   var player = Player()
   met = player.press(past_tamsins_save)
   expect met.contains("Score 88  1 save") and third_card(met).starts_with("Wa Warden Grudge")
