@@ -84,6 +84,28 @@ test "Warden Grudge warns you once you've wasted too many of his 5 steps" with s
   })
 }
 
+fn expect_ledger(street: Str, warns: Bool) {
+  words = if warns { "Will save you: no lead of 3." } else { "Fooled by a lead of 3" }
+  expect card_on(street, :ledger).contains("you've picked at gates. {words} ")
+}
+
+test "PC Ledger warns you until one side leads by enough, however many attempts there are"
+    with scenarios {
+  scenarios.run(main.main, autostart: false, () => {
+    game = launch("--day 1")
+    _ = screen_after(game, " ")
+    _ = play_runs(game, [
+      "wwwwwddddddddddsasaaaaaaaaasswwwwwawwwdddddddwa",
+      "wwwwwwwwaaawaaawwwsaaasssaasdsawdsawdsawdsawdsawdsawdsawwddwdddwwwa",
+      "wwaawwawawwwawaaawwwsssswwwasssdwwwwsssswwwasssdwwwwd",
+    ])
+    expect_ledger(screen_after(game, "wwwwwwwwwwwddddddddw"), warns: true)
+    expect_ledger(expect_attempt(game, "a", "SAVED!", (2, 1)), warns: true)
+    expect_ledger(expect_attempt(game, "wwwa", "SAVED!", (3, 1)), warns: false)
+    expect expect_attempt(game, "wwwd", "THROUGH!", (4, 1)).contains("Score 226 ")
+  })
+}
+
 // What you do in a keeper's district. An attempt is at their gate.
 type Move = step(Direction) | attempt(Side) | run(Side, length: u8)
 type Moves = List<Move> where it.size <= 10
