@@ -183,3 +183,8 @@ test "Warden Grudge can't be passed with a warning, and can with none once he ha
   set_time_limit(120s)
   expect_true_warnings(:warden, day, outings)
 }
+
+test "PC Ledger can be passed just when he has no warning" (day: u8, outings: [Outing; 3]) {
+  set_time_limit(120s)
+  expect_true_warnings(:ledger, day, outings)
+}
