@@ -19,7 +19,7 @@ None.
 13. The lead on a keeper's card is the lead that decides my attempt.
 14. Having beaten a keeper never lowers the lead that fools them.
 15. A season that's already stored keeps every result that it had.
-16. While a card warns me, neither side gets past that keeper. With no warning, one side gets past Warden Grudge once he has counted his 5 steps.
+16. While a card warns me, neither side gets past that keeper. With no warning, one side gets past PC Ledger, and past Warden Grudge once he has counted his 5 steps.
 17. A warning may give away that a lead is too small, but never which side leads.
 
 ## Other rules
@@ -35,7 +35,6 @@ None.
 - The tip after a save is one that works against that day's lead, so Dot and Warden Grudge each have a second one.
 - A season that was started before keepers got wary, even one with no moves yet, has nobody wary to its end. Its file stays in format 1, and a new season's is in format 2.
 - Warden Grudge counts only from a save of his own, and not from one that a friend tells him of, so he has to save you before he can be fooled. That's the price of his gate. He has to save you again whenever the 5 steps that he counts fall short of today's lead.
-- PC Ledger's card warns you from when you meet, for as long as Ledger knows of fewer attempts than today's lead.
 - A card's latest arrows are of today's steps, and stay on show while you're on a spot. Working out Biscuit's dive from them is fair play.
 - Pip and Dot show their counts as you walk, to teach the game. The others show theirs only after an attempt.
 - A card shows both counts whole, up to seven digits each. "Counts aloud:" becomes "Counts:" only when they need the room.

@@ -16,7 +16,7 @@ The dive comes from two counts, of your ← and → steps. Each keeper counts di
 
 Two keepers can be sure to save you, however you walk up, and then their card warns you. It doesn't say which side leads, and one save may not be enough.
 - Warden Grudge counts the 5 steps after his own last save. His card warns you until he first saves you. After that, it warns just when his lead so far, plus however many of those 5 steps he has yet to count, is less than today's lead.
-- PC Ledger counts only attempts, and the card warns you while they're too few.
+- PC Ledger counts only attempts. His card warns you just when the lead in his counts is less than today's lead, however many attempts he knows of.
 
 A keeper sees only the dotted ground of their color. Friends wear the same shirt, and tell each other what they saw. Step into a keeper's view to learn how they count, and whether they're sleepy today.
 

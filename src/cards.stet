@@ -36,9 +36,7 @@ fn draw_card(edit frame: Frame, column: Int, row: Int, game: Game, post: Post) {
 
   if post.is_wary() { draw_wary(edit frame, column, row, post.keeper) }
   if game.is_sure_to_save(post) {
-    draw_must_save_warning(edit frame, column, row, post)
-  } else if game.needs_more_attempts(post) {
-    draw_too_few_warning(edit frame, column, row, post)
+    draw_warning(edit frame, column, row, post)
   } else {
     draw_rule(edit frame, column, row, post)
   }
@@ -75,21 +73,17 @@ fn draw_rule(edit frame: Frame, column: Int, row: Int, post: Post) {
   if post.is_sleepy { frame.append(" sleepy", ink(paint.green)) }
 }
 
-fn draw_must_save_warning(edit frame: Frame, column: Int, row: Int, post: Post) {
-  rule = "{words.rule(post.keeper.method)} Must save you"
-  paint.paragraph(edit frame, column, row + 1, width, rule, ink(paint.chalk))
-  draw_warning(edit frame, column, row, post, "before a lead of ", " fools him.")
-}
-
-fn draw_too_few_warning(edit frame: Frame, column: Int, row: Int, post: Post) {
-  rule = words.rule(post.keeper.method)
-  paint.paragraph(edit frame, column, row + 1, width, rule, ink(paint.chalk))
-  draw_warning(edit frame, column, row, post, "Too few to fool (lead of ", ").")
-}
-
 // The words around the lead fill its row, so "sleepy" moves down to the end of the card's last one,
 // ahead of any "wary" that's there.
-fn draw_warning(edit frame: Frame, column: Int, row: Int, post: Post, before: Str, after: Str) {
+fn draw_warning(edit frame: Frame, column: Int, row: Int, post: Post) {
+  (after_rule, before, after) = if post.keeper.method is :after_save {
+    (" Must save you", "before a lead of ", " fools him.")
+  } else {
+    ("", "Will save you: no lead of ", ".")
+  }
+
+  rule = words.rule(post.keeper.method) + after_rule
+  paint.paragraph(edit frame, column, row + 1, width, rule, ink(paint.chalk))
   frame.put(column, row + 3, before, ink(paint.chalk))
   frame.append("{post.reach()}", bold(paint.gold))
   frame.append(after, ink(paint.chalk))

@@ -41,8 +41,8 @@ fn expect_cards(edit player: Player) {
         == "{rule} Must save you before a lead of {post.reach()} fools him."
       sleepy = if is_wary { "   sleepy" } else { "        sleepy" }
       expect lines[5] == "Friends: Ca Co{if post.is_sleepy { sleepy } else { "" }}"
-    } else if post.keeper is :ledger and attempts_on_blue(days) < post.reach() {
-      expect lines[1..4].join(" ") == "{rule} Too few to fool (lead of {post.reach()})."
+    } else if post.keeper is :ledger and lead_on_blue(days) < post.reach() {
+      expect lines[1..4].join(" ") == "{rule} Will save you: no lead of {post.reach()}."
       expect lines[5] == "Friends: Do Pl Ta{if post.is_sleepy { "     sleepy" } else { "" }}"
     } else {
       expect lines[1..3].join(" ") == rule
@@ -81,8 +81,11 @@ fn wardens_best_lead(notes: [Note]) -> Int {
   lead.abs() + to_count
 }
 
-fn attempts_on_blue(days: [Frozen<Game>]) -> Int {
-  days.sum(day => day.attempts.count(attempt => day.keeper_of(attempt).shirt == :blue))
+// How far one side leads, among your attempts on keepers in blue.
+fn lead_on_blue(days: [Frozen<Game>]) -> Int {
+  attempts =
+    days.flat_map(day => day.attempts.filter(attempt => day.keeper_of(attempt).shirt == :blue))
+  attempts.sum(attempt => attempt.side.direction.dx).abs()
 }
 
 fn expect_tape(row: [Cell], notes: [Note], taken: Size) {
@@ -190,7 +193,7 @@ test "in a season, the lead on a card decides the attempt, and the replay and in
 
 fn lead_on(line: Str) -> Int {
   rest = line.cut_text("lead of ").1 else panic("the card has no lead")
-  rest.trim_suffix(").").words().first()?.to_int() else panic("its lead isn't a number")
+  rest.trim_suffix(".").words().first()?.to_int() else panic("its lead isn't a number")
 }
 
 // The words on a keeper's card while they're watching, on the morning after this many days.
@@ -219,7 +222,7 @@ test "a wary keeper's card has room for all that it said before, and today's lea
       .replace("lead of {usual.reach()}", "lead of {wary.reach()}")
 }
 
-test "PC Ledger's warning comes back with a wary lead, until there have been enough attempts" {
+test "PC Ledger's warning comes back with a wary lead, until one side leads by that much" {
   // Ledger is sleepy on day 2, so three attempts are enough then.
   var trip = Game.new(2, is_season: true)
   for day in 0..2 {
@@ -235,14 +238,15 @@ test "PC Ledger's warning comes back with a wary lead, until there have been eno
   }
 
   var player = Player.resume(trip)
-  for _ in 0..2 {
+  for _ in 0..4 {  // Yesterday left a lead of 1.
     expect_cards(edit player)
-    expect player.press("").contains("Too few to fool (lead of 5).")
+    expect player.press("").contains("Will save you: no lead of 5.")
     _ = player.press("a  www")
   }
 
   expect_cards(edit player)
   expect player.press("").contains("Fooled by a lead of 5")
+  expect player.press("d ").contains("THROUGH!")
 }
 
 test "Warden Grudge's card warns you until he has saved you, at each gate, awake or sleepy" {
@@ -286,27 +290,30 @@ test "PC Ledger's card warns you until Ledger can be fooled, at each gate, awake
     playing.walk_to(edit player.app.game, ledger.gate.spot)
     for _ in 0..if ledger.is_sleepy { 2 } else { 3 } {
       expect_cards(edit player)
-      expect player.press("").contains("Too few to fool")
+      expect player.press("").contains("Will save you")
       expect player.press("a ").contains("SAVED!")
       _ = player.press(" www")
     }
 
     expect_cards(edit player)
-    expect not player.press("").contains("Too few") and player.press("d ").contains("THROUGH!")
+    expect not player.press("").contains("Will save you")
+      and player.press("d ").contains("THROUGH!")
   }
 
   expect tried.size == 6
 }
 
-test "PC Ledger has the warning if you come by keepers in red, and not by three in blue" {
+test "PC Ledger has the warning unless you come by three keepers in blue, all on one side" {
   var player = Player()
   _ = player.press("wwwwwwawwwaaaaawd  wwwwwdddddddddwdwdwdwdwwdwa  wwwwwwaawaawdwwaaaaawwa  ")
-  expect not player.press("").contains("Too few")
-  expect player.press("waaawwwwwwwwwwddd").contains("Too few to fool")
+  expect not player.press("").contains("Will save you")
+  expect player.press("waaawwwwwwwwwwddd").contains("Will save you")
 
   _ = player.press("qrwwwwwwdwdddwwddwa  wwwwwaaaaaaaaaawwwaawwddddddwwa  ")
-  met = player.press("wwaawwawawwwawwaswwasswwaswwd  wwwwwwwwwwwdddddddd")
-  expect met.contains("picked at gates.") and not met.contains("Too few")
+  (past_tamsin, warns) = each(("waswwasswwaswwd", true), ("waaas{"wwdssa".repeat(8)}wwwa", false))
+  met = player.press("wwaawwawawwwaw{past_tamsin}  wwwwwwwwwwwdddddddd")
+  expect player.app.game.saves() == 0 and met.contains("picked at gates.")
+  expect met.contains("Will save you") == warns
 }
 
 test "a card's rule describes that keeper's own way of counting" {

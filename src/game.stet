@@ -304,21 +304,15 @@ pub fn Game.has_met(self, post: Post) -> Bool { @memory.has_met_with(post, @step
 
 // Whether the keeper's lead is too small, and no steps could make it enough before they save you.
 pub fn Game.is_sure_to_save(self, post: Post) -> Bool {
-  if post.keeper.method is not :after_save { return false }
+  method = post.keeper.method
+  if method is not :after_save | :at_gates { return false }
   notes = @memory.notes_with(post, @lineup, @steps, @shared)
-  guess.make(post.keeper.method, post.reach(), notes).lead() + guess.steps_to_count(notes)
-    < post.reach()
+  to_count = if method is :after_save { guess.steps_to_count(notes) } else { 0 }
+  guess.make(method, post.reach(), notes).lead() + to_count < post.reach()
 }
 
 fn Game.has_beaten(self, keeper: cast.Keeper) -> Bool {
   @attempts.any(attempt => not attempt.is_saved() and @keeper_of(attempt) == keeper)
-}
-
-// Whether the keeper counts only attempts, and knows of too few for either side to have the lead.
-pub fn Game.needs_more_attempts(self, post: Post) -> Bool {
-  if post.keeper.method is not :at_gates { return false }
-  notes = @memory.notes_with(post, @lineup, @steps, @shared)
-  notes.count(note => note.outcome != :walked) < post.reach()
 }
 
 pub fn Game.keeper_of(self, attempt: Attempt) -> cast.Keeper {
