@@ -1,7 +1,7 @@
 // Tips that work from only one side, as a player follows them in the real main.
 import server/scenarios
 import ./main
-import ./sittings { expect_attempt, launch, screen_after }
+import ./sittings { expect_attempt, launch, play_runs, screen_after }
 
 test "Biscuit's tip says which edge to start from, and beats Biscuit" with scenarios {
   (day, past_pip, saved, edge, follow, counts) = each(
@@ -21,5 +21,23 @@ test "Biscuit's tip says which edge to start from, and beats Biscuit" with scena
     expect replay.contains("SAVED!") and replay.contains("Biscuit dived")
     expect replay.lines()[21].contains(edge)
     _ = expect_attempt(game, " {follow}", "THROUGH!", counts)
+  })
+}
+
+test "a wary Dot's tip says which way to cross, and beats her" with scenarios {
+  scenarios.run(main.main, autostart: false, () => {
+    game = launch("--season three --day 1")
+    _ = screen_after(game, " ")
+    _ = play_runs(game, [
+      "wwwwwwawwwaaaaaaaaaassssssdddddddddddwwwdwwwdddddwa",
+      "wwwwwaaawdwdwdwdwwdwa",
+      "wwwwwwaawaawdwwaaaaawwa",
+      "wdddwwwwwddwwwdwdwdwa",
+      "wawwwwaaaaaaaaawwawwawwasswwasswwadswwd",
+    ])
+    replay = screen_after(game, "n wwwwwwawwwaaaaawd ")
+    expect replay.contains("SAVED!") and replay.contains("Dot dived")
+    expect replay.lines()[21].contains("Cross their view going ←")
+    _ = expect_attempt(game, " ssddddaaaaaaaaassdddddddddddwwwdwwwaaaaaaawd", "THROUGH!", (7, 0))
   })
 }
