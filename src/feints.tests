@@ -7,11 +7,23 @@ import ./playing { walk_to }
 import ./town { Direction, Point }
 import ./words
 
-// Gets past this keeper, by repeating a drill until a run at the gate would work.
+// Gets past this keeper, toward the middle of town if their tip leaves the choice.
 pub fn beat(edit trip: Game, post: Post) {
-  // There's always room on the side that's toward the middle of town.
-  habit: Direction = if post.gate.spot.x > town.width / 2 { :left } else { :right }
+  inward: Direction = if post.gate.spot.x > town.width / 2 { :left } else { :right }
+  sides = sides_allowed(post)
+  beat_from(edit trip, post, if sides.has(inward) { inward } else { sides[0] })
+}
 
+// The sides to which a reader of the keeper's tip might go first.
+pub fn sides_allowed(post: Post) -> List<Direction> {
+  tip = words.tip(post.keeper, post.reach())
+  [Direction.left, :right].filter(side => {
+    not tip.contains("toward a tree") or town.tile_at(post.gate.rebound().toward(side, 4)) is :tree
+  })
+}
+
+// Repeats a drill until a run at the gate would work.
+pub fn beat_from(edit trip: Game, post: Post, habit: Direction) {
   // Each drill adds at least one to the count for the habit. It may have to outweigh every step so
   // far, and the walks to the drill and to the gate.
   for _ in 0..=trip.steps.size + 2 * town.width + post.reach() {
@@ -27,7 +39,7 @@ pub fn beat(edit trip: Game, post: Post) {
     drill(edit trip, post, habit)
   }
 
-  panic("{post.keeper} at {post.gate.spot} wasn't fooled on day {trip.day}")
+  panic("{post.keeper} at {post.gate.spot} wasn't fooled from the {habit} on day {trip.day}")
 }
 
 // A whole trip, with a save by each of the keepers on the way. Any three days in a row have every
@@ -56,7 +68,7 @@ fn run_at_gate(edit trip: Game, post: Post, habit: Direction) {
   if words.tip(post.keeper, post.reach()).starts_with("Cross their view, go back unseen") {
     cross_twice(edit trip, post, habit)
   } else if post.keeper.method is :recent {
-    perform(edit trip, post.gate.rebound().toward(habit, post.keeper.sight), [:up, :up])
+    perform(edit trip, edge_of_view(post, habit).toward(:down, 2), [:up, :up])
   } else {
     walk_to(edit trip, post.gate.rebound())
   }
@@ -64,13 +76,23 @@ fn run_at_gate(edit trip: Game, post: Post, habit: Direction) {
   walk_to(edit trip, post.gate.spot)
 }
 
-// Each crossing starts from the middle of town, and the second one stops at the gate.
-fn cross_twice(edit trip: Game, post: Post, inward: Direction) {
-  outward: Direction = if inward is :left { :right } else { :left }
+// The last cell that the keeper can see along the wall, to this side.
+fn edge_of_view(post: Post, side: Direction) -> Point {
+  var edge = post.gate.mouth()
+  while post.view.has(edge.toward(side)) and town.is_walkable(edge.toward(side)) {
+    edge = edge.toward(side)
+  }
+
+  edge
+}
+
+// Each crossing starts from this side, and the second one stops at the gate.
+fn cross_twice(edit trip: Game, post: Post, from: Direction) {
+  across: Direction = if from is :left { :right } else { :left }
   (mouth, sight) = (post.gate.mouth(), post.keeper.sight)
-  perform(edit trip, mouth.toward(:down, sight - 1).toward(inward, 4), List.filled(8, outward))
-  unseen = playing.route(trip.ball, mouth.toward(inward, sight + 1), avoiding: post.view)
-  perform(edit trip, trip.ball, unseen + List.filled(sight + 1, outward))
+  perform(edit trip, mouth.toward(:down, sight - 1).toward(from, 4), List.filled(8, across))
+  unseen = playing.route(trip.ball, mouth.toward(from, sight + 1), avoiding: post.view)
+  perform(edit trip, trip.ball, unseen + List.filled(sight + 1, across))
 }
 
 // This goes by the tip's words, so that a tip can't change without being tried again.
@@ -101,7 +123,6 @@ fn drill(edit trip: Game, post: Post, habit: Direction) {
     }
     "Right now, go 3 steps toward a tree, ↑, and 1 more to that side." => {
       get_saved(edit trip, post)
-      expect town.tile_at(trip.ball.toward(habit, 4)) is :tree
       perform(edit trip, trip.ball, [habit, habit, habit, :up, habit])
     }
     else => panic("there's no drill for {post.keeper}'s tip")

@@ -4,6 +4,7 @@ import ./player { Cell, Player }
 import ./playing { day_one_after, play, post_of, to_pip }
 import ./app
 import ./seasons
+import ./words
 
 // All that a keeper knows now.
 fn Game.notes_of(self, post: Post) -> List<Note> { @latest_notes(post, @steps.size) }
@@ -254,6 +255,32 @@ test "however wary, every keeper can be beaten at each gate, awake or sleepy" {
   }
 
   expect beaten.size == 2 * Keeper.all.sum(keeper => keeper.district.gates().size)
+}
+
+test "a tip is whole, and works from each side that it allows, at every gate and for every lead" {
+  set_time_limit(120s)
+  defeats = each(0..season_days)
+  var tried = Set<(Keeper, Point, Bool)>()
+  for day in u32(1)..=60 {
+    var game = wary_town(day, defeats)
+    untried = game.lineup.filter(post => tried.add((post.keeper, post.gate.spot, post.is_sleepy)))
+    for post in untried {
+      while not game.posts_ahead().has(post) { feints.beat(edit game, game.posts_ahead()[0]) }
+      var viewer = Player.resume(game)
+      feints.get_saved(edit viewer.app.game, post)
+      viewer.app.screen = :replay(viewer.app.game.attempts[game.attempts.size], app.last_tick)
+      expect viewer.press("").lines()[21].trim() == "Tip: {words.tip(post.keeper, post.reach())}"
+
+      sides = feints.sides_allowed(post)
+      expect not sides.is_empty()
+      for side in sides {
+        var trial = copy viewer.app.game
+        feints.beat_from(edit trial, post, side)
+      }
+    }
+  }
+
+  expect tried.size == 2 * Keeper.all.sum(keeper => keeper.district.gates().size)
 }
 
 test "a wary Dot's tip beats her at her largest lead, if you do just what it says" {
