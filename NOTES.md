@@ -21,6 +21,7 @@ None.
 15. A season that's already stored keeps every result that it had.
 16. While a card warns me, neither side gets past that keeper. With no warning, one side gets past PC Ledger, and past Warden Grudge once he has counted his 5 steps.
 17. A warning may give away that a lead is too small, but never which side leads.
+18. Where a tip works from only one side, it says which, at every gate and for every lead.
 
 ## Other rules
 - A step is seen only if it both starts and ends in the keeper's view. Buildings, trees, hedges and the like block the view, and water and flowers don't.
@@ -32,7 +33,7 @@ None.
 - One keeper at each wall is sleepy, which takes a third, rounded down, off the lead that fools them.
 - In a season, a keeper you've got past is wary from the next morning to the end, and their card says so. Each earlier day on which you beat them adds 2 to their lead. Saves, and wins over their friends, change nothing.
 - A sleepy keeper's third comes off the wary lead. Only then is it held to the most that you could show them: 7 for Dot and Biscuit, and 4 for Warden Grudge. Nobody remembers more steps when wary.
-- The tip after a save is one that works against that day's lead, so Dot and Warden Grudge each have a second one.
+- The tip after a save is one that works against that day's lead, so Dot and Warden Grudge each have a second one. Dot's and Biscuit's always start you on the side toward the middle of town, or on the right at a middle gate, even where both would do.
 - A season that was started before keepers got wary, even one with no moves yet, has nobody wary to its end. Its file stays in format 1, and a new season's is in format 2.
 - Warden Grudge counts only from a save of his own, and not from one that a friend tells him of, so he has to save you before he can be fooled. That's the price of his gate. He has to save you again whenever the 5 steps that he counts fall short of today's lead.
 - A card's latest arrows are of today's steps, and stay on show while you're on a spot. Working out Biscuit's dive from them is fair play.

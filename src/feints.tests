@@ -16,7 +16,9 @@ pub fn beat(edit trip: Game, post: Post) {
 
 // The sides to which a reader of the keeper's tip might go first.
 pub fn sides_allowed(post: Post) -> List<Direction> {
-  tip = words.tip(post.keeper, post.reach())
+  tip = words.tip(post)
+  if tip.contains("right edge") or tip.contains("going ←") { return [:right] }
+  if tip.contains("left edge") or tip.contains("going →") { return [:left] }
   [Direction.left, :right].filter(side => {
     not tip.contains("toward a tree") or town.tile_at(post.gate.rebound().toward(side, 4)) is :tree
   })
@@ -65,7 +67,7 @@ pub fn get_saved(edit trip: Game, post: Post) {
 }
 
 fn run_at_gate(edit trip: Game, post: Post, habit: Direction) {
-  if words.tip(post.keeper, post.reach()).starts_with("Cross their view, go back unseen") {
+  if words.tip(post).contains("go back unseen") {
     cross_twice(edit trip, post, habit)
   } else if post.keeper.method is :recent {
     perform(edit trip, edge_of_view(post, habit).toward(:down, 2), [:up, :up])
@@ -98,10 +100,12 @@ fn cross_twice(edit trip: Game, post: Post, from: Direction) {
 // This goes by the tip's words, so that a tip can't change without being tried again.
 fn drill(edit trip: Game, post: Post, habit: Direction) {
   back: Direction = if habit is :left { :right } else { :left }
-  match words.tip(post.keeper, post.reach()) {
+  match words.tip(post) {
     // run_at_gate does it all.
-    "At the edge of their view go ↑ ↑, run along the wall, and cut back."
-      | "Cross their view, go back unseen, and cross again along the wall." => {}
+    "At their view's right edge go ↑ ↑, run ← along the wall and cut back."
+      | "At their view's left edge go ↑ ↑, run → along the wall and cut back."
+      | "Cross their view going ←, go back unseen, and repeat along the wall."
+      | "Cross their view going →, go back unseen, and repeat along the wall." => {}
     "Cross their view one way, come back out of sight, and repeat."
         | "Build up a habit as usual, and then don't break it." => {
       start = hiding_place(post, habit)

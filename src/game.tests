@@ -269,7 +269,7 @@ test "a tip is whole, and works from each side that it allows, at every gate and
       var viewer = Player.resume(game)
       feints.get_saved(edit viewer.app.game, post)
       viewer.app.screen = :replay(viewer.app.game.attempts[game.attempts.size], app.last_tick)
-      expect viewer.press("").lines()[21].trim() == "Tip: {words.tip(post.keeper, post.reach())}"
+      expect viewer.press("").lines()[21].trim() == "Tip: {words.tip(post)}"
 
       sides = feints.sides_allowed(post)
       expect not sides.is_empty()
@@ -288,7 +288,7 @@ test "a wary Dot's tip beats her at her largest lead, if you do just what it say
   playing.walk_to(edit trip, post_of(trip, :dot).gate.spot)
   var player = Player.resume(trip)
   expect player.press("a ")
-    .contains("Tip: Cross their view, go back unseen, and cross again along the wall.")
+    .contains("Tip: Cross their view going →, go back unseen, and repeat along the wall.")
 
   (cross, go_back, cross_again) = ("ssaaaadddddddd", "ssaaaaaaaaaawwwawww", "ddddddd")
   replay = player.press(" {cross}{go_back}{cross_again}wa ")

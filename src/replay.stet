@@ -1,7 +1,7 @@
 // An attempt, seen from behind the ball.
 import extra/tui { Frame }
 import ./app { Tick, last_tick }
-import ./cast { Keeper }
+import ./cast { Keeper, Post }
 import ./counts
 import ./game { Attempt }
 import ./guess { Side }
@@ -18,8 +18,8 @@ const ball_offset = 17
 
 const standing = [`\ (o_o) /`, ` \_███_/ `, `   ███   `, `   / \   `, ` _/   \_ `]
 
-pub fn draw(edit frame: Frame, keeper: Keeper, attempt: Attempt, tick: Tick) {
-  made = attempt.commitment.guess
+pub fn draw(edit frame: Frame, post: Post, attempt: Attempt, tick: Tick) {
+  (keeper, made) = (post.keeper, attempt.commitment.guess)
   draw_gate(edit frame, keeper)
   if tick < 3 {
     draw_standing(edit frame, keeper)
@@ -38,9 +38,7 @@ pub fn draw(edit frame: Frame, keeper: Keeper, attempt: Attempt, tick: Tick) {
 
   frame.put(6, 16, words.rule(keeper.method), ink(paint.gray))
   counts.draw(edit frame, 6, 17, keeper, made)
-  if attempt.is_saved() {
-    frame.put(6, 21, "Tip: {words.tip(keeper, made.reach)}", ink(paint.gold))
-  }
+  if attempt.is_saved() { frame.put(6, 21, "Tip: {words.tip(post)}", ink(paint.gold)) }
 
   paint.key_help(edit frame, [("Space", "carry on"), ("i", "inspect the notebook")])
 }

@@ -14,7 +14,8 @@ fn locate(screen: Str, part: Str) -> (Side?, Int) {
 }
 
 // Checks each picture of a replay that has just begun, and the words under the last one.
-fn expect_replay(edit viewer: Player, keeper: Keeper, side: Side, made: guess.Guess) {
+fn expect_replay(edit viewer: Player, post: Post, side: Side, made: guess.Guess) {
+  keeper = post.keeper
   is_sold = (made.lefts - made.rights).abs() >= made.reach
   is_through = is_sold and side != made.dive
   for tick in 1..last_tick {
@@ -46,7 +47,7 @@ fn expect_replay(edit viewer: Player, keeper: Keeper, side: Side, made: guess.Gu
   expect lines[13] == "\"{if is_through { excuse } else { boast }}\""
   expect lines[16] == words.rule(keeper.method)
   player.expect_counts(lines[17..20], made)
-  expect lines[21] == if is_through { "" } else { "Tip: {words.tip(keeper, made.reach)}" }
+  expect lines[21] == if is_through { "" } else { "Tip: {words.tip(post)}" }
 }
 
 test "a replay shows the dive, the ball and the counts of the attempt that was just made" {
@@ -55,17 +56,16 @@ test "a replay shows the dive, the ball and the counts of the attempt that was j
   for day in u32(1)..=3 {
     var viewer = Player.resume(Game.new(day))
     for step in feints.grand_tour(day).steps {
-      post = viewer.app.game.facing()
       if step.outcome is :walked {
         _ = viewer.app.game.step(step.direction)
         continue
       }
 
-      keeper = post?.keeper else panic("an attempt is made on a spot")
+      post = viewer.app.game.facing() else panic("an attempt is made on a spot")
       side = Side.toward(step.direction) else panic("an attempt goes to one side")
       _ = viewer.dribble(side.name[..1])
       made = (viewer.app.game.attempts.last() else panic("it was an attempt")).commitment.guess
-      expect_replay(edit viewer, keeper, side, made)
+      expect_replay(edit viewer, post, side, made)
       kinds.add((side, made.dive, made.is_sold()))
       _ = viewer.press(" ")
     }

@@ -59,7 +59,8 @@ fn draw_centered(edit frame: Frame, app: App) {
     }
     :finish => pages.draw_finish(edit screen, app)
     :talk => talk.draw(edit screen, app.game)
-    :replay(attempt, tick) => replay.draw(edit screen, app.game.keeper_of(attempt), attempt, tick)
+    :replay(attempt, tick) =>
+      replay.draw(edit screen, app.game.lineup[attempt.commitment.post], attempt, tick)
     :inspector(number, scroll) => inspector.draw(edit screen, app.game, number, scroll)
   }
 

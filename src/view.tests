@@ -280,7 +280,7 @@ test "Dot's tip beats her wide awake, if you do just what it says" {
   var player = Player.resume(trip)
   _ = player.dribble("l")
   expect player.press(" ")
-    .contains("Tip: At the edge of their view go ↑ ↑, run along the wall, and cut back.")
+    .contains("Tip: At their view's right edge go ↑ ↑, run ← along the wall and cut back.")
 
   // She sees only five steps of a run, so she also remembers the two that came before it.
   _ = player.press(" ")

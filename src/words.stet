@@ -1,7 +1,8 @@
 // What the screens say about the keepers and the season.
-import ./cast { Keeper, Method }
+import ./cast { Keeper, Method, Post }
 import ./game { Game }
 import ./guess
+import ./town { Direction }
 
 pub fn day_of_season(trip: Game) -> Text { "Day {trip.day_of_season()} of {game.season_days}" }
 
@@ -18,25 +19,30 @@ pub table rule(method: Method) -> Text {
 }
 
 // This is offered after a save, and has to fit on one line.
-pub fn tip(keeper: Keeper, reach: Int) -> Str {
-  // These two usual tips build only so much of a lead, and a wary keeper can take more.
-  match keeper.method {
-    :recent if reach > keeper.sight =>
-      "Cross their view, go back unseen, and cross again along the wall."
-    :after_save if reach > 3 => "Right now, go 3 steps toward a tree, ↑, and 1 more to that side."
-    else => usual_tip(keeper.method)
+pub fn tip(post: Post) -> Text {
+  // A long run has to start on the side that's away from the town's nearer wall.
+  (start, run): (Direction, Direction) = if post.gate.spot.x > town.width / 2 {
+    (:left, :right)
+  } else {
+    (:right, :left)
   }
-}
 
-table usual_tip(method: Method) -> Str {
-  :favorite    => "Cross their view one way, come back out of sight, and repeat."
-  :recent      => "At the edge of their view go ↑ ↑, run along the wall, and cut back."
-  :after_one   => "Circle in view, always turning the same way after ↑."
-  :after_two   => "Rehearse ↑ ↑ and one turn. Then come in with ↑ ↑."
-  :after_three => "Rehearse ↑ ↑ ↑ and one turn. Then come in with ↑ ↑ ↑."
-  :after_save  => "Right now, go 3 steps to one side and ↑ ↑. Then come back."
-  :at_gates    => "Keep to one side at every gate that they or their friends see."
-  :contrary    => "Build up a habit as usual, and then don't break it."
+  // Two methods have a second tip, for a wary lead that the usual one can't build.
+  match post.keeper.method {
+    :favorite => "Cross their view one way, come back out of sight, and repeat."
+    :recent if post.reach() > post.keeper.sight =>
+      "Cross their view going {run.arrow}, go back unseen, and repeat along the wall."
+    :recent =>
+      "At their view's {start.name} edge go ↑ ↑, run {run.arrow} along the wall and cut back."
+    :after_one => "Circle in view, always turning the same way after ↑."
+    :after_two => "Rehearse ↑ ↑ and one turn. Then come in with ↑ ↑."
+    :after_three => "Rehearse ↑ ↑ ↑ and one turn. Then come in with ↑ ↑ ↑."
+    :after_save if post.reach() > 3 =>
+      "Right now, go 3 steps toward a tree, ↑, and 1 more to that side."
+    :after_save => "Right now, go 3 steps to one side and ↑ ↑. Then come back."
+    :at_gates => "Keep to one side at every gate that they or their friends see."
+    :contrary => "Build up a habit as usual, and then don't break it."
+  }
 }
 
 // What a keeper says after a save, and after being beaten.
