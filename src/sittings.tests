@@ -192,3 +192,16 @@ test "with no season, nothing is written" with scenarios {
     main_host().edit_disk(disk => { expect disk.changes_tried == changes })
   })
 }
+
+test "a start with no terminal leaves no season, so the next can pick its day" with scenarios {
+  scenarios.run(main.main, autostart: false, () => {
+    for arguments in ["--season four", "--season four --day 2"] {
+      process = start_command(arguments)
+      expect process.wait_for_exit(1s) == 1 and process.stderr().contains("can't use the terminal")
+      expect read_file("four") is none
+    }
+
+    _ = press(launch("--season four --day 1"), "q", "Day 1  ")
+    expect read_file("four") == "{diary.title}1\n"
+  })
+}
