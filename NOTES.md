@@ -22,6 +22,7 @@ None.
 16. While a card warns me, neither side gets past that keeper. With no warning, one side gets past PC Ledger, and past Warden Grudge once he has counted his 5 steps.
 17. A warning may give away that a lead is too small, but never which side leads.
 18. Where a tip works from only one side, it says which, at every gate and for every lead.
+19. A start that fails for want of a terminal makes no file and changes none.
 
 ## Other rules
 - A step is seen only if it both starts and ends in the keeper's view. Buildings, trees, hedges and the like block the view, and water and flowers don't.

@@ -46,7 +46,7 @@ There's no restarting or skipping: `n` goes on only from a finish. Each day wins
 
 The town talk has your scores, and the counts of each keeper you've met, as they stood at the latest finish. For those who know run-ups, they're the counts for a run-up that's all ↑.
 
-Each move is stored before you see its result, so however the game ends, you come back to where you were. It exits with status 1, and leaves FILE as it was, if FILE isn't a season, can't be written or is open in another game, or if `--day` isn't its first day. It also exits with 1 if a move can't be stored. Without `--season`, no file is touched.
+Each move is stored before you see its result, so however the game ends, you come back to where you were. It exits with status 1, and leaves FILE as it was, if FILE isn't a season, can't be written or is open in another game, or if `--day` isn't its first day. It also exits with 1 if a move can't be stored. With no terminal it exits with 1, and makes no file and changes none. Without `--season`, no file is touched.
 
 ## What's proved
 These rules hold for every day and every run of keys. The proofs are about the game itself, so some things that the rules rely on are only tested: what the screen shows, a season's file, the map, who stands at which gate and who's sleepy, and which ground a keeper can see.

@@ -4,7 +4,8 @@
 import cli
 import io
 import screen_io { ScreenIo }
-import terminal
+import terminal { NoTerminal }
+import unix { Terminal }
 import extra/term_ui as ui
 import ./app { App }
 import ./game { Day, Game }
@@ -56,6 +57,22 @@ fn run_on_screen(edit app: App, store: concurrent fn(Game) fails io.Error) -> ui
   ending
 }
 
+// Fails if `run_on_screen` couldn't take over the terminal, but draws nothing.
+fn check_terminal() {
+  if not (Terminal.is_terminal(:input) and Terminal.is_terminal(:output)) { fail NoTerminal {} }
+
+  // A job that's stranded in the background has a terminal, but can't have its keys.
+  :done(usual_mode) = Terminal.set_input_mode(:raw) else fail NoTerminal {}
+  :done(_) = Terminal.set_input_mode(usual_mode) else fail NoTerminal {}
+}
+
+// A season that's already there is opened first, so its faults are reported with no terminal too.
+fn open_season(path: Path, asked_day: Day?, any_day: Day) -> (SeasonFile, Game) {
+  // A start that can't be played mustn't leave a new season behind.
+  if io.stat(path) is none { check_terminal() }
+  season_file.open(path, asked_day, any_day)
+}
+
 // Returns the exit status.
 fn play(take game: Game, store: concurrent fn(Game) fails io.Error) -> u8 {
   var app = App { game }
@@ -74,10 +91,11 @@ pub fn main() -> u8 {
   options = cli.read<Options>("feints") catch e { return cli.report(e) }
   any_day = Day(1 + Random.below(random_days))
   name = options.season else return play(Game.new(options.day else any_day), _ => {})
-  (file, game) = season_file.open(name.path(), options.day, any_day) catch e {
+  (file, game) = open_season(name.path(), options.day, any_day) catch e {
     return match e {
       season_file.Refusal(reason) => io.report(1, "feints: {name}: {reason}")
       io.Error(failure) => io.report(1, "feints: can't open the season: {failure}")
+      NoTerminal(failure) => io.report(1, "feints: can't use the terminal: {failure}")
     }
   }
 
