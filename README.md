@@ -59,6 +59,7 @@ At a gate:
 - Beating a keeper never lowers that lead. It can still be lower than yesterday's if they're sleepy today. That you can always build such a lead is only tested.
 - After an attempt, the game can give back the notebook that the keeper had, and it yields exactly the counts and the dive that you met.
 - Pip and Dot count aloud, and nobody else does. On their spot, those are the counts behind their dive.
+- Only Warden Grudge and PC Ledger give a warning. On their spot, it means that neither side gets past. With none, one side gets past PC Ledger, and past Warden Grudge once he has counted his 5 steps. When it shows on the way there is only tested.
 
 What keepers know:
 - A keeper sees a step just when it starts and ends in their view.

@@ -304,6 +304,22 @@ pub fn Game.has_met(self, post: Post) -> Bool { @memory.has_met_with(post, @step
 
 // Whether the keeper's lead is too small, and no steps could make it enough before they save you.
 pub fn Game.is_sure_to_save(self, post: Post) -> Bool {
+  claim if result { post.keeper is :warden | :ledger }
+
+  // On their spot, it means that neither side gets past. If it isn't so, one side gets past PC
+  // Ledger, and past Warden Grudge unless his save is among the last 5 steps that he knows of.
+  claim if @committed is some(waiting) and identical(post, @lineup[waiting.post]) {
+    known = @memory.notes_with(post, @lineup, @steps, @shared)
+    has_counted = every at in max(known.size - 5, 0)..known.size {
+      known[at].outcome != :saved or known[at].source != :seen
+    }
+
+    stops_both = waiting.guess.stops(:left) and waiting.guess.stops(:right)
+    if result or post.keeper is :ledger or (post.keeper is :warden and has_counted) {
+      stops_both == result
+    }
+  }
+
   method = post.keeper.method
   if method is not :after_save | :at_gates { return false }
   notes = @memory.notes_with(post, @lineup, @steps, @shared)

@@ -216,6 +216,11 @@ fn since_last_save(notes: [Note]) -> [Note] {
 
 // How many more steps the `after_save` method will count, unless there's a new save.
 pub fn steps_to_count(notes: [Note]) -> Size {
+  claim if result > 0 { is_last_save(notes, notes.size - 1 - (5 - result)) }
+  claim if result == 0 {
+    every at in notes.size - 5..notes.size { not is_last_save(notes, at) }
+  }
+
   save = last_save(notes) else return 0
   max(save + 1 + steps_after_save - notes.size, 0)
 }
