@@ -83,14 +83,17 @@ The limits in package.stet also stop a screen from calling the code that makes a
 ## What's only tested
 - What a keeper can see. Every gate's view is compared with plain geometry, apart from lines that only graze something, and two views are compared with pictures.
 - That every gate has a keeper and can be walked to, and that you're never stuck. A scripted player follows the game's tips to beat every keeper at every gate, however wary, and also has to finish after random blunders.
+- That a tip fits on its line, and works from each side that its words allow, for every keeper, gate and lead.
 - That the screens tell the truth. On three whole trips, in which every keeper both saves and is beaten, the tests read back the street and the cards at every step, each replay, each page of the inspector, and the finish. The map's dots are compared with the keepers' views on generated days.
-- That each keeper counts what the words on their card say, on generated trips and seasons with saves at any gates. Warden Grudge's and PC Ledger's warnings are read and tried at each of their gates, awake and sleepy.
+- That each keeper counts what the words on their card say, on generated trips and seasons with saves at any gates.
+- That a card shows its warning just when it should. Warden Grudge's and PC Ledger's are read and tried at each of their gates, awake and sleepy, and step by step on generated seasons.
 - That a season's screens tell the truth. On a whole season with wary keepers and one with the old rules, the tests read back the later days' cards at every step and each page of the inspector, and see that the talk stays the same between finishes. Each finish of the old one is read too. On generated seasons, notebooks are compared with a model, the talk with the dives that they'd give, and the lead on a card with the attempt, its replay and its page. Every keeper's card is checked for room at each wary lead.
 - That leaving a season and coming back changes nothing. Generated seasons are written and read back, and a whole one under each set of rules is played with a new sitting after each attempt. The tests also kill the program, start three at once, fill the disk, and cut the power or fail the disk at each write of a short sitting.
+- That a start with no terminal makes no file and changes none. The built program is tried with its input or output redirected, and stranded in the background.
 - That a season stored before keepers got wary keeps its results. A whole one has to give the scores that it gave then.
 - That keys are still quick after 10,000 steps of a season, in the built program.
 - That counts of up to seven digits are shown whole.
-- That a waiting dive isn't given away. At each gate of those trips, the street, the menu and the help have to look the same under different counts, apart from each card's latest arrows and Pip's and Dot's counting.
+- That a waiting dive isn't given away. At each gate of those trips, the street, the menu and the help have to look the same under different counts, apart from each card's latest arrows, Pip's and Dot's counting, and a warning. That has to stay the same when every ← and → is swapped.
 - That no character is the color of its background, in 16, 256 or full color, on the screens of those trips.
 - The score and the keys. Every capital is compared with its small letter, on every screen.
 
