@@ -132,7 +132,7 @@ test "the cards are right after every step of a season's later days" {
   player.app.carry_on()
   for key in seasons.runs_under(has_old_rules)[finished].join("").chars {
     expect_cards(edit player)
-    seasons.play(edit player.app.game, "{key}")
+    playing.play(edit player.app.game, "{key}")
   }
 }
 
@@ -148,7 +148,7 @@ test "the lead on a card is the one that the dive is judged by, awake or sleepy"
         var player = Player.resume(trip)
         playing.walk_to(edit player.app.game, post.gate.spot)
         card = text_of(player.cells()[4 + 7 * i][51..])
-        _ = player.dribble("l")
+        _ = player.press_arrows("a")
         attempt = player.app.game.attempts.last() else panic("that was an attempt")
         expect lead_on(card) == attempt.commitment.guess.reach
       }
@@ -177,7 +177,7 @@ test "in a season, the lead on a card decides the attempt, and the replay and in
       at = player.app.game.posts_ahead().find_where(post => post.gate.spot == step.from)
         else panic("an attempt is made on a spot")
       lead = lead_on(text_of(player.cells()[4 + 7 * at][51..]))
-      _ = player.dribble(step.direction.name[..1])
+      _ = player.press_arrows(playing.key_for(step.direction))
       for key in [" ", "i"] { expect player.press(key).contains(", and it takes {lead}. ") }
       _ = player.press(" ")
 
@@ -200,7 +200,7 @@ fn lead_on(line: Str) -> Int {
 fn words_on_card(post: Post, days: Size) -> List<Text> {
   var trip = seasons.after_days(days)
   if days > 0 { trip.next_day() }
-  seasons.play(edit trip, "w")
+  playing.play(edit trip, "w")
   var frame = Frame.new((width, card_rows))
   draw_card(edit frame, 0, 0, trip, Post { ..post, view: Set.of([trip.ball]) })
   frame.text().words().map(word => copy word)
@@ -233,7 +233,7 @@ test "PC Ledger's warning comes back with a wary lead, until one side leads by t
 
     playing.walk_to(edit trip, playing.post_of(trip, :ledger).gate.spot)
     if day > 0 { break }
-    seasons.play(edit trip, "awwwawwwd")
+    playing.play(edit trip, "awwwawwwd")
     feints.beat(edit trip, playing.post_of(trip, :sis))
   }
 
@@ -261,11 +261,11 @@ test "Warden Grudge's card warns you until he has saved you, at each gate, awake
     feints.get_saved(edit trip, playing.post_of(trip, :tamsin))
     playing.walk_to(edit trip, warden.gate.spot)
 
-    for side in ["l", "r"] {
+    for side in ["a", "d"] {
       var player = Player.resume(trip)
       expect_cards(edit player)
       expect player.press("").contains("Must save you")
-      _ = player.dribble(side)
+      _ = player.press_arrows(side)
       expect player.press(" ").contains("SAVED!")
       expect not player.press(" ").contains("Must save you")
       expect_cards(edit player)
@@ -425,7 +425,7 @@ fn expect_counts_as_worded(trip: Game) {
 test "Pip's card shows both counts whole after ten thousand steps each way" {
   var player = Player()
   expect player.press("wwwwwwawwwaa").contains("Counts aloud: ← 2  → 0\n")
-  playing.play(edit player.app.game, "lr".repeat(10_000))
+  playing.play(edit player.app.game, "ad".repeat(10_000))
   expect player.press("").contains("Score 20012")
   expect text_of(player.cells()[6][51..]) == "Counts: ← 10002  → 10000"
 }

@@ -1,3 +1,4 @@
+import ./playing
 import ./seasons
 
 test "a whole season is stored as its keys, and stays readable" {
@@ -22,7 +23,7 @@ test "a season that's read back after any key is the one that was written" (
   expect decode(encode(trip)) == trip
 
   // This ends on a spot, with a dive waiting.
-  seasons.play(edit trip, "wwwwwwawwwaaaaaw")
+  playing.play(edit trip, "wwwwwwawwwaaaaaw")
   for direction in wandering {
     expect decode(encode(trip)) == trip
     _ = trip.step(direction)

@@ -25,20 +25,20 @@ test "the keeper has chosen before the key, and dives the same way whichever it 
 }
 
 test "breaking a habit gets you through" {
-  game = day_one_after("{to_pip}r")
+  game = day_one_after("{to_pip}d")
   expect game.ball == post_of(game, :pip).gate.beyond()
   expect game.saves() == 0 and game.score() == 17
 }
 
 test "keeping a habit gets you saved, and sent back" {
-  game = day_one_after("{to_pip}l")
+  game = day_one_after("{to_pip}a")
   expect game.ball == post_of(game, :pip).gate.rebound() and game.facing() is none
   expect game.saves() == 1 and game.score() == 17 + save_penalty
 }
 
 test "a wrong guess that's only half believed still saves" {
   // This comes at Pip from the front, so she sees only three steps to the left.
-  attempt = day_one_after("uuuuulllullluuuur").attempts[0]
+  attempt = day_one_after("wwwwwaaawaaawwwwd").attempts[0]
   expect attempt.commitment.guess == Guess { lefts: 3, rights: 0, reach: 4, dive: :left }
   expect attempt.side == :right and attempt.is_saved()
 }
@@ -50,18 +50,18 @@ test "you can't run through the keeper, but can back away" {
 }
 
 test "friends compare notes every twenty steps, and after an attempt" {
-  var game = day_one_after("{to_pip}ddd")
+  var game = day_one_after("{to_pip}sss")
   mabel = post_of(game, :mabel)
   expect game.notes_of(mabel).is_empty() and game.steps_until_chat() == 1
-  play(edit game, "u")
+  play(edit game, "w")
   expect game.notes_of(mabel).size == 12 and game.steps_until_chat() == 20
-  expect day_one_after("{to_pip}r").notes_of(mabel).size == 9
+  expect day_one_after("{to_pip}d").notes_of(mabel).size == 9
 }
 
 test "the notes behind an attempt stay as they were" {
   var game = day_one_after(to_pip)
   before = game.notes_of(post_of(game, :pip))
-  play(edit game, "lrrlluuur")
+  play(edit game, "addaawwwd")
   expect game.attempts.size == 2 and game.notes_behind(0) == before
 }
 

@@ -19,7 +19,7 @@ fn rows_of_tape(cells: [List<Cell>]) -> List<List<Shown>> {
 fn read_tape(edit reader: Player) -> List<Shown> {
   var rows = rows_of_tape(reader.cells())
   while reader.press("").contains("▲") {
-    expect reader.dribble("u").contains("▼")
+    expect reader.press_arrows("w").contains("▼")
     rows.insert(0, rows_of_tape(reader.cells())[0])
   }
 
@@ -98,24 +98,24 @@ test "each page is about its own attempt, however far back you turn" {
   _ = reader.press("i")
   for number in reverse 0..trip.attempts.size {
     expect_page(edit reader, trip, number)
-    _ = reader.dribble("l")
+    _ = reader.press_arrows("a")
   }
 
-  _ = reader.dribble("r")
+  _ = reader.press_arrows("d")
   expect_page(edit reader, trip, 1)
 }
 
 test "a page that scrolls has every step once, and its bars are to scale" {
-  trip = playing.day_one_after("{to_pip}d{"rl".repeat(160)}ur")
+  trip = playing.day_one_after("{to_pip}s{"da".repeat(160)}wd")
   var reader = Player.resume(trip)
   expect reader.press("i").contains("▲")
   expect_page(edit reader, trip, 0)
 }
 
 test "the steps that a friend told are underlined, as in the legend, and no others" {
-  var trip = playing.day_one_after("{to_pip}r")
+  var trip = playing.day_one_after("{to_pip}d")
   playing.walk_to(edit trip, playing.post_of(trip, :mabel).gate.spot)
-  playing.play(edit trip, "l")
+  playing.play(edit trip, "a")
   var reader = Player.resume(trip)
   _ = reader.press("i")
 
@@ -139,10 +139,10 @@ test "in a season, the numbers are the season's, and each attempt has its day" {
   expect latest.contains("Knew 56 of your 195 steps.") and latest.contains("Saw 30.")
   expect latest.contains("☾ night")
 
-  first = reader.dribble("l".repeat(9))
+  first = reader.press_arrows("a".repeat(9))
   expect first.contains("Pip's notebook   attempt 1 of 9, on day 1")
   expect first.contains("←   5") and first.contains("→   0") and first.contains("of your 16 steps")
-  expect reader.dribble("r".repeat(9)) == latest
+  expect reader.press_arrows("d".repeat(9)) == latest
 }
 
 test "an attempt's day is the one that --day takes, with its place in the season" {
@@ -179,7 +179,7 @@ test "every page of a season has a mark for each night so far, between the right
       }
 
       expect read_tape(edit reader) == expected
-      _ = reader.dribble("l")
+      _ = reader.press_arrows("a")
       page -= 1
     }
   }

@@ -44,9 +44,9 @@ table arrow_key(direction: Direction) -> tui.Key {
   :down  => :down
 }
 
-// Presses the arrow key for each of the letters l, r, u and d.
-pub fn Player.dribble(edit self, letters: Str) -> Text {
-  for direction in playing.directions(letters) {
+// Presses the arrow key in place of each w, a, s and d.
+pub fn Player.press_arrows(edit self, keys: Str) -> Text {
+  for direction in playing.directions(keys) {
     @session.send_event(:key(arrow_key(direction), :plain))
   }
 

@@ -4,22 +4,29 @@ import ./game { Game }
 import ./town { Direction, Point }
 
 // On day 1, this comes at Pip from the right, which sells her the left.
-pub const to_pip = "uuuuuuluuulllllu"
+pub const to_pip = "wwwwwwawwwaaaaaw"
 
-// A letter for each step: l, r, u or d.
-pub fn directions(letters: Str) -> List<Direction> {
-  letters.bytes.map(letter => {
-    Direction.all.first_where(way => way.name[0] == letter) else panic("that isn't a direction")
+// Every test spells a step as the game's own keys and a season's file do.
+pub table key_for(direction: Direction) -> Str {
+  :up    => "w"
+  :left  => "a"
+  :down  => "s"
+  :right => "d"
+}
+
+pub fn directions(keys: Str) -> List<Direction> {
+  keys.bytes.map(key => {
+    Direction.all.first_where(way => key_for(way)[0] == key) else panic("that isn't w, a, s or d")
   })
 }
 
-pub fn play(edit playing: Game, letters: Str) {
-  for direction in directions(letters) { _ = playing.step(direction) }
+pub fn play(edit playing: Game, keys: Str) {
+  for direction in directions(keys) { _ = playing.step(direction) }
 }
 
-pub fn day_one_after(letters: Str) -> Game {
+pub fn day_one_after(keys: Str) -> Game {
   var playing = Game.new(1)
-  play(edit playing, letters)
+  play(edit playing, keys)
   playing
 }
 

@@ -1,6 +1,7 @@
 import ./feints
 import ./game { Game }
 import ./player { Player }
+import ./playing
 
 // Finds a part of the picture. Returns which half of the screen it's wholly in, if any, and its
 // row.
@@ -63,7 +64,7 @@ test "a replay shows the dive, the ball and the counts of the attempt that was j
 
       post = viewer.app.game.facing() else panic("an attempt is made on a spot")
       side = Side.toward(step.direction) else panic("an attempt goes to one side")
-      _ = viewer.dribble(side.name[..1])
+      _ = viewer.press_arrows(playing.key_for(side.direction))
       made = (viewer.app.game.attempts.last() else panic("it was an attempt")).commitment.guess
       expect_replay(edit viewer, post, side, made)
       kinds.add((side, made.dive, made.is_sold()))

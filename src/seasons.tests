@@ -91,20 +91,12 @@ pub fn runs_under(has_old_rules: Bool) -> List<List<Text>> {
   if has_old_rules { old_runs } else { runs }
 }
 
-// Takes a step for each of the keys w, a, s and d.
-pub fn play(edit trip: Game, keys: Str) {
-  playing.play(
-    edit trip,
-    keys.replace("d", "r").replace("s", "d").replace("a", "l").replace("w", "u"),
-  )
-}
-
 // One of those seasons, at the finish of this many days.
 pub fn after_days(days: Size, has_old_rules: Bool = false) -> Game {
   var trip = Game.new(1, is_season: true, has_old_rules)
   for i, day in runs_under(has_old_rules)[..days] {
     if i > 0 { trip.next_day() }
-    play(edit trip, day.join(""))
+    playing.play(edit trip, day.join(""))
   }
 
   trip

@@ -16,53 +16,53 @@ test "the screen says who can see you, and when a keeper has chosen" {
   start = player.press("")
   expect start.contains("Pudding Lane 1/5") and start.contains("Nobody can see you")
   expect start.contains("\\Pi/") and start.contains("@o")
-  expect player.dribble(to_pip[..10]).contains("Pip can see you.")
-  expect player.dribble(to_pip[10..]).contains("Pip has chosen a dive.")
+  expect player.press_arrows(to_pip[..10]).contains("Pip can see you.")
+  expect player.press_arrows(to_pip[10..]).contains("Pip has chosen a dive.")
 }
 
 test "walking into the side of a gate points you to its spot" {
   var player = Player()
-  expect player.dribble("{to_pip}dru").contains("from its spot")
+  expect player.press_arrows("{to_pip}sdw").contains("from its spot")
 }
 
 test "a terminal that's too small pauses the game" {
   var player = Player(each((79, 24), (80, 23)))
-  expect player.dribble("u").contains("at least 80 by 24") and player.app.game.steps.is_empty()
+  expect player.press_arrows("w").contains("at least 80 by 24") and player.app.game.steps.is_empty()
   _ = player.press("q")
   expect player.session.has_quit()
 }
 
 test "a screen of any size can be drawn" (columns: u8, rows: u8) {
   var player = Player((Int(columns), Int(rows)))
-  _ = player.dribble(to_pip)
+  _ = player.press_arrows(to_pip)
 }
 
 test "a keeper's card is blank until you've been in their view" {
   var player = Player()
   expect not player.press("").contains("Fooled by")
-  met = player.dribble(to_pip[..10])
+  met = player.press_arrows(to_pip[..10])
   expect met.contains("Dives to the side") and met.contains("Fooled by a lead of 4")
   expect met.contains("A stranger") and not met.contains("Remembers only")
 }
 
 test "a card shows which of your latest steps the keeper knows" {
   var player = Player()
-  screen = player.dribble(to_pip)
+  screen = player.press_arrows(to_pip)
   expect screen.contains("· · · · · · ↑ ↑ ← ← ← ← ← ↑")
     and screen.contains("Counts aloud: ← 5  → 0")
 }
 
 test "keepers beyond the lane keep their counts to themselves" {
   var player = Player()
-  _ = player.dribble("{to_pip}r")
+  _ = player.press_arrows("{to_pip}d")
   _ = player.press("  ")
-  screen = player.dribble("uuuuuuuuu")
+  screen = player.press_arrows("wwwwwwwww")
   expect screen.contains("Talks to nobody") and not screen.contains("Counts aloud")
 }
 
 test "an attempt is replayed, and ends with the counts behind the dive" {
   var player = Player()
-  expect not player.dribble("{to_pip}r").contains("THROUGH")
+  expect not player.press_arrows("{to_pip}d").contains("THROUGH")
   screen = player.watch_replay()
   expect screen.contains("THROUGH! You went →, and Pip dived ←.")
   expect screen.contains("←   5 ■■■■■ dived this way") and screen.contains("→   0")
@@ -72,7 +72,7 @@ test "an attempt is replayed, and ends with the counts behind the dive" {
 
 test "a replay says why a wrong dive still saved" {
   var player = Player()
-  _ = player.dribble("uuuuulllullluuuur")
+  _ = player.press_arrows("wwwwwaaawaaawwwwd")
   screen = player.press(" ")
   expect screen.contains("SAVED! You went →, and Pip dived ← but left a leg out.")
   expect screen.contains("The lead was 3, and it takes 4. Not sold")
@@ -81,20 +81,20 @@ test "a replay says why a wrong dive still saved" {
 
 test "a direction that's held down doesn't skip the replay, or take more steps" {
   var player = Player()
-  _ = player.dribble("{to_pip}llll")
+  _ = player.press_arrows("{to_pip}aaaa")
   _ = player.watch_replay()
-  expect player.dribble("llll").contains("SAVED!") and player.app.game.steps.size == 17
+  expect player.press_arrows("aaaa").contains("SAVED!") and player.app.game.steps.size == 17
 }
 
 test "there's nothing to inspect before an attempt, even on the spot" {
   var player = Player()
-  on_spot = player.dribble(to_pip)
+  on_spot = player.press_arrows(to_pip)
   expect player.press("i") == on_spot
 }
 
 test "the notebook marks each step that was counted" {
   var player = Player()
-  _ = player.dribble("{to_pip}r")
+  _ = player.press_arrows("{to_pip}d")
   screen = player.press("i")
   expect screen.contains("Pip's notebook") and screen.contains("Knew 8 of your 16 steps.")
   expect screen.contains("Saw 8. Was told none.") and screen.contains("… ↑ ↑ ◄ ◄ ◄ ◄ ◄ ↑")
@@ -103,26 +103,26 @@ test "the notebook marks each step that was counted" {
 
 test "the notebook names the friend who told, and earlier attempts can be turned back to" {
   var player = Player()
-  _ = player.dribble("{to_pip}r")
+  _ = player.press_arrows("{to_pip}d")
   _ = player.press("  ")
   playing.walk_to(edit player.app.game, playing.post_of(player.app.game, :mabel).gate.spot)
-  _ = player.dribble("l")
+  _ = player.press_arrows("a")
   screen = player.press("i")
   expect screen.contains("attempt 2 of 2") and screen.contains("Told by Pip 9.")
   expect screen.contains("Yours was ↑") and screen.contains("… ↑ ↑ ◄ ← ← ← ← ↑ ►!…")
-  expect player.dribble("ll").contains("attempt 1 of 2")
-  expect player.dribble("rr") == screen
+  expect player.press_arrows("aa").contains("attempt 1 of 2")
+  expect player.press_arrows("dd") == screen
 }
 
 test "a long notebook scrolls back to its first step" {
   var player = Player()
-  playing.play(edit player.app.game, "{to_pip}{"du".repeat(200)}")
-  _ = player.dribble("r")
+  playing.play(edit player.app.game, "{to_pip}{"sw".repeat(200)}")
+  _ = player.press_arrows("d")
   end = player.press("i")
   expect end.contains("▲") and not end.contains("◄ ◄")
-  start = player.dribble("uuuuuuuu")
+  start = player.press_arrows("wwwwwwww")
   expect start.contains("… ↑ ↑ ◄ ◄ ◄ ◄ ◄") and not start.contains("▲")
-  expect player.dribble("dddd") == end
+  expect player.press_arrows("ssss") == end
 }
 
 test "the marked arrows add up to the counts, for every kind of keeper" {
@@ -195,7 +195,7 @@ type Choices = List<u8> where it.size <= 60
 
 test "no keys break a screen, or take a step outside the street" (choices: Choices) {
   var player = Player()
-  _ = player.dribble(to_pip)
+  _ = player.press_arrows(to_pip)
   for choice in choices {
     (was_in_street, taken) = (player.app.screen is :street, player.app.game.steps.size)
     events = player.session.active_events()
@@ -207,9 +207,9 @@ test "no keys break a screen, or take a step outside the street" (choices: Choic
 
 test "a save comes with a tip, and getting past doesn't" {
   var player = Player()
-  side = each("l", "r")
-  _ = player.dribble("{to_pip}{side}")
-  expect player.press(" ").contains("Tip: Cross their view") == (side == "l")
+  side = each("a", "d")
+  _ = player.press_arrows("{to_pip}{side}")
+  expect player.press(" ").contains("Tip: Cross their view") == (side == "a")
 }
 
 // On the spot of the last gate of day 1, and the letter of the step that wins from there.
@@ -217,12 +217,12 @@ fn one_step_from_the_pitch() -> (Player, Text) {
   steps = feints.grand_tour(1).steps
   var player = Player()
   for step in steps[..steps.size - 1] { _ = player.app.game.step(step.direction) }
-  (player, steps[steps.size - 1].direction.name[..1])
+  (player, playing.key_for(steps[steps.size - 1].direction))
 }
 
 test "q in the last replay or its notebook opens the menu, and doesn't lose the cup" {
   var (player, winning_step) = one_step_from_the_pitch()
-  _ = player.dribble(winning_step)
+  _ = player.press_arrows(winning_step)
   _ = player.press(each("", " ", "i"))
   menu = player.press("q")
   expect not player.session.has_quit() and menu.contains("restart this day")
@@ -235,10 +235,10 @@ test "q quits just where the screen says that it does, and otherwise opens the m
   set_time_limit(120s)
   var player = match each("start", "middle", "end") {
     "start" => Player { ..Player(), app: App.new(1) }
-    "middle" => Player.resume(playing.day_one_after("{to_pip}l"))
+    "middle" => Player.resume(playing.day_one_after("{to_pip}a"))
     else => {
       var (winner, winning_step) = one_step_from_the_pitch()
-      _ = winner.dribble(winning_step)
+      _ = winner.press_arrows(winning_step)
       winner
     }
   }
@@ -258,17 +258,17 @@ test "q quits just where the screen says that it does, and otherwise opens the m
 }
 
 test "Warden Grudge's tip beats him, if you do just what it says" {
-  var trip = playing.day_one_after("{to_pip}r")
+  var trip = playing.day_one_after("{to_pip}d")
   feints.beat(edit trip, playing.post_of(trip, :biscuit))
   playing.walk_to(edit trip, playing.post_of(trip, :warden).gate.spot)
   var player = Player.resume(trip)
-  _ = player.dribble("l")
+  _ = player.press_arrows("a")
   expect player.press(" ")
     .contains("Tip: Right now, go 3 steps to one side and ↑ ↑. Then come back.")
 
   // He rolls the ball back to where there's room for just three steps either way.
   _ = player.press(" ")
-  _ = player.dribble(each("llluurrrur", "rrruulllul"))
+  _ = player.press_arrows(each("aaawwdddwd", "dddwwaaawa"))
   expect player.press(" ").lines()[12].trim().starts_with("THROUGH!")
 }
 
@@ -278,13 +278,13 @@ test "Dot's tip beats her wide awake, if you do just what it says" {
   expect not dot.is_sleepy
   playing.walk_to(edit trip, dot.gate.spot)
   var player = Player.resume(trip)
-  _ = player.dribble("l")
+  _ = player.press_arrows("a")
   expect player.press(" ")
     .contains("Tip: At their view's right edge go ↑ ↑, run ← along the wall and cut back.")
 
   // She sees only five steps of a run, so she also remembers the two that came before it.
   _ = player.press(" ")
-  _ = player.dribble(each("rrrrruulllllur", "llllluurrrrrul"))
+  _ = player.press_arrows(each("dddddwwaaaaawd", "aaaaawwdddddwa"))
   expect player.press(" ").lines()[12].trim().starts_with("THROUGH!")
 }
 
@@ -350,7 +350,7 @@ test "Q quits in a terminal that's too small" {
 
 // The game on each of its screens, with attempts to turn to and a notebook that scrolls both ways.
 fn on_every_screen() -> List<App> {
-  trip = playing.day_one_after("{to_pip}luuu{"du".repeat(200)}luuul")
+  trip = playing.day_one_after("{to_pip}awww{"sw".repeat(200)}awwwa")
   attempt = trip.attempts[0]
   screens: List<app.Screen> = [
     :help,
