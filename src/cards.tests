@@ -1,9 +1,9 @@
-import ./feints
 import ./notebook { Note }
-import ./player { Cell, Player }
 import ./town
-import ./playing
-import ./seasons
+import ./helpers/player { Cell, Player }
+import ./helpers/seasons
+import ./helpers/tip_follower
+import ./helpers/trips
 
 fn text_of(cells: [Cell]) -> Text { cells.map(cell => "{cell.symbol}").join("").trim() }
 
@@ -60,7 +60,7 @@ fn any_step(
   passes: fn(Post, notebook.Step) -> Bool,
 ) -> Bool {
   days.any(day => {
-    post = playing.post_of(day.value, keeper)
+    post = trips.post_of(day.value, keeper)
     day.steps.any(step => passes(post, step))
   })
 }
@@ -118,7 +118,7 @@ test "the cards are right after every step of a trip" {
   set_time_limit(120s)
   day = u32(each(1..=3))
   var player = Player.resume(Game.new(day))
-  for step in feints.grand_tour(day).steps {
+  for step in tip_follower.grand_tour(day).steps {
     expect_cards(edit player)
     _ = player.app.game.step(step.direction)
   }
@@ -132,7 +132,7 @@ test "the cards are right after every step of a season's later days" {
   player.app.carry_on()
   for key in seasons.runs_under(has_old_rules)[finished].join("").chars {
     expect_cards(edit player)
-    playing.play(edit player.app.game, "{key}")
+    trips.play(edit player.app.game, "{key}")
   }
 }
 
@@ -146,14 +146,14 @@ test "the lead on a card is the one that the dive is judged by, awake or sleepy"
         if tried.has((post.keeper, post.is_sleepy)) { continue }
         tried.add((post.keeper, post.is_sleepy))
         var player = Player.resume(trip)
-        playing.walk_to(edit player.app.game, post.gate.spot)
+        trips.walk_to(edit player.app.game, post.gate.spot)
         card = text_of(player.cells()[4 + 7 * i][51..])
         _ = player.press_arrows("a")
         attempt = player.app.game.attempts.last() else panic("that was an attempt")
         expect lead_on(card) == attempt.commitment.guess.reach
       }
 
-      feints.beat(edit trip, trip.posts_ahead()[0])
+      tip_follower.beat(edit trip, trip.posts_ahead()[0])
     }
   }
 
@@ -177,7 +177,7 @@ test "in a season, the lead on a card decides the attempt, and the replay and in
       at = player.app.game.posts_ahead().find_where(post => post.gate.spot == step.from)
         else panic("an attempt is made on a spot")
       lead = lead_on(text_of(player.cells()[4 + 7 * at][51..]))
-      _ = player.press_arrows(playing.key_for(step.direction))
+      _ = player.press_arrows(trips.key_for(step.direction))
       for key in [" ", "i"] { expect player.press(key).contains(", and it takes {lead}. ") }
       _ = player.press(" ")
 
@@ -200,7 +200,7 @@ fn lead_on(line: Str) -> Int {
 fn words_on_card(post: Post, days: Size) -> List<Text> {
   var trip = seasons.after_days(days)
   if days > 0 { trip.next_day() }
-  playing.play(edit trip, "w")
+  trips.play(edit trip, "w")
   var frame = Frame.new((width, card_rows))
   draw_card(edit frame, 0, 0, trip, Post { ..post, view: Set.of([trip.ball]) })
   frame.text().words().map(word => copy word)
@@ -228,13 +228,13 @@ test "PC Ledger's warning comes back with a wary lead, until one side leads by t
   for day in 0..2 {
     if day > 0 { trip.next_day() }
     for keeper in [cast.Keeper.pip, :mabel, :gran] {
-      feints.beat(edit trip, playing.post_of(trip, keeper))
+      tip_follower.beat(edit trip, trips.post_of(trip, keeper))
     }
 
-    playing.walk_to(edit trip, playing.post_of(trip, :ledger).gate.spot)
+    trips.walk_to(edit trip, trips.post_of(trip, :ledger).gate.spot)
     if day > 0 { break }
-    playing.play(edit trip, "awwwawwwd")
-    feints.beat(edit trip, playing.post_of(trip, :sis))
+    trips.play(edit trip, "awwwawwwd")
+    tip_follower.beat(edit trip, trips.post_of(trip, :sis))
   }
 
   var player = Player.resume(trip)
@@ -254,12 +254,15 @@ test "Warden Grudge's card warns you until he has saved you, at each gate, awake
   var tried = Set<(town.Point, Bool)>()
   for day in u32(1)..=40 {
     var trip = Game.new(day)
-    warden = playing.post_of(trip, :warden)
+    warden = trips.post_of(trip, :warden)
     if tried.has((warden.gate.spot, warden.is_sleepy)) { continue }
     tried.add((warden.gate.spot, warden.is_sleepy))
-    while town.district_at(trip.ball) != :park { feints.beat(edit trip, trip.posts_ahead()[0]) }
-    feints.get_saved(edit trip, playing.post_of(trip, :tamsin))
-    playing.walk_to(edit trip, warden.gate.spot)
+    while town.district_at(trip.ball) != :park {
+      tip_follower.beat(edit trip, trip.posts_ahead()[0])
+    }
+
+    tip_follower.get_saved(edit trip, trips.post_of(trip, :tamsin))
+    trips.walk_to(edit trip, warden.gate.spot)
 
     for side in ["a", "d"] {
       var player = Player.resume(trip)
@@ -280,14 +283,14 @@ test "PC Ledger's card warns you until Ledger can be fooled, at each gate, awake
   var tried = Set<(town.Point, Bool)>()
   for day in u32(1)..=40 {
     var trip = Game.new(day)
-    ledger = playing.post_of(trip, :ledger)
+    ledger = trips.post_of(trip, :ledger)
     if not tried.add((ledger.gate.spot, ledger.is_sleepy)) { continue }
     for keeper in [cast.Keeper.pip, :mabel, :gran] {
-      feints.beat(edit trip, playing.post_of(trip, keeper))
+      tip_follower.beat(edit trip, trips.post_of(trip, keeper))
     }
 
     var player = Player.resume(trip)
-    playing.walk_to(edit player.app.game, ledger.gate.spot)
+    trips.walk_to(edit player.app.game, ledger.gate.spot)
     for _ in 0..if ledger.is_sleepy { 2 } else { 3 } {
       expect_cards(edit player)
       expect player.press("").contains("Will save you")
@@ -338,7 +341,7 @@ fn named_by(rule: Str, trip: Game, number: Size) -> List<Note> {
   keeper = trip.keeper_of(trip.attempts[number])
   var steps = List<notebook.Step>(), own_save: Int? = none
   for day in trip.days() {
-    spot = playing.post_of(day.value, keeper).gate.spot
+    spot = trips.post_of(day.value, keeper).gate.spot
     taken = if day.day == trip.day {
       trip.attempts[number].commitment.taken
     } else {
@@ -388,8 +391,8 @@ fn trip_by(day: u8, itinerary: Itinerary) -> Game {
   var trip = Game.new(day)
   for (saves, pass) in itinerary {
     posts = trip.posts_ahead()
-    for gate in saves { feints.get_saved(edit trip, posts[gate % posts.size]) }
-    feints.beat(edit trip, posts[pass % posts.size])
+    for gate in saves { tip_follower.get_saved(edit trip, posts[gate % posts.size]) }
+    tip_follower.beat(edit trip, posts[pass % posts.size])
   }
 
   trip
@@ -425,7 +428,7 @@ fn expect_counts_as_worded(trip: Game) {
 test "Pip's card shows both counts whole after ten thousand steps each way" {
   var player = Player()
   expect player.press("wwwwwwawwwaa").contains("Counts aloud: ← 2  → 0\n")
-  playing.play(edit player.app.game, "ad".repeat(10_000))
+  trips.play(edit player.app.game, "ad".repeat(10_000))
   expect player.press("").contains("Score 20012")
   expect text_of(player.cells()[6][51..]) == "Counts: ← 10002  → 10000"
 }

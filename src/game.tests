@@ -1,10 +1,11 @@
-import ./cast { Keeper }
-import ./feints
-import ./player { Cell, Player }
-import ./playing { day_one_after, play, post_of, to_pip }
 import ./app
-import ./seasons
+import ./cast { Keeper }
 import ./words
+import ./helpers/player { Cell, Player }
+import ./helpers/screens
+import ./helpers/seasons
+import ./helpers/tip_follower
+import ./helpers/trips { day_one_after, play, post_of, to_pip }
 
 // All that a keeper knows now.
 fn Game.notes_of(self, post: Post) -> List<Note> { @latest_notes(post, @steps.size) }
@@ -101,7 +102,7 @@ test "keepers know just what a model of their notebooks does" (day: u8, moves: M
       :step(direction) => [direction]
       :attempt(gate, side) => {
         gates = district.gates()
-        playing.route(game.ball, gates[gate % gates.size].spot) + [side.direction]
+        trips.route(game.ball, gates[gate % gates.size].spot) + [side.direction]
       }
     }
 
@@ -205,7 +206,7 @@ test "the same keepers can be beaten on all five days of a season" {
       keepers = Keeper.all.filter(keeper => keeper.district == district)
       post = post_of(trip, keepers[choice % keepers.size])
       expect post.defeats == day
-      feints.beat(edit trip, post)
+      tip_follower.beat(edit trip, post)
     }
   }
 
@@ -221,12 +222,12 @@ test "every keeper can be beaten wide awake, at each gate that they might be giv
       for post in game.posts_ahead() {
         if post.is_sleepy or beaten.has((post.keeper, post.gate.spot)) { continue }
         var trial = copy game
-        feints.beat(edit trial, post)
+        tip_follower.beat(edit trial, post)
         beaten.add((post.keeper, post.gate.spot))
       }
 
       posts = game.posts_ahead()
-      feints.beat(edit game, posts[day % posts.size])
+      tip_follower.beat(edit game, posts[day % posts.size])
     }
 
     expect game.step(:down) == :already_over
@@ -248,9 +249,9 @@ test "however wary, every keeper can be beaten at each gate, awake or sleepy" {
     var game = wary_town(day, defeats)
     untried = game.lineup.filter(post => beaten.add((post.keeper, post.gate.spot, post.is_sleepy)))
     for post in untried {
-      while not game.posts_ahead().has(post) { feints.beat(edit game, game.posts_ahead()[0]) }
+      while not game.posts_ahead().has(post) { tip_follower.beat(edit game, game.posts_ahead()[0]) }
       var trial = copy game
-      feints.beat(edit trial, post)
+      tip_follower.beat(edit trial, post)
     }
   }
 
@@ -265,17 +266,17 @@ test "a tip is whole, and works from each side that it allows, at every gate and
     var game = wary_town(day, defeats)
     untried = game.lineup.filter(post => tried.add((post.keeper, post.gate.spot, post.is_sleepy)))
     for post in untried {
-      while not game.posts_ahead().has(post) { feints.beat(edit game, game.posts_ahead()[0]) }
+      while not game.posts_ahead().has(post) { tip_follower.beat(edit game, game.posts_ahead()[0]) }
       var viewer = Player.resume(game)
-      feints.get_saved(edit viewer.app.game, post)
+      tip_follower.get_saved(edit viewer.app.game, post)
       viewer.app.screen = :replay(viewer.app.game.attempts[game.attempts.size], app.last_tick)
       expect viewer.press("").lines()[21].trim() == "Tip: {words.tip(post)}"
 
-      sides = feints.sides_allowed(post)
+      sides = tip_follower.sides_allowed(post)
       expect not sides.is_empty()
       for side in sides {
         var trial = copy viewer.app.game
-        feints.beat_from(edit trial, post, side)
+        tip_follower.beat_from(edit trial, post, side)
       }
     }
   }
@@ -285,7 +286,7 @@ test "a tip is whole, and works from each side that it allows, at every gate and
 
 test "a wary Dot's tip beats her at her largest lead, if you do just what it says" {
   var trip = wary_town(1, 4)
-  playing.walk_to(edit trip, post_of(trip, :dot).gate.spot)
+  trips.walk_to(edit trip, post_of(trip, :dot).gate.spot)
   var player = Player.resume(trip)
   expect player.press("a ")
     .contains("Tip: Cross their view going →, go back unseen, and repeat along the wall.")
@@ -297,8 +298,8 @@ test "a wary Dot's tip beats her at her largest lead, if you do just what it say
 
 test "a wary Warden Grudge's tip beats him, if you do just what it says" {
   var trip = wary_town(1, 4)
-  for keeper in [Keeper.pip, :biscuit] { feints.beat(edit trip, post_of(trip, keeper)) }
-  playing.walk_to(edit trip, post_of(trip, :warden).gate.spot)
+  for keeper in [Keeper.pip, :biscuit] { tip_follower.beat(edit trip, post_of(trip, keeper)) }
+  trips.walk_to(edit trip, post_of(trip, :warden).gate.spot)
   var player = Player.resume(trip)
   expect player.press("a ")
     .contains("Tip: Right now, go 3 steps toward a tree, ↑, and 1 more to that side.")
@@ -319,14 +320,14 @@ test "whatever you've shown them, you can still get across" (
   for gate in gates {
     posts = game.posts_ahead()
     post = posts[gate % posts.size]
-    playing.walk_to(edit game, post.gate.spot)
+    trips.walk_to(edit game, post.gate.spot)
     for (direction, length) in blunders {
       for _ in 0..=length % 6 {
         if game.posts_ahead() == posts { _ = game.step(direction) }
       }
     }
 
-    if game.posts_ahead() == posts { feints.beat(edit game, post) }
+    if game.posts_ahead() == posts { tip_follower.beat(edit game, post) }
   }
 
   expect game.is_over()
@@ -391,7 +392,7 @@ test "before your key, the street, menu and help look the same whatever the coun
   var dives = Set<(Keeper, Side)>()
   for day in u32(1)..=3 {
     var game = Game.new(day)
-    for step in feints.grand_tour(day).steps {
+    for step in tip_follower.grand_tour(day).steps {
       _ = game.step(step.direction)
       if not game.lineup.any(
         post => game.ball == post.gate.spot or game.ball == post.gate.mouth()
@@ -429,7 +430,7 @@ test cup_for {
 }
 
 test "counts of seven digits are whole in the replay, in the inspector and at the finish" {
-  var trip = feints.grand_tour(1)
+  var trip = tip_follower.grand_tour(1)
   for edit attempt in trip.attempts {
     attempt.commitment.guess.lefts += 9_000_000
     attempt.commitment.guess.rights += 9_000_000
@@ -439,7 +440,7 @@ test "counts of seven digits are whole in the replay, in the inspector and at th
   made = last.commitment.guess
   var viewer = Player.resume(trip)
   expect viewer.press("").contains("on {made.lefts} ← and {made.rights} →")
-  player.expect_counts(viewer.press("i").lines()[5..8], made)
+  screens.expect_counts(viewer.press("i").lines()[5..8], made)
   viewer.app.screen = :replay(last, app.last_tick)
-  player.expect_counts(viewer.press("").lines()[17..20], made)
+  screens.expect_counts(viewer.press("").lines()[17..20], made)
 }

@@ -1,5 +1,5 @@
 import ./notebook
-import ./playing
+import ./helpers/trips
 
 // Reads a notebook from a letter for each step: w, a, s or d for a walk, A or D for a save, < or >
 // for getting past, and _ for a step that the keeper missed.
@@ -74,7 +74,7 @@ test "sequences are counted as a search of the text would" (
 ) {
   (method, length) = each((Method.after_one, 1), (Method.after_two, 2), (Method.after_three, 3))
   text = steps.map(step => if step is :missed { "_" } else { step.name }).join("")
-    + last.map(direction => playing.key_for(direction)).join("")
+    + last.map(direction => trips.key_for(direction)).join("")
   pattern = text.last_bytes(length)
   var lefts = 0, rights = 0
   for at in 0..text.size {

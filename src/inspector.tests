@@ -1,7 +1,8 @@
-import ./feints
-import ./player { Cell, Player }
-import ./playing { to_pip }
-import ./seasons
+import ./helpers/player { Cell, Player }
+import ./helpers/screens
+import ./helpers/seasons
+import ./helpers/tip_follower
+import ./helpers/trips { to_pip }
 
 // A place on the tape: its two characters, and whether the first is underlined.
 type Shown = (Text, Bool)
@@ -60,7 +61,7 @@ fn expect_page(edit reader: Player, trip: Game, number: Size) {
   screen = reader.press("")
   lines = screen.lines().map(line => line.trim())
   expect lines[1] == "{keeper.title}'s notebook   attempt {number + 1} of {trip.attempts.size}"
-  expect lines[2] == player.verdict_on(keeper.title, attempt.side, made)
+  expect lines[2] == screens.verdict_on(keeper.title, attempt.side, made)
   expect reader.cells()[2][4].style == ink(if attempt.is_saved() { paint.red } else { paint.green })
 
   length = match keeper.method {
@@ -73,7 +74,7 @@ fn expect_page(edit reader: Player, trip: Game, number: Size) {
   run_up = trip.steps[taken - length..taken].map(step => step.direction.arrow).join(" ")
   expect lines[4]
     == words.rule(keeper.method) + if length == 0 { "" } else { " Yours was {run_up}" }
-  player.expect_counts(lines[5..8], made)
+  screens.expect_counts(lines[5..8], made)
   expect lines[9] == "Knew {notes.size} of your {taken} steps."
 
   // The numbers on this line add up to all of the notes, and each is put down to the right keeper.
@@ -93,7 +94,7 @@ fn expect_page(edit reader: Player, trip: Game, number: Size) {
 
 test "each page is about its own attempt, however far back you turn" {
   set_time_limit(120s)
-  trip = feints.grand_tour(u32(each(1..=3)))
+  trip = tip_follower.grand_tour(u32(each(1..=3)))
   var reader = Player.resume(trip)
   _ = reader.press("i")
   for number in reverse 0..trip.attempts.size {
@@ -106,16 +107,16 @@ test "each page is about its own attempt, however far back you turn" {
 }
 
 test "a page that scrolls has every step once, and its bars are to scale" {
-  trip = playing.day_one_after("{to_pip}s{"da".repeat(160)}wd")
+  trip = trips.day_one_after("{to_pip}s{"da".repeat(160)}wd")
   var reader = Player.resume(trip)
   expect reader.press("i").contains("▲")
   expect_page(edit reader, trip, 0)
 }
 
 test "the steps that a friend told are underlined, as in the legend, and no others" {
-  var trip = playing.day_one_after("{to_pip}d")
-  playing.walk_to(edit trip, playing.post_of(trip, :mabel).gate.spot)
-  playing.play(edit trip, "a")
+  var trip = trips.day_one_after("{to_pip}d")
+  trips.walk_to(edit trip, trips.post_of(trip, :mabel).gate.spot)
+  trips.play(edit trip, "a")
   var reader = Player.resume(trip)
   _ = reader.press("i")
 
@@ -162,7 +163,7 @@ test "every page of a season has a mark for each night so far, between the right
       screen = reader.press("")
       heading = "{keeper.title}'s notebook   attempt {page} of {pages}, on day {trip.day}"
       expect screen.contains(heading)
-      player.expect_counts(screen.lines()[5..8], attempt.commitment.guess)
+      screens.expect_counts(screen.lines()[5..8], attempt.commitment.guess)
 
       notes = trip.notes_behind(number)
       counted = guess.evidence(keeper.method, notes)

@@ -1,5 +1,5 @@
-import ./feints
-import ./player { Player, style_in }
+import ./helpers/player { Player, style_in }
+import ./helpers/tip_follower
 
 // Checks every free cell of the map against the views that decide what the keepers learn.
 fn expect_views_dotted(trip: Game) {
@@ -37,7 +37,7 @@ test "ground has a dot in the color of each keeper who sees it, and no others" (
   var trip = Game.new(day)
   while not trip.is_over() {
     expect_views_dotted(trip)
-    feints.beat(edit trip, trip.posts_ahead()[0])
+    tip_follower.beat(edit trip, trip.posts_ahead()[0])
   }
 }
 

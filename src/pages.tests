@@ -1,10 +1,11 @@
-import ./feints
-import ./player { Player, arrow_of }
 import ./guess
 import ./town
+import ./helpers/player { Player }
+import ./helpers/screens { arrow_of }
+import ./helpers/tip_follower
 
 test "the finish lists each keeper who was beaten, with the counts that decided it" {
-  trip = feints.grand_tour(u32(each(1..=3)))
+  trip = tip_follower.grand_tour(u32(each(1..=3)))
   var player = Player.resume(trip)
   lines = player.press("").lines().map(line => line.words().list().join(" "))
   passes = trip.attempts.filter(attempt => not attempt.is_saved())

@@ -1,8 +1,8 @@
 import colors { ColorSupport }
 import ./app { App }
-import ./feints
-import ./player { Cell, Player, style_in }
-import ./seasons
+import ./helpers/player { Cell, Player, style_in }
+import ./helpers/seasons
+import ./helpers/tip_follower
 
 const palettes: [ColorSupport; 3] = [:ansi16, :ansi256, :true_color]
 
@@ -10,7 +10,7 @@ const palettes: [ColorSupport; 3] = [:ansi16, :ansi256, :true_color]
 fn cells_of_trip(day: u32) -> Set<Cell> {
   var viewer = Player { ..Player(), app: App.new(day) }, drawn = Set<Cell>()
   for keys in ["", " q", " "] { collect(edit viewer, keys, edit drawn) }
-  for step in feints.grand_tour(day).steps {
+  for step in tip_follower.grand_tour(day).steps {
     viewer.app.step(step.direction)
     if step.outcome is :walked {
       if viewer.app.game.facing() is not none { collect(edit viewer, "", edit drawn) }

@@ -1,7 +1,8 @@
-import ./feints
 import ./game { Game }
-import ./player { Player }
-import ./playing
+import ./helpers/player { Player }
+import ./helpers/screens
+import ./helpers/tip_follower
+import ./helpers/trips
 
 // Finds a part of the picture. Returns which half of the screen it's wholly in, if any, and its
 // row.
@@ -43,11 +44,11 @@ fn expect_replay(edit viewer: Player, post: Post, side: Side, made: guess.Guess)
   lines = screen.lines().map(line => line.trim())
   (boast, excuse) = words.remarks(keeper)
   expect lines[1].contains(" {keeper.title} ")
-  expect lines[12] == player.verdict_on(keeper.title, side, made)
+  expect lines[12] == screens.verdict_on(keeper.title, side, made)
   expect viewer.cells()[12][40].style == bold(if is_through { paint.green } else { paint.red })
   expect lines[13] == "\"{if is_through { excuse } else { boast }}\""
   expect lines[16] == words.rule(keeper.method)
-  player.expect_counts(lines[17..20], made)
+  screens.expect_counts(lines[17..20], made)
   expect lines[21] == if is_through { "" } else { "Tip: {words.tip(post)}" }
 }
 
@@ -56,7 +57,7 @@ test "a replay shows the dive, the ball and the counts of the attempt that was j
   var kinds = Set<(Side, Side, Bool)>()
   for day in u32(1)..=3 {
     var viewer = Player.resume(Game.new(day))
-    for step in feints.grand_tour(day).steps {
+    for step in tip_follower.grand_tour(day).steps {
       if step.outcome is :walked {
         _ = viewer.app.game.step(step.direction)
         continue
@@ -64,7 +65,7 @@ test "a replay shows the dive, the ball and the counts of the attempt that was j
 
       post = viewer.app.game.facing() else panic("an attempt is made on a spot")
       side = Side.toward(step.direction) else panic("an attempt goes to one side")
-      _ = viewer.press_arrows(playing.key_for(side.direction))
+      _ = viewer.press_arrows(trips.key_for(side.direction))
       made = (viewer.app.game.attempts.last() else panic("it was an attempt")).commitment.guess
       expect_replay(edit viewer, post, side, made)
       kinds.add((side, made.dive, made.is_sold()))

@@ -1,6 +1,6 @@
-import ./player { Player }
-import ./playing
-import ./seasons
+import ./helpers/player { Player }
+import ./helpers/seasons
+import ./helpers/trips
 
 test "a season is played from its first day to its cup" {
   var player = Player.resume(seasons.after_days(0, has_old_rules: true))
@@ -22,7 +22,7 @@ test "the season's cup goes by its total, and not by the last day" {
   (wasted, cup) = each((69, "gold"), (70, "silver"), (219, "silver"), (220, "bronze"))
   var trip = seasons.after_days(4, has_old_rules: true)
   trip.next_day()
-  playing.play(edit trip, "ad".repeat(wasted) + seasons.old_runs[4].join(""))
+  trips.play(edit trip, "ad".repeat(wasted) + seasons.old_runs[4].join(""))
   var player = Player.resume(trip)
   expect player.press("").contains("Season total {562 + 2 * wasted}: the {cup} cup.")
 }
@@ -46,7 +46,7 @@ test "at a season's finish r does nothing, and nor does n on the fifth day" {
 
 test "a season's top row has room for ten thousand steps that were all saves" {
   var trip = seasons.after_days(0)
-  playing.play(edit trip, "wwwwwwawwwaaaaaw{"awww".repeat(2500)}a")
+  trips.play(edit trip, "wwwwwwawwwaaaaaw{"awww".repeat(2500)}a")
   var player = Player.resume(trip)
   expect player.press("").lines()[0].contains("Score 47532 2,501 saves Friends talk in 20 steps")
 }

@@ -1,6 +1,6 @@
 import file_details
 import system { FakeDisk }
-import ./playing
+import ./helpers/trips
 
 with Fs, Disk, FileInfo, FileControl = FakeDisk.new()
 
@@ -8,7 +8,7 @@ with Fs, Disk, FileInfo, FileControl = FakeDisk.new()
 fn sit(keys: Str, edit stored: Int) {
   var (file, trip) = open("one", none, 1)
   for key in keys.chars {
-    playing.play(edit trip, "{key}")
+    trips.play(edit trip, "{key}")
     file.store_move(trip)
     stored += 1
   }
@@ -18,7 +18,7 @@ fn stored_game() -> Game { open("one", none, 1).1 }
 
 fn game_after(keys: Str) -> Game {
   var trip = Game.new(1, is_season: true)
-  playing.play(edit trip, keys)
+  trips.play(edit trip, keys)
   trip
 }
 

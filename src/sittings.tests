@@ -1,58 +1,9 @@
-// These tests run the real main as a process on a simulated machine, to leave a season and come
-// back.
-import extra/tui
-import server/scenarios {
-  HostProcess, becomes_true, main_host, read_file, start_command, write_file,
-}
+// Leaving a season and coming back, in the real main.
+import server/scenarios { HostProcess, main_host, read_file, start_command, write_file }
 import ./diary
 import ./main
-import ./seasons
-
-fn screen(process: HostProcess) -> Text {
-  var pane = tui.Pane.new(80, 24, 0)
-  _ = pane.push(process.terminal_output().bytes)
-  pane.frame(0).text()
-}
-
-// Types the keys, and returns the screen once it shows the text.
-pub fn press(process: HostProcess, keys: Str, expected: Str) -> Text {
-  process.type_text(keys)
-  expect becomes_true(2s, () => screen(process).contains(expected))
-  screen(process)
-}
-
-// Types the keys, and returns the screen once the game has dealt with them.
-pub fn screen_after(process: HostProcess, keys: Str) -> Text {
-  process.type_text(keys)
-  scenarios.wait(1s)
-  screen(process)
-}
-
-// Makes an attempt with each run of keys, and returns the screen after the last replay.
-pub fn play_runs(process: HostProcess, runs: [Text]) -> Text {
-  screen_after(process, runs.map(run => "{run}  ").join(""))
-}
-
-// Makes an attempt, checks its verdict and counts, and returns the screen after its replay.
-pub fn expect_attempt(process: HostProcess, keys: Str, verdict: Str, counts: (Int, Int)) -> Text {
-  replay = screen_after(process, "{keys} ").lines().map(line => copy line.trim())
-  expect replay[12].starts_with(verdict)
-  shown = replay[17..19].map(line => line.words().list()[..2].join(" "))
-  expect shown == ["← {counts.0}", "→ {counts.1}"]
-  screen_after(process, " ")
-}
-
-// Returns at the opening screen.
-pub fn launch(arguments: Str) -> HostProcess {
-  process = start_command(arguments, has_terminal: true)
-  _ = press(process, "", "Take your ball")
-  process
-}
-
-pub fn kill(process: HostProcess) {
-  process.signal(:kill)
-  _ = process.wait_for_exit(1s)
-}
+import ./helpers/program { kill, launch, press }
+import ./helpers/seasons
 
 fn expect_failure(process: HostProcess, file: Str, reason: Str) {
   expect process.wait_for_exit(1s) == 1

@@ -1,5 +1,5 @@
-import ./feints
-import ./player { Player }
+import ./helpers/player { Player }
+import ./helpers/tip_follower
 
 fn expected_commentary(trip: Game) -> Text {
   if trip.lineup.first_where(post => post.gate.spot == trip.ball) is some(post) {
@@ -18,7 +18,7 @@ test "the lines above and below the map are right after every step of a trip" {
   set_time_limit(120s)
   day = u32(each(1..=3))
   var player = Player.resume(Game.new(day)), quiet = 0, saves = 0, passes = 0
-  for taken, step in feints.grand_tour(day).steps {
+  for taken, step in tip_follower.grand_tour(day).steps {
     lines = player.press("").lines().map(line => line.words().list().join(" "))
     place = "{District.all[passes].title} {passes + 1}/5"
     score = "Score {taken + 15 * saves} {saves.with_noun("save", "saves")}"

@@ -1,8 +1,8 @@
-import ./feints
-import ./player { Player }
-import ./playing
-import ./seasons
 import ./notebook
+import ./helpers/player { Player }
+import ./helpers/seasons
+import ./helpers/tip_follower
+import ./helpers/trips
 
 // The rows that aren't blank, with one space between words.
 fn rows(screen: Str) -> List<Text> {
@@ -90,7 +90,7 @@ test "the talk has the counts that a keeper would dive on, and strangers are jus
   for rumor in talk {
     keeper = rumor.keeper
     has_met = trip.earlier.any(then => {
-      view = playing.post_of(then.value, keeper).view
+      view = trips.post_of(then.value, keeper).view
       then.steps.any(step => view.has(step.to))
     })
 
@@ -119,7 +119,7 @@ test "a season's street and help mention t" {
 }
 
 test "with no season, t does nothing and isn't mentioned" {
-  var player = Player.resume(each(Game.new(1), feints.grand_tour(1)))
+  var player = Player.resume(each(Game.new(1), tip_follower.grand_tour(1)))
   screen = player.press(each("", "?"))
   expect player.press("t") == screen and not screen.contains("town talk")
 }

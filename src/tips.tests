@@ -1,7 +1,7 @@
 // Tips that work from only one side, as a player follows them in the real main.
 import server/scenarios
 import ./main
-import ./sittings { expect_attempt, launch, play_runs, screen_after }
+import ./helpers/program { expect_attempt, launch, play_runs, screen_after }
 
 test "Biscuit's tip says which edge to start from, and beats Biscuit" with scenarios {
   (day, past_pip, saved, edge, follow, counts) = each(

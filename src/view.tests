@@ -1,9 +1,9 @@
 import ./cast
-import ./feints
 import ./game { Game }
-import ./player { Player }
-import ./playing { to_pip }
-import ./seasons
+import ./helpers/player { Player }
+import ./helpers/seasons
+import ./helpers/tip_follower
+import ./helpers/trips { to_pip }
 
 test "arrows, WASD and HJKL all dribble" {
   var player = Player()
@@ -105,7 +105,7 @@ test "the notebook names the friend who told, and earlier attempts can be turned
   var player = Player()
   _ = player.press_arrows("{to_pip}d")
   _ = player.press("  ")
-  playing.walk_to(edit player.app.game, playing.post_of(player.app.game, :mabel).gate.spot)
+  trips.walk_to(edit player.app.game, trips.post_of(player.app.game, :mabel).gate.spot)
   _ = player.press_arrows("a")
   screen = player.press("i")
   expect screen.contains("attempt 2 of 2") and screen.contains("Told by Pip 9.")
@@ -116,7 +116,7 @@ test "the notebook names the friend who told, and earlier attempts can be turned
 
 test "a long notebook scrolls back to its first step" {
   var player = Player()
-  playing.play(edit player.app.game, "{to_pip}{"sw".repeat(200)}")
+  trips.play(edit player.app.game, "{to_pip}{"sw".repeat(200)}")
   _ = player.press_arrows("d")
   end = player.press("i")
   expect end.contains("▲") and not end.contains("◄ ◄")
@@ -129,10 +129,10 @@ test "the marked arrows add up to the counts, for every kind of keeper" {
   var player = Player()
   keeper = each(cast.Keeper.all)
   while town.district_at(player.app.game.ball) != keeper.district {
-    feints.beat(edit player.app.game, player.app.game.posts_ahead()[0])
+    tip_follower.beat(edit player.app.game, player.app.game.posts_ahead()[0])
   }
 
-  feints.beat(edit player.app.game, playing.post_of(player.app.game, keeper))
+  tip_follower.beat(edit player.app.game, trips.post_of(player.app.game, keeper))
   made = player.app.game.attempts[player.app.game.attempts.size - 1].commitment.guess
   screen = player.press("i")
   expect not screen.contains("▲")
@@ -170,7 +170,7 @@ test "the menu restarts the day, or goes to the next" {
 // Crosses town by the weakest gates of day 1, and returns the last screen.
 fn Player.cross_town(edit self) -> Text {
   for keeper in [cast.Keeper.dot, :biscuit, :gran, :juno, :sis] {
-    feints.beat(edit @app.game, playing.post_of(@app.game, keeper))
+    tip_follower.beat(edit @app.game, trips.post_of(@app.game, keeper))
   }
 
   @press("? ")
@@ -214,10 +214,10 @@ test "a save comes with a tip, and getting past doesn't" {
 
 // On the spot of the last gate of day 1, and the letter of the step that wins from there.
 fn one_step_from_the_pitch() -> (Player, Text) {
-  steps = feints.grand_tour(1).steps
+  steps = tip_follower.grand_tour(1).steps
   var player = Player()
   for step in steps[..steps.size - 1] { _ = player.app.game.step(step.direction) }
-  (player, playing.key_for(steps[steps.size - 1].direction))
+  (player, trips.key_for(steps[steps.size - 1].direction))
 }
 
 test "q in the last replay or its notebook opens the menu, and doesn't lose the cup" {
@@ -235,7 +235,7 @@ test "q quits just where the screen says that it does, and otherwise opens the m
   set_time_limit(120s)
   var player = match each("start", "middle", "end") {
     "start" => Player { ..Player(), app: App.new(1) }
-    "middle" => Player.resume(playing.day_one_after("{to_pip}a"))
+    "middle" => Player.resume(trips.day_one_after("{to_pip}a"))
     else => {
       var (winner, winning_step) = one_step_from_the_pitch()
       _ = winner.press_arrows(winning_step)
@@ -258,9 +258,9 @@ test "q quits just where the screen says that it does, and otherwise opens the m
 }
 
 test "Warden Grudge's tip beats him, if you do just what it says" {
-  var trip = playing.day_one_after("{to_pip}d")
-  feints.beat(edit trip, playing.post_of(trip, :biscuit))
-  playing.walk_to(edit trip, playing.post_of(trip, :warden).gate.spot)
+  var trip = trips.day_one_after("{to_pip}d")
+  tip_follower.beat(edit trip, trips.post_of(trip, :biscuit))
+  trips.walk_to(edit trip, trips.post_of(trip, :warden).gate.spot)
   var player = Player.resume(trip)
   _ = player.press_arrows("a")
   expect player.press(" ")
@@ -274,9 +274,9 @@ test "Warden Grudge's tip beats him, if you do just what it says" {
 
 test "Dot's tip beats her wide awake, if you do just what it says" {
   var trip = Game.new(127)
-  dot = playing.post_of(trip, :dot)
+  dot = trips.post_of(trip, :dot)
   expect not dot.is_sleepy
-  playing.walk_to(edit trip, dot.gate.spot)
+  trips.walk_to(edit trip, dot.gate.spot)
   var player = Player.resume(trip)
   _ = player.press_arrows("a")
   expect player.press(" ")
@@ -350,7 +350,7 @@ test "Q quits in a terminal that's too small" {
 
 // The game on each of its screens, with attempts to turn to and a notebook that scrolls both ways.
 fn on_every_screen() -> List<App> {
-  trip = playing.day_one_after("{to_pip}awww{"sw".repeat(200)}awwwa")
+  trip = trips.day_one_after("{to_pip}awww{"sw".repeat(200)}awwwa")
   attempt = trip.attempts[0]
   screens: List<app.Screen> = [
     :help,
@@ -361,7 +361,7 @@ fn on_every_screen() -> List<App> {
     :menu,
   ]
   screens.map(screen => App { game: trip, screen })
-    + [App { game: feints.grand_tour(1), screen: :finish }]
+    + [App { game: tip_follower.grand_tour(1), screen: :finish }]
     + [App { game: seasons.after_days(0), screen: :street }]
     + [app.Screen.finish, :talk].map(screen => App { game: seasons.after_days(1), screen })
 }

@@ -2,8 +2,8 @@
 import server/scenarios { HostProcess, read_file, write_file }
 import ./cast { Keeper }
 import ./main
-import ./player
-import ./sittings { kill, launch, press }
+import ./helpers/program { kill, launch, press }
+import ./helpers/screens
 
 const day_one: List<(Text, Keeper)> = [
   ("wwwwwwawwwaaaaawd", :pip),
@@ -15,7 +15,7 @@ const day_one: List<(Text, Keeper)> = [
 
 // Checks the lead on a keeper's card, and which of "wary" and "sleepy" it says.
 fn expect_card(street: Str, keeper: Keeper, lead: Int, moods: [Str]) {
-  card = player.card_on(street, keeper)
+  card = screens.card_on(street, keeper)
   expect card.contains("Fooled by a lead of {lead} ")
   for mood in ["wary", "sleepy"] {
     expect (mood, card.contains(mood)) == (mood, moods.has(mood))

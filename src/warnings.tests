@@ -1,15 +1,16 @@
 // A card's warning that its keeper is sure to save you, as a player sees it.
 import server/scenarios { HostProcess }
 import ./cast { Keeper, Post }
-import ./feints
 import ./game { Day, Game }
 import ./guess { Side }
 import ./main
-import ./player { Player, card_on }
-import ./playing
-import ./seasons
-import ./sittings { expect_attempt, launch, play_runs, screen_after }
 import ./town { Direction }
+import ./helpers/player { Player }
+import ./helpers/program { expect_attempt, launch, play_runs, screen_after }
+import ./helpers/screens { card_on }
+import ./helpers/seasons
+import ./helpers/tip_follower
+import ./helpers/trips
 
 fn expect_warden(street: Str, lead: Int, warns: Bool) {
   words = if warns {
@@ -122,7 +123,7 @@ fn has_warning(trip: Game, keeper: Keeper) -> Bool {
 fn can_get_past(trip: Game, post: Post) -> Bool {
   Side.all.any(side => {
     var trial = copy trip
-    playing.walk_to(edit trial, post.gate.spot)
+    trips.walk_to(edit trial, post.gate.spot)
     trial.step(side.direction) is :attempted(attempt) and not attempt.is_saved()
   })
 }
@@ -136,12 +137,12 @@ fn is_still_counting(trip: Game, post: Post) -> Bool {
 
 // Tries the card's word after each step, as long as you're in the district.
 fn make_moves(edit trip: Game, post: Post, moves: Moves) {
-  playing.walk_to(edit trip, post.gate.mouth())
+  trips.walk_to(edit trip, post.gate.mouth())
   var was_warned = false
   for move in moves + [:attempt(:left)] {
     directions: List<Direction> = match move {
       :step(direction) => [direction]
-      :attempt(side) => playing.route(trip.ball, post.gate.spot) + [side.direction]
+      :attempt(side) => trips.route(trip.ball, post.gate.spot) + [side.direction]
       :run(side, length) => List.filled(1 + length % 4, side.direction)
     }
 
@@ -165,13 +166,13 @@ fn expect_true_warnings(keeper: Keeper, first_day: Day, outings: [Outing]) {
       posts = trip.posts_ahead()
       post = posts[gate % posts.size]
       if post.keeper.district == keeper.district {
-        make_moves(edit trip, playing.post_of(trip, keeper), outing.moves)
+        make_moves(edit trip, trips.post_of(trip, keeper), outing.moves)
       } else if save is some(side) {
-        playing.walk_to(edit trip, post.gate.spot)
+        trips.walk_to(edit trip, post.gate.spot)
         _ = trip.step(side.direction)
       }
 
-      if trip.posts_ahead() == posts { feints.beat(edit trip, post) }
+      if trip.posts_ahead() == posts { tip_follower.beat(edit trip, post) }
     }
   }
 }

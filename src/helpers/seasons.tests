@@ -1,7 +1,7 @@
-// Helpers for tests that play a season.
-import ./feints
-import ./game { Day, Game }
-import ./playing
+// Plays whole days of a season on the game itself, with no screen.
+import ../game { Day, Game }
+import ./tip_follower
+import ./trips
 
 // A season that starts on day 1, under the old rules. Each run of keys ends with an attempt.
 pub const old_runs: List<List<Text>> = [
@@ -96,7 +96,7 @@ pub fn after_days(days: Size, has_old_rules: Bool = false) -> Game {
   var trip = Game.new(1, is_season: true, has_old_rules)
   for i, day in runs_under(has_old_rules)[..days] {
     if i > 0 { trip.next_day() }
-    playing.play(edit trip, day.join(""))
+    trips.play(edit trip, day.join(""))
   }
 
   trip
@@ -112,8 +112,8 @@ pub fn by_routes(first_day: Day, routes: [Route]) -> Game {
     if i > 0 { trip.next_day() }
     for (save, pass) in route {
       posts = trip.posts_ahead()
-      feints.get_saved(edit trip, posts[save % posts.size])
-      feints.beat(edit trip, posts[pass % posts.size])
+      tip_follower.get_saved(edit trip, posts[save % posts.size])
+      tip_follower.beat(edit trip, posts[pass % posts.size])
     }
   }
 

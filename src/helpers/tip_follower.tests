@@ -1,11 +1,11 @@
 // A player who does what the game's tips say. It shows that they work, and that nobody can get
 // stuck.
-import ./cast { Post }
-import ./game { Day, Game }
-import ./guess { Side }
-import ./playing { walk_to }
-import ./town { Direction, Point }
-import ./words
+import ../cast { Post }
+import ../game { Day, Game }
+import ../guess { Side }
+import ../town { Direction, Point }
+import ../words
+import ./trips { walk_to }
 
 // Gets past this keeper, toward the middle of town if their tip leaves the choice.
 pub fn beat(edit trip: Game, post: Post) {
@@ -50,8 +50,8 @@ pub fn grand_tour(day: Day) -> Game {
   var trip = Game.new(day)
   for district in town.District.all {
     keepers = cast.Keeper.all.filter(keeper => keeper.district == district)
-    for keeper in keepers { get_saved(edit trip, playing.post_of(trip, keeper)) }
-    beat(edit trip, playing.post_of(trip, keepers[day % keepers.size]))
+    for keeper in keepers { get_saved(edit trip, trips.post_of(trip, keeper)) }
+    beat(edit trip, trips.post_of(trip, keepers[day % keepers.size]))
   }
 
   trip
@@ -93,7 +93,7 @@ fn cross_twice(edit trip: Game, post: Post, from: Direction) {
   across: Direction = if from is :left { :right } else { :left }
   (mouth, sight) = (post.gate.mouth(), post.keeper.sight)
   perform(edit trip, mouth.toward(:down, sight - 1).toward(from, 4), List.filled(8, across))
-  unseen = playing.route(trip.ball, mouth.toward(from, sight + 1), avoiding: post.view)
+  unseen = trips.route(trip.ball, mouth.toward(from, sight + 1), avoiding: post.view)
   perform(edit trip, trip.ball, unseen + List.filled(sight + 1, across))
 }
 

@@ -1,7 +1,7 @@
-// Helpers for tests that play the game.
-import ./cast { Keeper, Post }
-import ./game { Game }
-import ./town { Direction, Point }
+// Plays a trip on the game itself, with no screen.
+import ../cast { Keeper, Post }
+import ../game { Game }
+import ../town { Direction, Point }
 
 // On day 1, this comes at Pip from the right, which sells her the left.
 pub const to_pip = "wwwwwwawwwaaaaaw"
@@ -20,18 +20,18 @@ pub fn directions(keys: Str) -> List<Direction> {
   })
 }
 
-pub fn play(edit playing: Game, keys: Str) {
-  for direction in directions(keys) { _ = playing.step(direction) }
+pub fn play(edit trip: Game, keys: Str) {
+  for direction in directions(keys) { _ = trip.step(direction) }
 }
 
 pub fn day_one_after(keys: Str) -> Game {
-  var playing = Game.new(1)
-  play(edit playing, keys)
-  playing
+  var trip = Game.new(1)
+  play(edit trip, keys)
+  trip
 }
 
-pub fn post_of(playing: Game, keeper: Keeper) -> Post {
-  playing.lineup.first_where(post => post.keeper == keeper) else panic("they have no post")
+pub fn post_of(trip: Game, keeper: Keeper) -> Post {
+  trip.lineup.first_where(post => post.keeper == keeper) else panic("they have no post")
 }
 
 // The shortest way between two cells of a district.
@@ -54,6 +54,6 @@ pub fn route(from: Point, to: Point, avoiding: Set<Point> = Set()) -> List<Direc
   panic("there's no way there")
 }
 
-pub fn walk_to(edit playing: Game, to: Point) {
-  for direction in route(playing.ball, to) { _ = playing.step(direction) }
+pub fn walk_to(edit trip: Game, to: Point) {
+  for direction in route(trip.ball, to) { _ = trip.step(direction) }
 }
