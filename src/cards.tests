@@ -4,6 +4,7 @@ import ./helpers/player { Cell, Player }
 import ./helpers/seasons
 import ./helpers/tip_follower
 import ./helpers/trips
+import ./helpers/walks { past_gran, past_mabel, past_pip, skipping_replays, to_pip }
 
 fn text_of(cells: [Cell]) -> Text { cells.map(cell => "{cell.symbol}").join("").trim() }
 
@@ -308,7 +309,7 @@ test "PC Ledger's card warns you until Ledger can be fooled, at each gate, awake
 
 test "PC Ledger has the warning unless you come by three keepers in blue, all on one side" {
   var player = Player()
-  _ = player.press("wwwwwwawwwaaaaawd  wwwwwdddddddddwdwdwdwdwwdwa  wwwwwwaawaawdwwaaaaawwa  ")
+  _ = player.press(skipping_replays([past_pip, past_mabel, past_gran]))
   expect not player.press("").contains("Will save you")
   expect player.press("waaawwwwwwwwwwddd").contains("Will save you")
 
@@ -427,7 +428,7 @@ fn expect_counts_as_worded(trip: Game) {
 
 test "Pip's card shows both counts whole after ten thousand steps each way" {
   var player = Player()
-  expect player.press("wwwwwwawwwaa").contains("Counts aloud: ← 2  → 0\n")
+  expect player.press(to_pip[..12]).contains("Counts aloud: ← 2  → 0\n")
   trips.play(edit player.app.game, "ad".repeat(10_000))
   expect player.press("").contains("Score 20012")
   expect text_of(player.cells()[6][51..]) == "Counts: ← 10002  → 10000"

@@ -1,5 +1,6 @@
 import ./helpers/seasons
 import ./helpers/trips
+import ./helpers/walks { to_pip }
 
 test "a whole season is stored as its keys, and stays readable" {
   (format, has_old_rules) = each((1, true), (2, false))
@@ -23,7 +24,7 @@ test "a season that's read back after any key is the one that was written" (
   expect decode(encode(trip)) == trip
 
   // This ends on a spot, with a dive waiting.
-  trips.play(edit trip, "wwwwwwawwwaaaaaw")
+  trips.play(edit trip, to_pip)
   for direction in wandering {
     expect decode(encode(trip)) == trip
     _ = trip.step(direction)

@@ -5,7 +5,8 @@ import ./helpers/player { Cell, Player }
 import ./helpers/screens
 import ./helpers/seasons
 import ./helpers/tip_follower
-import ./helpers/trips { day_one_after, play, post_of, to_pip }
+import ./helpers/trips { day_one_after, play, post_of }
+import ./helpers/walks { past_pip, saved_by_pip, saved_by_pips_leg, to_pip }
 
 // All that a keeper knows now.
 fn Game.notes_of(self, post: Post) -> List<Note> { @latest_notes(post, @steps.size) }
@@ -26,20 +27,19 @@ test "the keeper has chosen before the key, and dives the same way whichever it 
 }
 
 test "breaking a habit gets you through" {
-  game = day_one_after("{to_pip}d")
+  game = day_one_after(past_pip)
   expect game.ball == post_of(game, :pip).gate.beyond()
   expect game.saves() == 0 and game.score() == 17
 }
 
 test "keeping a habit gets you saved, and sent back" {
-  game = day_one_after("{to_pip}a")
+  game = day_one_after(saved_by_pip)
   expect game.ball == post_of(game, :pip).gate.rebound() and game.facing() is none
   expect game.saves() == 1 and game.score() == 17 + save_penalty
 }
 
 test "a wrong guess that's only half believed still saves" {
-  // This comes at Pip from the front, so she sees only three steps to the left.
-  attempt = day_one_after("wwwwwaaawaaawwwwd").attempts[0]
+  attempt = day_one_after(saved_by_pips_leg).attempts[0]
   expect attempt.commitment.guess == Guess { lefts: 3, rights: 0, reach: 4, dive: :left }
   expect attempt.side == :right and attempt.is_saved()
 }
@@ -56,7 +56,7 @@ test "friends compare notes every twenty steps, and after an attempt" {
   expect game.notes_of(mabel).is_empty() and game.steps_until_chat() == 1
   play(edit game, "w")
   expect game.notes_of(mabel).size == 12 and game.steps_until_chat() == 20
-  expect day_one_after("{to_pip}d").notes_of(mabel).size == 9
+  expect day_one_after(past_pip).notes_of(mabel).size == 9
 }
 
 test "the notes behind an attempt stay as they were" {

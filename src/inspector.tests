@@ -2,7 +2,8 @@ import ./helpers/player { Cell, Player }
 import ./helpers/screens
 import ./helpers/seasons
 import ./helpers/tip_follower
-import ./helpers/trips { to_pip }
+import ./helpers/trips
+import ./helpers/walks { past_pip, to_pip }
 
 // A place on the tape: its two characters, and whether the first is underlined.
 type Shown = (Text, Bool)
@@ -114,7 +115,7 @@ test "a page that scrolls has every step once, and its bars are to scale" {
 }
 
 test "the steps that a friend told are underlined, as in the legend, and no others" {
-  var trip = trips.day_one_after("{to_pip}d")
+  var trip = trips.day_one_after(past_pip)
   trips.walk_to(edit trip, trips.post_of(trip, :mabel).gate.spot)
   trips.play(edit trip, "a")
   var reader = Player.resume(trip)

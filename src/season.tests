@@ -1,6 +1,7 @@
 import ./helpers/player { Player }
 import ./helpers/seasons
 import ./helpers/trips
+import ./helpers/walks { to_pip }
 
 test "a season is played from its first day to its cup" {
   var player = Player.resume(seasons.after_days(0, has_old_rules: true))
@@ -46,7 +47,7 @@ test "at a season's finish r does nothing, and nor does n on the fifth day" {
 
 test "a season's top row has room for ten thousand steps that were all saves" {
   var trip = seasons.after_days(0)
-  trips.play(edit trip, "wwwwwwawwwaaaaaw{"awww".repeat(2500)}a")
+  trips.play(edit trip, "{to_pip}{"awww".repeat(2500)}a")
   var player = Player.resume(trip)
   expect player.press("").lines()[0].contains("Score 47532 2,501 saves Friends talk in 20 steps")
 }

@@ -4,6 +4,7 @@ import ./diary
 import ./main
 import ./helpers/program { kill, launch, press }
 import ./helpers/seasons
+import ./helpers/walks { skipping_replays, to_pip }
 
 fn expect_failure(process: HostProcess, file: Str, reason: Str) {
   expect process.wait_for_exit(1s) == 1
@@ -21,7 +22,7 @@ fn expect_refusal(file: Str, more_arguments: Str, reason: Str) {
 test "after a kill, the dive is still waiting, and a save still stands" with scenarios {
   scenarios.run(main.main, autostart: false, () => {
     first = launch("--season one --day 1")
-    spot = press(first, " wwwwwwawwwaaaaaw", "Pip has chosen a dive")
+    spot = press(first, " {to_pip}", "Pip has chosen a dive")
     expect spot.contains("Score 16 ") and spot.contains("Friends talk in 4 steps")
     kill(first)
 
@@ -119,8 +120,8 @@ test "of three games that start a season at once, just one gets it" with scenari
 test "if a move can't be stored, the game ends without showing it, and the rest stands"
     with scenarios {
   (keys, last_seen, move, unseen) = each(
-    ("wwwwwwawwwaaaaaw", "has chosen a dive", "a", "(o_o)"),
-    (seasons.runs[0].join("  ") + "  ", "cup for day 1", "n", "latest"),
+    (to_pip, "has chosen a dive", "a", "(o_o)"),
+    (skipping_replays(seasons.runs[0]), "cup for day 1", "n", "latest"),
   )
   scenarios.run(main.main, autostart: false, () => {
     process = launch("--season one --day 1")

@@ -2,10 +2,11 @@
 import server/scenarios
 import ./main
 import ./helpers/program { expect_attempt, launch, play_runs, screen_after }
+import ./helpers/walks { past_coach, past_gran, past_juno, past_pip, to_pip }
 
 test "Biscuit's tip says which edge to start from, and beats Biscuit" with scenarios {
-  (day, past_pip, saved, edge, follow, counts) = each(
-    (1, "wwwwwwawwwaaaaawd", "wwwwwwwwwwwaawa", "right edge", "wdddddddswwaaaaaaawd", (7, 0)),
+  (day, past_lane, saved, edge, follow, counts) = each(
+    (1, past_pip, "wwwwwwwwwwwaawa", "right edge", "wdddddddswwaaaaaaawd", (7, 0)),
     (
       6,
       "wwwwwwawaaaawwawd",
@@ -17,7 +18,7 @@ test "Biscuit's tip says which edge to start from, and beats Biscuit" with scena
   )
   scenarios.run(main.main, autostart: false, () => {
     game = launch("--day {day}")
-    replay = screen_after(game, " {past_pip}  {saved} ")
+    replay = screen_after(game, " {past_lane}  {saved} ")
     expect replay.contains("SAVED!") and replay.contains("Biscuit dived")
     expect replay.lines()[21].contains(edge)
     _ = expect_attempt(game, " {follow}", "THROUGH!", counts)
@@ -31,11 +32,13 @@ test "a wary Dot's tip says which way to cross, and beats her" with scenarios {
     _ = play_runs(game, [
       "wwwwwwawwwaaaaaaaaaassssssdddddddddddwwwdwwwdddddwa",
       "wwwwwaaawdwdwdwdwwdwa",
-      "wwwwwwaawaawdwwaaaaawwa",
-      "wdddwwwwwddwwwdwdwdwa",
-      "wawwwwaaaaaaaaawwawwawwasswwasswwadswwd",
+      past_gran,
+      past_juno,
+      past_coach,
     ])
-    replay = screen_after(game, "n wwwwwwawwwaaaaawd ")
+
+    // On day 2, the gate that was Pip's is Dot's.
+    replay = screen_after(game, "n {to_pip}d ")
     expect replay.contains("SAVED!") and replay.contains("Dot dived")
     expect replay.lines()[21].contains("Cross their view going ←")
     _ = expect_attempt(game, " ssddddaaaaaaaaassdddddddddddwwwdwwwaaaaaaawd", "THROUGH!", (7, 0))

@@ -3,7 +3,8 @@ import ./game { Game }
 import ./helpers/player { Player }
 import ./helpers/seasons
 import ./helpers/tip_follower
-import ./helpers/trips { to_pip }
+import ./helpers/trips
+import ./helpers/walks { past_pip, saved_by_pip, saved_by_pips_leg, to_pip }
 
 test "arrows, WASD and HJKL all dribble" {
   var player = Player()
@@ -54,7 +55,7 @@ test "a card shows which of your latest steps the keeper knows" {
 
 test "keepers beyond the lane keep their counts to themselves" {
   var player = Player()
-  _ = player.press_arrows("{to_pip}d")
+  _ = player.press_arrows(past_pip)
   _ = player.press("  ")
   screen = player.press_arrows("wwwwwwwww")
   expect screen.contains("Talks to nobody") and not screen.contains("Counts aloud")
@@ -62,7 +63,7 @@ test "keepers beyond the lane keep their counts to themselves" {
 
 test "an attempt is replayed, and ends with the counts behind the dive" {
   var player = Player()
-  expect not player.press_arrows("{to_pip}d").contains("THROUGH")
+  expect not player.press_arrows(past_pip).contains("THROUGH")
   screen = player.watch_replay()
   expect screen.contains("THROUGH! You went →, and Pip dived ←.")
   expect screen.contains("←   5 ■■■■■ dived this way") and screen.contains("→   0")
@@ -72,7 +73,7 @@ test "an attempt is replayed, and ends with the counts behind the dive" {
 
 test "a replay says why a wrong dive still saved" {
   var player = Player()
-  _ = player.press_arrows("wwwwwaaawaaawwwwd")
+  _ = player.press_arrows(saved_by_pips_leg)
   screen = player.press(" ")
   expect screen.contains("SAVED! You went →, and Pip dived ← but left a leg out.")
   expect screen.contains("The lead was 3, and it takes 4. Not sold")
@@ -94,7 +95,7 @@ test "there's nothing to inspect before an attempt, even on the spot" {
 
 test "the notebook marks each step that was counted" {
   var player = Player()
-  _ = player.press_arrows("{to_pip}d")
+  _ = player.press_arrows(past_pip)
   screen = player.press("i")
   expect screen.contains("Pip's notebook") and screen.contains("Knew 8 of your 16 steps.")
   expect screen.contains("Saw 8. Was told none.") and screen.contains("… ↑ ↑ ◄ ◄ ◄ ◄ ◄ ↑")
@@ -103,7 +104,7 @@ test "the notebook marks each step that was counted" {
 
 test "the notebook names the friend who told, and earlier attempts can be turned back to" {
   var player = Player()
-  _ = player.press_arrows("{to_pip}d")
+  _ = player.press_arrows(past_pip)
   _ = player.press("  ")
   trips.walk_to(edit player.app.game, trips.post_of(player.app.game, :mabel).gate.spot)
   _ = player.press_arrows("a")
@@ -235,7 +236,7 @@ test "q quits just where the screen says that it does, and otherwise opens the m
   set_time_limit(120s)
   var player = match each("start", "middle", "end") {
     "start" => Player { ..Player(), app: App.new(1) }
-    "middle" => Player.resume(trips.day_one_after("{to_pip}a"))
+    "middle" => Player.resume(trips.day_one_after(saved_by_pip))
     else => {
       var (winner, winning_step) = one_step_from_the_pitch()
       _ = winner.press_arrows(winning_step)
@@ -258,7 +259,7 @@ test "q quits just where the screen says that it does, and otherwise opens the m
 }
 
 test "Warden Grudge's tip beats him, if you do just what it says" {
-  var trip = trips.day_one_after("{to_pip}d")
+  var trip = trips.day_one_after(past_pip)
   tip_follower.beat(edit trip, trips.post_of(trip, :biscuit))
   trips.walk_to(edit trip, trips.post_of(trip, :warden).gate.spot)
   var player = Player.resume(trip)
@@ -323,7 +324,7 @@ test "Warden Grudge says that only his own save counts, and that it has to come 
 
 test "capitals beat Pip as small letters do, and open and close the inspector" {
   var player = Player()
-  _ = player.press(each("WWWWWWAWWWAAAAAWD", "KKKKKKHKKKHHHHHKL", "WwWwWwAwWwAaAaAwD"))
+  _ = player.press(each(past_pip.upper_ascii(), "KKKKKKHKKKHHHHHKL", "WwWwWwAwWwAaAaAwD"))
   replay = player.press(" ")
   expect replay.contains("THROUGH! You went →, and Pip dived ←.")
   expect replay.contains("←   5") and replay.contains("→   0")
@@ -350,7 +351,7 @@ test "Q quits in a terminal that's too small" {
 
 // The game on each of its screens, with attempts to turn to and a notebook that scrolls both ways.
 fn on_every_screen() -> List<App> {
-  trip = trips.day_one_after("{to_pip}awww{"sw".repeat(200)}awwwa")
+  trip = trips.day_one_after("{saved_by_pip}www{"sw".repeat(200)}awwwa")
   attempt = trip.attempts[0]
   screens: List<app.Screen> = [
     :help,
@@ -390,7 +391,7 @@ test "on every screen, each capital does just what its small letter does" {
 
 test "a run of keys plays the same trip in capitals as in small letters" (choices: Choices) {
   keys = "wasdhjklinqrx ?".char_list()
-  run = " wwwwwwawwwaaaaaw" + choices.map(choice => "{keys[choice % keys.size]}").join("")
+  run = " {to_pip}" + choices.map(choice => "{keys[choice % keys.size]}").join("")
   expect outcome_of(run.upper_ascii(), App.new(1), (80, 24))
     == outcome_of(run, App.new(1), (80, 24))
 }

@@ -4,13 +4,14 @@ import ./cast { Keeper }
 import ./main
 import ./helpers/program { kill, launch, press }
 import ./helpers/screens
+import ./helpers/walks { past_coach, past_gran, past_juno, past_mabel, past_pip }
 
 const day_one: List<(Text, Keeper)> = [
-  ("wwwwwwawwwaaaaawd", :pip),
-  ("wwwwwdddddddddwdwdwdwdwwdwa", :mabel),
-  ("wwwwwwaawaawdwwaaaaawwa", :gran),
-  ("wdddwwwwwddwwwdwdwdwa", :juno),
-  ("wawwwwaaaaaaaaawwawwawwasswwasswwadswwd", :coach),
+  (past_pip, :pip),
+  (past_mabel, :mabel),
+  (past_gran, :gran),
+  (past_juno, :juno),
+  (past_coach, :coach),
 ]
 
 // Checks the lead on a keeper's card, and which of "wary" and "sleepy" it says.
@@ -85,7 +86,7 @@ test "keepers you've beaten are wary from the next morning, and after a kill" wi
     kill(game)
     again = launch("--season one")
     expect press(again, " ", "Pudding Lane 1/5") == third_morning
-    expect_counts(attempt(again, "wwwwwwawwwaaaaawd", :pip, "THROUGH!"), 45, 21)
+    expect_counts(attempt(again, past_pip, :pip, "THROUGH!"), 45, 21)
     expect_card(press(again, " ", "The Market"), :mabel, 6, ["wary", "sleepy"])
   })
 }

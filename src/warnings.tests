@@ -11,6 +11,7 @@ import ./helpers/screens { card_on }
 import ./helpers/seasons
 import ./helpers/tip_follower
 import ./helpers/trips
+import ./helpers/walks { day_five }
 
 fn expect_warden(street: Str, lead: Int, warns: Bool) {
   words = if warns {
@@ -54,14 +55,7 @@ test "Warden Grudge's card has room for a warning when he's both wary and sleepy
   scenarios.run(main.main, autostart: false, () => {
     game = launch("--season two --day 5")
     _ = screen_after(game, " ")
-    _ = play_runs(game, [
-      "wwwwwwawaaaawwawd",
-      "wwwwwwwdwawwddddwddwa",
-      "wwaawwawawwwawwwaaawd",
-      "dddwwaaawa",
-      "wwwwwwwdwwwdaasswwwdssswwwdaasswwwa",
-      "wdwwwwdddddddddwwaddwwawwadsswwadddddswwd",
-    ])
+    _ = play_runs(game, day_five)
     _ = screen_after(game, "n ")
     _ = play_runs(game, ["wwwwwwawaaaaawwwd", "wwwwwwwwwwwaawa"])
     spot = screen_after(game, "wwwwwwddwwwwwddddddddddddddw")

@@ -1,6 +1,7 @@
 // Runs the real main as a process on a simulated machine, types at it and reads its screen.
 import extra/tui
 import server/scenarios { HostProcess, becomes_true, start_command }
+import ./walks { skipping_replays }
 
 fn screen(process: HostProcess) -> Text {
   var pane = tui.Pane.new(80, 24, 0)
@@ -24,7 +25,7 @@ pub fn screen_after(process: HostProcess, keys: Str) -> Text {
 
 // Makes an attempt with each run of keys, and returns the screen after the last replay.
 pub fn play_runs(process: HostProcess, runs: [Text]) -> Text {
-  screen_after(process, runs.map(run => "{run}  ").join(""))
+  screen_after(process, skipping_replays(runs))
 }
 
 // Makes an attempt, checks its verdict and counts, and returns the screen after its replay.

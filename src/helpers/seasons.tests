@@ -2,12 +2,13 @@
 import ../game { Day, Game }
 import ./tip_follower
 import ./trips
+import ./walks { past_mabel, past_pip }
 
 // A season that starts on day 1, under the old rules. Each run of keys ends with an attempt.
 pub const old_runs: List<List<Text>> = [
   [
-    "wwwwwwawwwaaaaawd",
-    "wwwwwdddddddddwdwdwdwdwwdwa",
+    past_pip,
+    past_mabel,
     "wwwwwwaawwwwwddwd",
     "aaawwdddwd",
     "wwwwwwwdwwwdasswwwdaasswwwa",
@@ -21,7 +22,7 @@ pub const old_runs: List<List<Text>> = [
     "wwwwwwddwwdwwdddwwa",
   ],
   [
-    "wwwwwwawwwaaaaawd",
+    past_pip,
     "wwwwwwwddwdwdwdwdwa",
     "wwaawwawaawawwwwwaawa",
     "wwwwwwwwwddwdsawdsawddddddwwa",

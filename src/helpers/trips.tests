@@ -3,9 +3,6 @@ import ../cast { Keeper, Post }
 import ../game { Game }
 import ../town { Direction, Point }
 
-// On day 1, this comes at Pip from the right, which sells her the left.
-pub const to_pip = "wwwwwwawwwaaaaaw"
-
 // Every test spells a step as the game's own keys and a season's file do.
 pub table key_for(direction: Direction) -> Str {
   :up    => "w"
