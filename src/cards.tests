@@ -1,6 +1,7 @@
 import ./notebook { Note }
 import ./town
 import ./helpers/player { Cell, Player }
+import ./helpers/screens { card_at, card_lines }
 import ./helpers/seasons
 import ./helpers/tip_follower
 import ./helpers/trips
@@ -15,7 +16,7 @@ fn expect_cards(edit player: Player) {
   cells = player.cells()
   posts = trip.lineup.filter(post => post.keeper.district == town.district_at(trip.ball))
   for i, post in posts {
-    card = cells[1 + 7 * i..7 + 7 * i].map(row => copy row[51..])
+    card = card_at(cells, i)
     whole_lines = card.map(row => text_of(row))
     is_wary = not trip.has_old_rules
       and any_step(
@@ -143,15 +144,15 @@ test "the lead on a card is the one that the dive is judged by, awake or sleepy"
   for day in u32(1)..=24 {
     var trip = Game.new(day)
     while not trip.is_over() {
-      for i, post in trip.posts_ahead() {
+      for post in trip.posts_ahead() {
         if tried.has((post.keeper, post.is_sleepy)) { continue }
         tried.add((post.keeper, post.is_sleepy))
         var player = Player.resume(trip)
         trips.walk_to(edit player.app.game, post.gate.spot)
-        card = text_of(player.cells()[4 + 7 * i][51..])
+        lead = lead_on_card(player.press(""), post.keeper)
         _ = player.press_arrows("a")
         attempt = player.app.game.attempts.last() else panic("that was an attempt")
-        expect lead_on(card) == attempt.commitment.guess.reach
+        expect lead == attempt.commitment.guess.reach
       }
 
       tip_follower.beat(edit trip, trip.posts_ahead()[0])
@@ -175,9 +176,9 @@ test "in a season, the lead on a card decides the attempt, and the replay and in
         continue
       }
 
-      at = player.app.game.posts_ahead().find_where(post => post.gate.spot == step.from)
+      post = player.app.game.posts_ahead().first_where(post => post.gate.spot == step.from)
         else panic("an attempt is made on a spot")
-      lead = lead_on(text_of(player.cells()[4 + 7 * at][51..]))
+      lead = lead_on_card(player.press(""), post.keeper)
       _ = player.press_arrows(trips.key_for(step.direction))
       for key in [" ", "i"] { expect player.press(key).contains(", and it takes {lead}. ") }
       _ = player.press(" ")
@@ -192,7 +193,8 @@ test "in a season, the lead on a card decides the attempt, and the replay and in
   }
 }
 
-fn lead_on(line: Str) -> Int {
+fn lead_on_card(street: Str, keeper: cast.Keeper) -> Int {
+  line = card_lines(street, keeper)[3]
   rest = line.cut_text("lead of ").1 else panic("the card has no lead")
   rest.trim_suffix(".").words().first()?.to_int() else panic("its lead isn't a number")
 }
@@ -431,7 +433,7 @@ test "Pip's card shows both counts whole after ten thousand steps each way" {
   expect player.press(to_pip[..12]).contains("Counts aloud: ← 2  → 0\n")
   trips.play(edit player.app.game, "ad".repeat(10_000))
   expect player.press("").contains("Score 20012")
-  expect text_of(player.cells()[6][51..]) == "Counts: ← 10002  → 10000"
+  expect card_lines(player.press(""), :pip)[5] == "Counts: ← 10002  → 10000"
 }
 
 test "counts of up to seven digits are whole on a card, and its words shorten only to make room" {

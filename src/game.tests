@@ -2,7 +2,7 @@ import ./app
 import ./cast { Keeper }
 import ./words
 import ./helpers/player { Cell, Player }
-import ./helpers/screens
+import ./helpers/screens { card_column }
 import ./helpers/seasons
 import ./helpers/tip_follower
 import ./helpers/trips { day_one_after, play, post_of }
@@ -373,13 +373,14 @@ fn street_in_secret(game: Game, keys: Str, warners: [Post] = []) -> List<List<Ce
   _ = player.press(keys)
   var cells = player.cells()
   for i, post in game.posts_ahead() {
-    for edit cell in cells[5 + 7 * i][51..] {
+    top = screens.card_top(i)
+    for edit cell in cells[top + 4][card_column..] {
       if cell.symbol is '←' | '→' | '↓' { cell.symbol = '↑' }
     }
 
-    if post.keeper is :pip | :dot { cells[6 + 7 * i].truncate(51 + "Counts aloud: ".size) }
+    if post.keeper is :pip | :dot { cells[top + 5].truncate(card_column + "Counts aloud: ".size) }
     if warners.has(post) {
-      for row in [3, 4, 6] { cells[row + 7 * i].truncate(51) }
+      for row in [2, 3, 5] { cells[top + row].truncate(card_column) }
     }
   }
 

@@ -1,6 +1,7 @@
 import ./cast
 import ./game { Game }
 import ./helpers/player { Player }
+import ./helpers/screens { card_on }
 import ./helpers/seasons
 import ./helpers/tip_follower
 import ./helpers/trips
@@ -294,19 +295,14 @@ test "Dot's tip beats her wide awake, if you do just what it says" {
 const past_tamsins_save =
   "wwwwwwawaaaawwawd  wwwwwdddddddddwdwdwdwdwdwwa  wwwwwwaawwwwwaaaaaaaaaaaaaawa  "
 
-// The words on the right-hand card, which is Warden Grudge's in the park on day 1.
-fn third_card(screen: Str) -> Text {
-  rows = screen.lines()[15..21].map(line => line.char_list()[51..].map(each => "{each}").join(""))
-  rows.join(" ").words().list().join(" ")
-}
-
 test "Warden Grudge says that only his own save counts, and that it has to come first" {
   rule = "Counts 5 steps after his own last save."
   warning = "Must save you before a lead of 3 fools him."
   var player = Player()
   met = player.press(past_tamsins_save)
-  expect met.contains("Score 88  1 save") and third_card(met).starts_with("Wa Warden Grudge")
-  expect third_card(met).contains("{rule} {warning}")
+  expect met.contains("Score 88  1 save")
+  expect met.lines()[screens.card_top(2)].contains("Wa Warden Grudge")
+  expect card_on(met, :warden).contains("{rule} {warning}")
 
   replay = player.press("wwddddddddddddddddwd ")
   expect replay.contains("SAVED! You went →, and Warden Grudge dived ←")
@@ -315,7 +311,8 @@ test "Warden Grudge says that only his own save counts, and that it has to come 
   }
 
   saved = player.press(" ")
-  expect saved.contains("Score 123") and third_card(saved).contains("{rule} Fooled by a lead of 3")
+  expect saved.contains("Score 123")
+    and card_on(saved, :warden).contains("{rule} Fooled by a lead of 3")
 
   through = player.press("dddwwaaawa ")
   expect through.contains("THROUGH!") and through.contains("←   0") and through.contains("→   3")
@@ -353,7 +350,7 @@ test "Q quits in a terminal that's too small" {
 fn on_every_screen() -> List<App> {
   trip = trips.day_one_after("{saved_by_pip}www{"sw".repeat(200)}awwwa")
   attempt = trip.attempts[0]
-  screens: List<app.Screen> = [
+  of_a_day: List<app.Screen> = [
     :help,
     :street,
     :replay(attempt, 0),
@@ -361,7 +358,7 @@ fn on_every_screen() -> List<App> {
     :inspector(1, 1),
     :menu,
   ]
-  screens.map(screen => App { game: trip, screen })
+  of_a_day.map(screen => App { game: trip, screen })
     + [App { game: tip_follower.grand_tour(1), screen: :finish }]
     + [App { game: seasons.after_days(0), screen: :street }]
     + [app.Screen.finish, :talk].map(screen => App { game: seasons.after_days(1), screen })

@@ -2,12 +2,34 @@
 import ../cast { Keeper }
 import ../guess { Guess, Side }
 
+// The cards are beside the map, one under another, in the order of their gates. These numbers are
+// the tests' own, so that a card can't move unnoticed.
+pub const card_column = 51
+const card_height = 6
+
+pub fn card_top(position: Size) -> Int { 1 + (card_height + 1) * position }
+
+// Cuts a card out of the street's rows, which may be of cells or of characters.
+pub fn card_at<T: Copy>(rows: [List<T>], position: Size) -> List<List<T>> {
+  top = card_top(position)
+  rows[top..top + card_height].map(row => copy row[card_column..])
+}
+
+// The rows of a keeper's card.
+pub fn card_lines(street: Str, keeper: Keeper) -> List<Text> {
+  rows = street.lines().map(line => line.char_list() + List.filled(80 - line.char_count(), ' '))
+  for position in 0..keeper.district.gates().size {
+    lines =
+      card_at(rows, position).map(row => copy row.map(symbol => "{symbol}").join("").trim_end())
+    if lines[0].starts_with("{keeper.initials} {keeper.title}") { return lines }
+  }
+
+  panic("{keeper} has no card")
+}
+
 // The words on a keeper's card, with a space after each.
 pub fn card_on(street: Str, keeper: Keeper) -> Text {
-  rows = street.lines().map(line => line.pad_end(80).char_list()[51..].map(c => "{c}").join(""))
-  top = rows.find_where(row => row.starts_with("{keeper.initials} {keeper.title}"))
-    else panic("{keeper} has no card")
-  rows[top..top + 6].join(" ").words().map(word => "{word} ").join("")
+  card_lines(street, keeper).join(" ").words().map(word => "{word} ").join("")
 }
 
 // Checks the three rows that give the counts behind a dive.
