@@ -1,43 +1,14 @@
 #!/usr/bin/env python3
 """Carries on a season of 10,000 steps in the built program, with a real file, lock and kill."""
 import contextlib
-import fcntl
 import os
 import pathlib
-import pty
 import select
 import statistics
-import struct
-import subprocess
 import tempfile
-import termios
 import time
 
-
-@contextlib.contextmanager
-def sitting(path):
-    """Starts the game, and kills it outright at the end."""
-    keyboard, terminal = pty.openpty()
-    fcntl.ioctl(terminal, termios.TIOCSWINSZ, struct.pack("4H", 24, 80, 0, 0))
-    command = [os.environ["PROGRAM"], "--season", path, "--day", "1"]
-    program = subprocess.Popen(command, stdin=terminal, stdout=terminal, stderr=subprocess.PIPE)
-    os.close(terminal)
-    try:
-        yield program, keyboard
-    finally:
-        program.kill()
-        program.wait()
-        os.close(keyboard)
-
-
-def press(keyboard, keys, until):
-    """Types the keys, and returns what was drawn up to the text `until`."""
-    os.write(keyboard, keys.encode())
-    drawn = b""
-    while until.encode() not in drawn:
-        assert select.select([keyboard], [], [], 30)[0], f"it never showed {until}"
-        drawn += os.read(keyboard, 65536)
-    return drawn.decode(errors="replace")
+from helpers import TO_PIPS_GATE, press, sitting
 
 
 def expect_failure(program, path):
@@ -48,16 +19,16 @@ def expect_failure(program, path):
 
 with tempfile.TemporaryDirectory() as folder:
     path = pathlib.Path(folder, "season")
-    with sitting(path) as (_, keyboard):
+    with sitting("--season", path) as (_, keyboard):
         press(keyboard, "", until="Take your ball")
-        press(keyboard, " wwwwwwawwwaaaaa", until="← 5  → 0")
-        with sitting(path) as (second, _):
+        press(keyboard, " " + TO_PIPS_GATE, until="← 5  → 0")
+        with sitting("--season", path) as (second, _):
             expect_failure(second, path)
 
     # Typing these would wait for the disk 10,000 times.
     path.write_bytes(path.read_bytes() + b"ad" * 5000)
 
-    with sitting(path) as (_, keyboard):
+    with sitting("--season", path) as (_, keyboard):
         press(keyboard, "", until="Take your ball")
         press(keyboard, " ", until="← 5005  → 5000")
         seconds = []
@@ -68,7 +39,7 @@ with tempfile.TemporaryDirectory() as folder:
         assert statistics.median(seconds) < 0.1, seconds
         press(keyboard, "wd", until="(o_o)")
 
-    with sitting(path) as (program, keyboard):
+    with sitting("--season", path) as (program, keyboard):
         press(keyboard, "", until="Take your ball")
         press(keyboard, " i", until="THROUGH!")
 
