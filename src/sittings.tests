@@ -2,7 +2,7 @@
 import server/scenarios { HostProcess, main_host, read_file, start_command, write_file }
 import ./diary
 import ./main
-import ./helpers/program { kill, launch, press }
+import ./helpers/program { kill, launch, press, quit }
 import ./helpers/seasons
 import ./helpers/walks { skipping_replays, to_pip }
 
@@ -56,8 +56,7 @@ test "a season with a new sitting after each attempt and each night ends as it d
     for i, day in seasons.runs_under(has_old_rules) {
       if i > 0 { talk = press(process, "n", "Total so far") }
       for run in day {
-        process.type_text("qq")
-        expect process.wait_for_exit(1s) == 0
+        quit(process)
         process = launch("--season two")
         expect press(process, " t", "The town talk") == talk
         _ = press(process, "t{run}  ", "Day {i + 1} of 5")

@@ -18,10 +18,9 @@ test "Biscuit's tip says which edge to start from, and beats Biscuit" with scena
   )
   scenarios.run(main.main, autostart: false, () => {
     game = launch("--day {day}")
-    replay = screen_after(game, " {past_lane}  {saved} ")
-    expect replay.contains("SAVED!") and replay.contains("Biscuit dived")
+    replay = expect_attempt(game, " {past_lane}  {saved}", :biscuit, "SAVED!")
     expect replay.lines()[21].contains(edge)
-    _ = expect_attempt(game, " {follow}", "THROUGH!", counts)
+    _ = expect_attempt(game, " {follow}", :biscuit, "THROUGH!", counts)
   })
 }
 
@@ -38,9 +37,14 @@ test "a wary Dot's tip says which way to cross, and beats her" with scenarios {
     ])
 
     // On day 2, the gate that was Pip's is Dot's.
-    replay = screen_after(game, "n {to_pip}d ")
-    expect replay.contains("SAVED!") and replay.contains("Dot dived")
+    replay = expect_attempt(game, "n {to_pip}d", :dot, "SAVED!")
     expect replay.lines()[21].contains("Cross their view going ←")
-    _ = expect_attempt(game, " ssddddaaaaaaaaassdddddddddddwwwdwwwaaaaaaawd", "THROUGH!", (7, 0))
+    _ = expect_attempt(
+      game,
+      " ssddddaaaaaaaaassdddddddddddwwwdwwwaaaaaaawd",
+      :dot,
+      "THROUGH!",
+      (7, 0),
+    )
   })
 }

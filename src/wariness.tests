@@ -2,7 +2,7 @@
 import server/scenarios { HostProcess, read_file, write_file }
 import ./cast { Keeper }
 import ./main
-import ./helpers/program { kill, launch, press }
+import ./helpers/program { expect_attempt, kill, launch, press, quit }
 import ./helpers/screens
 import ./helpers/walks { past_coach, past_gran, past_juno, past_mabel, past_pip }
 
@@ -23,24 +23,12 @@ fn expect_card(street: Str, keeper: Keeper, lead: Int, moods: [Str]) {
   }
 }
 
-// Makes an attempt, and returns the end of its replay.
-fn attempt(process: HostProcess, keys: Str, keeper: Keeper, verdict: Str) -> Text {
-  replay = press(process, "{keys} ", verdict)
-  expect replay.contains("and {keeper.title} dived")
-  replay
-}
-
-fn expect_counts(replay: Str, lefts: Int, rights: Int) {
-  shown = replay.lines()[17..19].map(line => line.words().list()[..2].join(" "))
-  expect shown == ["← {lefts}", "→ {rights}"]
-}
-
 // Plays from the opening screen to the finish.
 fn play_day_one(process: HostProcess) {
   for (keys, keeper) in day_one {
     spot = press(process, " {keys[..keys.size - 1]}", "has chosen a dive")
     expect not spot.contains("wary")
-    _ = attempt(process, keys.last_bytes(1), keeper, "THROUGH!")
+    _ = expect_attempt(process, keys.last_bytes(1), keeper, "THROUGH!")
   }
 
   _ = press(process, " ", "Score 127,")
@@ -55,30 +43,29 @@ test "keepers you've beaten are wary from the next morning, and after a kill" wi
     lane = press(game, "n ", "Pudding Lane 1/5")
     expect_card(lane, :pip, 4, ["wary", "sleepy"])
     expect lane.contains("Counts aloud: ← 17  → 10")
-    saved = attempt(game, "wwwwwwddwwwddddwd", :pip, "SAVED!")
-    expect_counts(saved, 17, 14)
+    saved = expect_attempt(game, "wwwwwwddwwwddddwd", :pip, "SAVED!", (17, 14))
     expect saved.contains("it takes 4.")
     expect_card(press(game, " ", "1 save"), :pip, 4, ["wary", "sleepy"])
-    expect_counts(attempt(game, "aaaaasdsdwwwwdddwd", :pip, "THROUGH!"), 22, 18)
+    _ = expect_attempt(game, "aaaaasdsdwwwwdddwd", :pip, "THROUGH!", (22, 18))
 
     market = press(game, " ", "Score 50 ")
     expect_card(market, :mabel, 6, ["wary"])
     expect_card(market, :plum, 7, ["sleepy"])
-    expect_counts(attempt(game, "wwwwwwwwaaawawawawa", :mabel, "SAVED!"), 7, 12)
-    expect_counts(attempt(game, " wdwdaawa", :mabel, "THROUGH!"), 8, 14)
+    _ = expect_attempt(game, "wwwwwwwwaaawawawawa", :mabel, "SAVED!", (7, 12))
+    _ = expect_attempt(game, " wdwdaawa", :mabel, "THROUGH!", (8, 14))
     _ = press(game, " ", "Score 92 ")
     expect press(game, "i", "Mabel's notebook   attempt 9 of 9").contains("it takes 6.")
     earlier = press(game, "aaaaaaa", "Mabel's notebook   attempt 2 of 9, on day 1")
     expect earlier.contains("it takes 3.")
 
     expect_card(press(game, " ", "Duck Park"), :gran, 10, ["wary", "sleepy"])
-    _ = attempt(game, "wwddwwdwdwwwawwaswwaaswwd", :tamsin, "THROUGH!")
+    _ = expect_attempt(game, "wwddwwdwdwwwawwaswwaaswwd", :tamsin, "THROUGH!")
     _ = press(game, " ", "The Docks")
-    _ = attempt(game, "waaawwwwwaaaaawwwwwwd", :captain, "THROUGH!")
+    _ = expect_attempt(game, "waaawwwwwaaaaawwwwwwd", :captain, "THROUGH!")
     school = press(game, " ", "The Old School")
     expect_card(school, :coach, 6, ["wary", "sleepy"])
     expect_card(school, :sis, 18, [])
-    expect_counts(attempt(game, "wdwwwwdddwwaaaaassdddddwwaawwwwwa", :sis, "THROUGH!"), 39, 21)
+    _ = expect_attempt(game, "wdwwwwdddwwaaaaassdddddwwaawwwwwa", :sis, "THROUGH!", (39, 21))
     _ = press(game, " ", "Score 171,")
 
     third_morning = press(game, "n ", "Pudding Lane 1/5")
@@ -86,7 +73,7 @@ test "keepers you've beaten are wary from the next morning, and after a kill" wi
     kill(game)
     again = launch("--season one")
     expect press(again, " ", "Pudding Lane 1/5") == third_morning
-    expect_counts(attempt(again, past_pip, :pip, "THROUGH!"), 45, 21)
+    _ = expect_attempt(again, past_pip, :pip, "THROUGH!", (45, 21))
     expect_card(press(again, " ", "The Market"), :mabel, 6, ["wary", "sleepy"])
   })
 }
@@ -99,9 +86,8 @@ test "a season that was started before keepers got wary carries on with nobody w
     game = launch("--season old")
     _ = press(game, " ", "Score 127,")
     expect_card(press(game, "n ", "Pudding Lane 1/5"), :pip, 3, ["sleepy"])
-    expect_counts(attempt(game, "wwwwwwddwwwddddwd", :pip, "THROUGH!"), 17, 14)
-    game.type_text("qq")
-    expect game.wait_for_exit(1s) == 0
+    _ = expect_attempt(game, "wwwwwwddwwwddddwd", :pip, "THROUGH!", (17, 14))
+    quit(game)
 
     market = press(launch("--season old"), " ", "The Market")
     expect market.contains("Score 17 ")
@@ -115,6 +101,6 @@ test "with no season, a keeper you've beaten isn't wary the next day" with scena
     game = launch("--day 1")
     play_day_one(game)
     expect_card(press(game, "nwwwwwwddwwwddddw", "Pip has chosen a dive"), :pip, 3, ["sleepy"])
-    expect_counts(attempt(game, "a", :pip, "THROUGH!"), 0, 4)
+    _ = expect_attempt(game, "a", :pip, "THROUGH!", (0, 4))
   })
 }

@@ -6,7 +6,7 @@ import ./guess { Side }
 import ./main
 import ./town { Direction }
 import ./helpers/player { Player }
-import ./helpers/program { expect_attempt, launch, play_runs, screen_after }
+import ./helpers/program { expect_attempt, launch, play_runs, quit, screen_after }
 import ./helpers/screens { card_on }
 import ./helpers/seasons
 import ./helpers/tip_follower
@@ -39,14 +39,15 @@ test "a wary Warden Grudge warns you if yesterday's lead is too small for today"
     expect_warden(park, 4, warns: true)
     expect card_on(park, :warden).contains(" wary ")
     walk_by_warden(first, "ddddddddddddddwwwwwwwwddwwww", 4, warns: true)
-    first.type_text("qq")
-    expect first.wait_for_exit(1s) == 0
+    quit(first)
 
     game = launch("--season one")
     expect_warden(screen_after(game, " "), 4, warns: true)
-    expect_warden(expect_attempt(game, "d", "SAVED!", (3, 0)), 4, warns: false)
+    _ = expect_attempt(game, "d", :warden, "SAVED!", (3, 0))
+    expect_warden(screen_after(game, " "), 4, warns: false)
     walk_by_warden(game, "aaawawddddw", 4, warns: false)
-    expect expect_attempt(game, "d", "THROUGH!", (4, 0)).contains("Score 124 ")
+    _ = expect_attempt(game, "d", :warden, "THROUGH!", (4, 0))
+    expect screen_after(game, " ").contains("Score 124 ")
   })
 }
 
@@ -62,7 +63,7 @@ test "Warden Grudge's card has room for a warning when he's both wary and sleepy
     expect spot.contains("Score 60 ")
     expect_warden(spot, 4, warns: true)
     expect card_on(spot, :warden).ends_with(" Friends: Ca Co sleepy wary ")
-    _ = expect_attempt(game, "a", "SAVED!", (0, 3))
+    _ = expect_attempt(game, "a", :warden, "SAVED!", (0, 3))
   })
 }
 
@@ -73,9 +74,11 @@ test "Warden Grudge warns you once you've wasted too many of his 5 steps" with s
     expect_warden(play_runs(game, seasons.runs[0][..3]), 3, warns: false)
     walk_by_warden(game, "ww", 3, warns: false)
     walk_by_warden(game, "wssww", 3, warns: true)
-    expect_warden(expect_attempt(game, "a", "SAVED!", (0, 0)), 3, warns: false)
+    _ = expect_attempt(game, "a", :warden, "SAVED!", (0, 0))
+    expect_warden(screen_after(game, " "), 3, warns: false)
     walk_by_warden(game, "aaawwdddw", 3, warns: false)
-    expect expect_attempt(game, "d", "THROUGH!", (3, 0)).contains("Score 109 ")
+    _ = expect_attempt(game, "d", :warden, "THROUGH!", (3, 0))
+    expect screen_after(game, " ").contains("Score 109 ")
   })
 }
 
@@ -95,9 +98,12 @@ test "PC Ledger warns you until one side leads by enough, however many attempts 
       "wwaawwawawwwawaaawwwsssswwwasssdwwwwsssswwwasssdwwwwd",
     ])
     expect_ledger(screen_after(game, "wwwwwwwwwwwddddddddw"), warns: true)
-    expect_ledger(expect_attempt(game, "a", "SAVED!", (2, 1)), warns: true)
-    expect_ledger(expect_attempt(game, "wwwa", "SAVED!", (3, 1)), warns: false)
-    expect expect_attempt(game, "wwwd", "THROUGH!", (4, 1)).contains("Score 226 ")
+    _ = expect_attempt(game, "a", :ledger, "SAVED!", (2, 1))
+    expect_ledger(screen_after(game, " "), warns: true)
+    _ = expect_attempt(game, "wwwa", :ledger, "SAVED!", (3, 1))
+    expect_ledger(screen_after(game, " "), warns: false)
+    _ = expect_attempt(game, "wwwd", :ledger, "THROUGH!", (4, 1))
+    expect screen_after(game, " ").contains("Score 226 ")
   })
 }
 

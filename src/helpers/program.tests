@@ -1,6 +1,7 @@
 // Runs the real main as a process on a simulated machine, types at it and reads its screen.
 import extra/tui
 import server/scenarios { HostProcess, becomes_true, start_command }
+import ../cast { Keeper }
 import ./walks { skipping_replays }
 
 fn screen(process: HostProcess) -> Text {
@@ -28,13 +29,24 @@ pub fn play_runs(process: HostProcess, runs: [Text]) -> Text {
   screen_after(process, skipping_replays(runs))
 }
 
-// Makes an attempt, checks its verdict and counts, and returns the screen after its replay.
-pub fn expect_attempt(process: HostProcess, keys: Str, verdict: Str, counts: (Int, Int)) -> Text {
-  replay = screen_after(process, "{keys} ").lines().map(line => copy line.trim())
-  expect replay[12].starts_with(verdict)
-  shown = replay[17..19].map(line => line.words().list()[..2].join(" "))
-  expect shown == ["← {counts.0}", "→ {counts.1}"]
-  screen_after(process, " ")
+// Makes an attempt, checks who dived, the verdict and any counts given, and returns the end of its
+// replay.
+pub fn expect_attempt(
+  process: HostProcess,
+  keys: Str,
+  keeper: Keeper,
+  verdict: Str,
+  counts: (Int, Int)? = none,
+) -> Text {
+  replay = screen_after(process, "{keys} ")
+  lines = replay.lines().map(line => line.trim())
+  expect lines[12].starts_with(verdict) and lines[12].contains("and {keeper.title} dived")
+  if counts is some((lefts, rights)) {
+    shown = lines[17..19].map(line => line.words().list()[..2].join(" "))
+    expect shown == ["← {lefts}", "→ {rights}"]
+  }
+
+  replay
 }
 
 // Returns at the opening screen.
@@ -47,4 +59,10 @@ pub fn launch(arguments: Str) -> HostProcess {
 pub fn kill(process: HostProcess) {
   process.signal(:kill)
   _ = process.wait_for_exit(1s)
+}
+
+// Leaves by the menu.
+pub fn quit(process: HostProcess) {
+  process.type_text("qq")
+  expect process.wait_for_exit(1s) == 0
 }
