@@ -140,26 +140,15 @@ test "the cards are right after every step of a season's later days" {
 
 test "the lead on a card is the one that the dive is judged by, awake or sleepy" {
   set_time_limit(120s)
-  var tried = Set<(cast.Keeper, Bool)>()
-  for day in u32(1)..=24 {
-    var trip = Game.new(day)
-    while not trip.is_over() {
-      for post in trip.posts_ahead() {
-        if tried.has((post.keeper, post.is_sleepy)) { continue }
-        tried.add((post.keeper, post.is_sleepy))
-        var player = Player.resume(trip)
-        trips.walk_to(edit player.app.game, post.gate.spot)
-        lead = lead_on_card(player.press(""), post.keeper)
-        _ = player.press_arrows("a")
-        attempt = player.app.game.attempts.last() else panic("that was an attempt")
-        expect lead == attempt.commitment.guess.reach
-      }
-
-      tip_follower.beat(edit trip, trip.posts_ahead()[0])
-    }
+  for (day, keeper) in trips.every_posting() {
+    var player = Player.resume(Game.new(day))
+    post = tip_follower.come_to(edit player.app.game, keeper)
+    trips.walk_to(edit player.app.game, post.gate.spot)
+    lead = lead_on_card(player.press(""), keeper)
+    _ = player.press_arrows("a")
+    attempt = player.app.game.attempts.last() else panic("that was an attempt")
+    expect lead == attempt.commitment.guess.reach
   }
-
-  expect tried.size == 2 * cast.Keeper.all.size
 }
 
 test "in a season, the lead on a card decides the attempt, and the replay and inspector give it" (
@@ -230,9 +219,7 @@ test "PC Ledger's warning comes back with a wary lead, until one side leads by t
   var trip = Game.new(2, is_season: true)
   for day in 0..2 {
     if day > 0 { trip.next_day() }
-    for keeper in [cast.Keeper.pip, :mabel, :gran] {
-      tip_follower.beat(edit trip, trips.post_of(trip, keeper))
-    }
+    tip_follower.beat_each(edit trip, [:pip, :mabel, :gran])
 
     trips.walk_to(edit trip, trips.post_of(trip, :ledger).gate.spot)
     if day > 0 { break }
@@ -254,15 +241,9 @@ test "PC Ledger's warning comes back with a wary lead, until one side leads by t
 
 test "Warden Grudge's card warns you until he has saved you, at each gate, awake or sleepy" {
   set_time_limit(120s)
-  var tried = Set<(town.Point, Bool)>()
-  for day in u32(1)..=40 {
+  for day in trips.days_at_each_gate(:warden) {
     var trip = Game.new(day)
-    warden = trips.post_of(trip, :warden)
-    if tried.has((warden.gate.spot, warden.is_sleepy)) { continue }
-    tried.add((warden.gate.spot, warden.is_sleepy))
-    while town.district_at(trip.ball) != :park {
-      tip_follower.beat(edit trip, trip.posts_ahead()[0])
-    }
+    warden = tip_follower.come_to(edit trip, :warden)
 
     tip_follower.get_saved(edit trip, trips.post_of(trip, :tamsin))
     trips.walk_to(edit trip, warden.gate.spot)
@@ -277,20 +258,14 @@ test "Warden Grudge's card warns you until he has saved you, at each gate, awake
       expect_cards(edit player)
     }
   }
-
-  expect tried.size == 6
 }
 
 test "PC Ledger's card warns you until Ledger can be fooled, at each gate, awake or sleepy" {
   set_time_limit(120s)
-  var tried = Set<(town.Point, Bool)>()
-  for day in u32(1)..=40 {
+  for day in trips.days_at_each_gate(:ledger) {
     var trip = Game.new(day)
     ledger = trips.post_of(trip, :ledger)
-    if not tried.add((ledger.gate.spot, ledger.is_sleepy)) { continue }
-    for keeper in [cast.Keeper.pip, :mabel, :gran] {
-      tip_follower.beat(edit trip, trips.post_of(trip, keeper))
-    }
+    tip_follower.beat_each(edit trip, [:pip, :mabel, :gran])
 
     var player = Player.resume(trip)
     trips.walk_to(edit player.app.game, ledger.gate.spot)
@@ -305,8 +280,6 @@ test "PC Ledger's card warns you until Ledger can be fooled, at each gate, awake
     expect not player.press("").contains("Will save you")
       and player.press("d ").contains("THROUGH!")
   }
-
-  expect tried.size == 6
 }
 
 test "PC Ledger has the warning unless you come by three keepers in blue, all on one side" {

@@ -213,75 +213,47 @@ test "the same keepers can be beaten on all five days of a season" {
   expect trip.is_over()
 }
 
-test "every keeper can be beaten wide awake, at each gate that they might be given" {
+test "a day's trip can be finished, and then no key moves the ball" {
   set_time_limit(120s)
-  var beaten = Set<(Keeper, Point)>()
-  for day in u32(1)..=24 {
+  for day in Day(1)..=24 {
     var game = Game.new(day)
     while not game.is_over() {
-      for post in game.posts_ahead() {
-        if post.is_sleepy or beaten.has((post.keeper, post.gate.spot)) { continue }
-        var trial = copy game
-        tip_follower.beat(edit trial, post)
-        beaten.add((post.keeper, post.gate.spot))
-      }
-
       posts = game.posts_ahead()
       tip_follower.beat(edit game, posts[day % posts.size])
     }
 
     expect game.step(:down) == :already_over
   }
-
-  expect beaten.size == Keeper.all.sum(keeper => keeper.district.gates().size)
-}
-
-// A day's start, as if you had already beaten every keeper this many times.
-fn wary_town(day: Day, defeats: Size) -> Game {
-  Game { ..Game.new(day), lineup: cast.lineup(day).map(post => Post { ..post, defeats }) }
 }
 
 test "however wary, every keeper can be beaten at each gate, awake or sleepy" {
   set_time_limit(120s)
-  defeats = each(1..season_days)
-  var beaten = Set<(Keeper, Point, Bool)>()
-  for day in u32(1)..=60 {
+  (defeats, keeps_left) = (each(0..season_days), each(true, false))
+  for (day, keeper) in trips.every_posting() {
     var game = wary_town(day, defeats)
-    untried = game.lineup.filter(post => beaten.add((post.keeper, post.gate.spot, post.is_sleepy)))
-    for post in untried {
-      while not game.posts_ahead().has(post) { tip_follower.beat(edit game, game.posts_ahead()[0]) }
-      var trial = copy game
-      tip_follower.beat(edit trial, post)
-    }
+    post = tip_follower.come_to(edit game, keeper, by_gate: if keeps_left { 0 } else { day })
+    tip_follower.beat(edit game, post)
   }
-
-  expect beaten.size == 2 * Keeper.all.sum(keeper => keeper.district.gates().size)
 }
 
 test "a tip is whole, and works from each side that it allows, at every gate and for every lead" {
   set_time_limit(120s)
   defeats = each(0..season_days)
-  var tried = Set<(Keeper, Point, Bool)>()
-  for day in u32(1)..=60 {
+  for (day, keeper) in trips.every_posting() {
     var game = wary_town(day, defeats)
-    untried = game.lineup.filter(post => tried.add((post.keeper, post.gate.spot, post.is_sleepy)))
-    for post in untried {
-      while not game.posts_ahead().has(post) { tip_follower.beat(edit game, game.posts_ahead()[0]) }
-      var viewer = Player.resume(game)
-      tip_follower.get_saved(edit viewer.app.game, post)
-      viewer.app.screen = :replay(viewer.app.game.attempts[game.attempts.size], app.last_tick)
-      expect viewer.press("").lines()[21].trim() == "Tip: {words.tip(post)}"
+    post = tip_follower.come_to(edit game, keeper)
+    var viewer = Player.resume(game)
+    tip_follower.get_saved(edit viewer.app.game, post)
+    viewer.app.screen = :replay(viewer.app.game.attempts[game.attempts.size], app.last_tick)
+    expect viewer.press("").lines()[21].trim() == "Tip: {words.tip(post)}"
 
-      sides = tip_follower.sides_allowed(post)
-      expect not sides.is_empty()
-      for side in sides {
-        var trial = copy viewer.app.game
-        tip_follower.beat_from(edit trial, post, side)
-      }
+    sides = tip_follower.sides_allowed(post)
+    expect not sides.is_empty()
+    for side in sides {
+      var trial = copy viewer.app.game
+      tip_follower.beat_from(edit trial, post, side)
     }
   }
-
-  expect tried.size == 2 * Keeper.all.sum(keeper => keeper.district.gates().size)
 }
 
 test "a wary Dot's tip beats her at her largest lead, if you do just what it says" {
@@ -298,7 +270,7 @@ test "a wary Dot's tip beats her at her largest lead, if you do just what it say
 
 test "a wary Warden Grudge's tip beats him, if you do just what it says" {
   var trip = wary_town(1, 4)
-  for keeper in [Keeper.pip, :biscuit] { tip_follower.beat(edit trip, post_of(trip, keeper)) }
+  tip_follower.beat_each(edit trip, [:pip, :biscuit])
   trips.walk_to(edit trip, post_of(trip, :warden).gate.spot)
   var player = Player.resume(trip)
   expect player.press("a ")

@@ -130,11 +130,8 @@ test "a long notebook scrolls back to its first step" {
 test "the marked arrows add up to the counts, for every kind of keeper" {
   var player = Player()
   keeper = each(cast.Keeper.all)
-  while town.district_at(player.app.game.ball) != keeper.district {
-    tip_follower.beat(edit player.app.game, player.app.game.posts_ahead()[0])
-  }
-
-  tip_follower.beat(edit player.app.game, trips.post_of(player.app.game, keeper))
+  post = tip_follower.come_to(edit player.app.game, keeper)
+  tip_follower.beat(edit player.app.game, post)
   made = player.app.game.attempts[player.app.game.attempts.size - 1].commitment.guess
   screen = player.press("i")
   expect not screen.contains("▲")
@@ -171,9 +168,7 @@ test "the menu restarts the day, or goes to the next" {
 
 // Crosses town by the weakest gates of day 1, and returns the last screen.
 fn Player.cross_town(edit self) -> Text {
-  for keeper in [cast.Keeper.dot, :biscuit, :gran, :juno, :sis] {
-    tip_follower.beat(edit @app.game, trips.post_of(@app.game, keeper))
-  }
+  tip_follower.beat_each(edit @app.game, [:dot, :biscuit, :gran, :juno, :sis])
 
   @press("? ")
 }

@@ -1,6 +1,6 @@
 // A player who does what the game's tips say. It shows that they work, and that nobody can get
 // stuck.
-import ../cast { Post }
+import ../cast { Keeper, Post }
 import ../game { Day, Game }
 import ../guess { Side }
 import ../town { Direction, Point }
@@ -12,6 +12,21 @@ pub fn beat(edit trip: Game, post: Post) {
   inward: Direction = if post.gate.spot.x > town.width / 2 { :left } else { :right }
   sides = sides_allowed(post)
   beat_from(edit trip, post, if sides.has(inward) { inward } else { sides[0] })
+}
+
+// Gets past each of these keepers in turn.
+pub fn beat_each(edit trip: Game, keepers: [Keeper]) {
+  for keeper in keepers { beat(edit trip, trips.post_of(trip, keeper)) }
+}
+
+// Gets to the keeper's district, by the gate at this position in each wall, and returns their post.
+pub fn come_to(edit trip: Game, keeper: Keeper, by_gate: Size = 0) -> Post {
+  while town.district_at(trip.ball) != keeper.district {
+    posts = trip.posts_ahead()
+    beat(edit trip, posts[by_gate % posts.size])
+  }
+
+  trips.post_of(trip, keeper)
 }
 
 // The sides to which a reader of the keeper's tip might go first.
@@ -49,7 +64,7 @@ pub fn beat_from(edit trip: Game, post: Post, habit: Direction) {
 pub fn grand_tour(day: Day) -> Game {
   var trip = Game.new(day)
   for district in town.District.all {
-    keepers = cast.Keeper.all.filter(keeper => keeper.district == district)
+    keepers = Keeper.all.filter(keeper => keeper.district == district)
     for keeper in keepers { get_saved(edit trip, trips.post_of(trip, keeper)) }
     beat(edit trip, trips.post_of(trip, keepers[day % keepers.size]))
   }

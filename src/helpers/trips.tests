@@ -1,6 +1,6 @@
 // Plays a trip on the game itself, with no screen.
 import ../cast { Keeper, Post }
-import ../game { Game }
+import ../game { Day, Game }
 import ../town { Direction, Point }
 
 // Every test spells a step as the game's own keys and a season's file do.
@@ -53,4 +53,24 @@ pub fn route(from: Point, to: Point, avoiding: Set<Point> = Set()) -> List<Direc
 
 pub fn walk_to(edit trip: Game, to: Point) {
   for direction in route(trip.ball, to) { _ = trip.step(direction) }
+}
+
+// Days on which every keeper stands at each gate of their district, once awake and once sleepy.
+pub fn every_posting() -> List<(Day, Keeper)> {
+  var found = Set<(Keeper, Point, Bool)>(), postings = List<(Day, Keeper)>()
+  for day in Day(1)..=60 {
+    for post in cast.lineup(day) {
+      if found.add((post.keeper, post.gate.spot, post.is_sleepy)) {
+        postings.push((day, post.keeper))
+      }
+    }
+  }
+
+  expect postings.size == 2 * Keeper.all.sum(keeper => keeper.district.gates().size)
+  postings
+}
+
+// The days among those that are this keeper's.
+pub fn days_at_each_gate(keeper: Keeper) -> List<Day> {
+  every_posting().filter_map(((day, posted)) => if posted == keeper { day } else { none })
 }
