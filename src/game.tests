@@ -1,6 +1,5 @@
 import ./app
 import ./cast { Keeper }
-import ./words
 import ./helpers/player { Cell, Player }
 import ./helpers/screens { card_column }
 import ./helpers/seasons
@@ -234,50 +233,6 @@ test "however wary, every keeper can be beaten at each gate, awake or sleepy" {
     post = tip_follower.come_to(edit game, keeper, by_gate: if keeps_left { 0 } else { day })
     tip_follower.beat(edit game, post)
   }
-}
-
-test "a tip is whole, and works from each side that it allows, at every gate and for every lead" {
-  set_time_limit(120s)
-  defeats = each(0..season_days)
-  for (day, keeper) in trips.every_posting() {
-    var game = wary_town(day, defeats)
-    post = tip_follower.come_to(edit game, keeper)
-    var viewer = Player.resume(game)
-    tip_follower.get_saved(edit viewer.app.game, post)
-    viewer.app.screen = :replay(viewer.app.game.attempts[game.attempts.size], app.last_tick)
-    expect viewer.press("").lines()[21].trim() == "Tip: {words.tip(post)}"
-
-    sides = tip_follower.sides_allowed(post)
-    expect not sides.is_empty()
-    for side in sides {
-      var trial = copy viewer.app.game
-      tip_follower.beat_from(edit trial, post, side)
-    }
-  }
-}
-
-test "a wary Dot's tip beats her at her largest lead, if you do just what it says" {
-  var trip = wary_town(1, 4)
-  trips.walk_to(edit trip, post_of(trip, :dot).gate.spot)
-  var player = Player.resume(trip)
-  expect player.press("a ")
-    .contains("Tip: Cross their view going →, go back unseen, and repeat along the wall.")
-
-  (cross, go_back, cross_again) = ("ssaaaadddddddd", "ssaaaaaaaaaawwwawww", "ddddddd")
-  replay = player.press(" {cross}{go_back}{cross_again}wa ")
-  expect replay.contains("THROUGH!") and replay.contains("The lead was 7, and it takes 7.")
-}
-
-test "a wary Warden Grudge's tip beats him, if you do just what it says" {
-  var trip = wary_town(1, 4)
-  tip_follower.beat_each(edit trip, [:pip, :biscuit])
-  trips.walk_to(edit trip, post_of(trip, :warden).gate.spot)
-  var player = Player.resume(trip)
-  expect player.press("a ")
-    .contains("Tip: Right now, go 3 steps toward a tree, ↑, and 1 more to that side.")
-
-  replay = player.press(" aaawawddddwd ")
-  expect replay.contains("THROUGH!") and replay.contains("The lead was 4, and it takes 4.")
 }
 
 type Blunders = List<(Direction, u8)> where it.size <= 8

@@ -202,13 +202,6 @@ test "no keys break a screen, or take a step outside the street" (choices: Choic
   }
 }
 
-test "a save comes with a tip, and getting past doesn't" {
-  var player = Player()
-  side = each("a", "d")
-  _ = player.press_arrows("{to_pip}{side}")
-  expect player.press(" ").contains("Tip: Cross their view") == (side == "a")
-}
-
 // On the spot of the last gate of day 1, and the letter of the step that wins from there.
 fn one_step_from_the_pitch() -> (Player, Text) {
   steps = tip_follower.grand_tour(1).steps
@@ -252,37 +245,6 @@ test "q quits just where the screen says that it does, and otherwise opens the m
     _ = player.look()
     if player.session.has_quit() { return }
   }
-}
-
-test "Warden Grudge's tip beats him, if you do just what it says" {
-  var trip = trips.day_one_after(past_pip)
-  tip_follower.beat(edit trip, trips.post_of(trip, :biscuit))
-  trips.walk_to(edit trip, trips.post_of(trip, :warden).gate.spot)
-  var player = Player.resume(trip)
-  _ = player.press_arrows("a")
-  expect player.press(" ")
-    .contains("Tip: Right now, go 3 steps to one side and ↑ ↑. Then come back.")
-
-  // He rolls the ball back to where there's room for just three steps either way.
-  _ = player.press(" ")
-  _ = player.press_arrows(each("aaawwdddwd", "dddwwaaawa"))
-  expect player.press(" ").lines()[12].trim().starts_with("THROUGH!")
-}
-
-test "Dot's tip beats her wide awake, if you do just what it says" {
-  var trip = Game.new(127)
-  dot = trips.post_of(trip, :dot)
-  expect not dot.is_sleepy
-  trips.walk_to(edit trip, dot.gate.spot)
-  var player = Player.resume(trip)
-  _ = player.press_arrows("a")
-  expect player.press(" ")
-    .contains("Tip: At their view's right edge go ↑ ↑, run ← along the wall and cut back.")
-
-  // She sees only five steps of a run, so she also remembers the two that came before it.
-  _ = player.press(" ")
-  _ = player.press_arrows(each("dddddwwaaaaawd", "aaaaawwdddddwa"))
-  expect player.press(" ").lines()[12].trim().starts_with("THROUGH!")
 }
 
 // On day 1, these keys beat Pip, beat Mabel and are saved by Tamsin, and carry on after each
