@@ -1,120 +1,12 @@
 import ./notebook { Note }
 import ./town
-import ./helpers/player { Cell, Player }
-import ./helpers/screens { card_at, card_lines }
+import ./helpers/card_model { expect_cards }
+import ./helpers/player { Player }
+import ./helpers/screens { card_lines }
 import ./helpers/seasons
 import ./helpers/tip_follower
 import ./helpers/trips
-import ./helpers/walks { past_gran, past_mabel, past_pip, skipping_replays, to_pip }
-
-fn text_of(cells: [Cell]) -> Text { cells.map(cell => "{cell.symbol}").join("").trim() }
-
-// Checks the cards beside the map.
-fn expect_cards(edit player: Player) {
-  trip = player.app.game
-  days = trip.days()
-  cells = player.cells()
-  posts = trip.lineup.filter(post => post.keeper.district == town.district_at(trip.ball))
-  for i, post in posts {
-    card = card_at(cells, i)
-    whole_lines = card.map(row => text_of(row))
-    is_wary = not trip.has_old_rules
-      and any_step(
-        trip.earlier,
-        post.keeper,
-        (then, step) => step.outcome == :passed and step.from == then.gate.spot,
-      )
-    expect whole_lines.join(" ").words().has("wary") == is_wary
-
-    lines = whole_lines.map(line => copy line.trim_suffix(" wary").trim())
-    expect lines[0].starts_with("{post.keeper.initials} {post.keeper.title}")
-    expect lines[0].ends_with("watching") == post.view.has(trip.ball)
-    if not any_step(days, post.keeper, (then, step) => then.view.has(step.to)) {
-      expect lines[1..].join(" ").trim() == "A stranger. Step into view to size them up."
-      continue
-    }
-
-    notes = notebook.notes_of(post, trip.lineup, trip.steps, trip.shared)
-    expect_tape(card[4], notes, trip.steps.size)
-    rule = words.rule(post.keeper.method)
-    known = trip.memory.notes(post.keeper) + notes
-    if post.keeper is :warden and wardens_best_lead(known) < post.reach() {
-      expect lines[1..4].join(" ")
-        == "{rule} Must save you before a lead of {post.reach()} fools him."
-      sleepy = if is_wary { "   sleepy" } else { "        sleepy" }
-      expect lines[5] == "Friends: Ca Co{if post.is_sleepy { sleepy } else { "" }}"
-    } else if post.keeper is :ledger and lead_on_blue(days) < post.reach() {
-      expect lines[1..4].join(" ") == "{rule} Will save you: no lead of {post.reach()}."
-      expect lines[5] == "Friends: Do Pl Ta{if post.is_sleepy { "     sleepy" } else { "" }}"
-    } else {
-      expect lines[1..3].join(" ") == rule
-      expect lines[3]
-        == "Fooled by a lead of {post.reach()}{if post.is_sleepy { " sleepy" } else { "" }}"
-      expect lines[5] == last_line(post, known)
-    }
-  }
-}
-
-// Whether a step on any day so far passes a test, which is given the keeper's post on that day.
-fn any_step(
-  days: [Frozen<Game>],
-  keeper: cast.Keeper,
-  passes: fn(Post, notebook.Step) -> Bool,
-) -> Bool {
-  days.any(day => {
-    post = trips.post_of(day.value, keeper)
-    day.steps.any(step => passes(post, step))
-  })
-}
-
-// His lead so far, plus however many of his 5 steps he has yet to count. He counts none until he
-// has saved you.
-fn wardens_best_lead(notes: [Note]) -> Int {
-  var lead = 0, to_count = 0
-  for note in notes {
-    if note.outcome == :saved and note.source == :seen {
-      (lead, to_count) = (0, 5)
-    } else if to_count > 0 {
-      lead += note.direction.dx
-      to_count -= 1
-    }
-  }
-
-  lead.abs() + to_count
-}
-
-// How far one side leads, among your attempts on keepers in blue.
-fn lead_on_blue(days: [Frozen<Game>]) -> Int {
-  attempts =
-    days.flat_map(day => day.attempts.filter(attempt => day.keeper_of(attempt).shirt == :blue))
-  attempts.sum(attempt => attempt.side.direction.dx).abs()
-}
-
-fn expect_tape(row: [Cell], notes: [Note], taken: Size) {
-  latest = List
-    .filled_by(taken, number => number)
-    .last_items(14)
-    .map(number => { notes.first_where(note => note.number == number) })
-
-  expect text_of(row) == latest.map(note => note?.direction.arrow else "·").join(" ")
-  for i, note in latest {
-    expect row[2 * i].style.underline == (note?.source is some(:told(_)))
-  }
-}
-
-fn last_line(post: Post, notes: [Note]) -> Text {
-  if post.keeper is :pip | :dot {
-    counted = if post.keeper is :pip { notes } else { notes.last_items(8) }
-    lefts = counted.count(note => note.direction == :left)
-    rights = counted.count(note => note.direction == :right)
-    return "Counts aloud: ← {lefts}  → {rights}"
-  }
-
-  if post.keeper is :biscuit { return "Talks to nobody." }
-  friends =
-    cast.Keeper.all.filter(other => other != post.keeper and other.shirt == post.keeper.shirt)
-  "Friends: {friends.map(friend => friend.initials).join(" ")}"
-}
+import ./helpers/walks { to_pip }
 
 test "the cards are right after every step of a trip" {
   set_time_limit(120s)
@@ -212,87 +104,6 @@ test "a wary keeper's card has room for all that it said before, and today's lea
     == words_on_card(usual, days)
       .join(" ")
       .replace("lead of {usual.reach()}", "lead of {wary.reach()}")
-}
-
-test "PC Ledger's warning comes back with a wary lead, until one side leads by that much" {
-  // Ledger is sleepy on day 2, so three attempts are enough then.
-  var trip = Game.new(2, is_season: true)
-  for day in 0..2 {
-    if day > 0 { trip.next_day() }
-    tip_follower.beat_each(edit trip, [:pip, :mabel, :gran])
-
-    trips.walk_to(edit trip, trips.post_of(trip, :ledger).gate.spot)
-    if day > 0 { break }
-    trips.play(edit trip, "awwwawwwd")
-    tip_follower.beat(edit trip, trips.post_of(trip, :sis))
-  }
-
-  var player = Player.resume(trip)
-  for _ in 0..4 {  // Yesterday left a lead of 1.
-    expect_cards(edit player)
-    expect player.press("").contains("Will save you: no lead of 5.")
-    _ = player.press("a  www")
-  }
-
-  expect_cards(edit player)
-  expect player.press("").contains("Fooled by a lead of 5")
-  expect player.press("d ").contains("THROUGH!")
-}
-
-test "Warden Grudge's card warns you until he has saved you, at each gate, awake or sleepy" {
-  set_time_limit(120s)
-  for day in trips.days_at_each_gate(:warden) {
-    var trip = Game.new(day)
-    warden = tip_follower.come_to(edit trip, :warden)
-
-    tip_follower.get_saved(edit trip, trips.post_of(trip, :tamsin))
-    trips.walk_to(edit trip, warden.gate.spot)
-
-    for side in ["a", "d"] {
-      var player = Player.resume(trip)
-      expect_cards(edit player)
-      expect player.press("").contains("Must save you")
-      _ = player.press_arrows(side)
-      expect player.press(" ").contains("SAVED!")
-      expect not player.press(" ").contains("Must save you")
-      expect_cards(edit player)
-    }
-  }
-}
-
-test "PC Ledger's card warns you until Ledger can be fooled, at each gate, awake or sleepy" {
-  set_time_limit(120s)
-  for day in trips.days_at_each_gate(:ledger) {
-    var trip = Game.new(day)
-    ledger = trips.post_of(trip, :ledger)
-    tip_follower.beat_each(edit trip, [:pip, :mabel, :gran])
-
-    var player = Player.resume(trip)
-    trips.walk_to(edit player.app.game, ledger.gate.spot)
-    for _ in 0..if ledger.is_sleepy { 2 } else { 3 } {
-      expect_cards(edit player)
-      expect player.press("").contains("Will save you")
-      expect player.press("a ").contains("SAVED!")
-      _ = player.press(" www")
-    }
-
-    expect_cards(edit player)
-    expect not player.press("").contains("Will save you")
-      and player.press("d ").contains("THROUGH!")
-  }
-}
-
-test "PC Ledger has the warning unless you come by three keepers in blue, all on one side" {
-  var player = Player()
-  _ = player.press(skipping_replays([past_pip, past_mabel, past_gran]))
-  expect not player.press("").contains("Will save you")
-  expect player.press("waaawwwwwwwwwwddd").contains("Will save you")
-
-  _ = player.press("qrwwwwwwdwdddwwddwa  wwwwwaaaaaaaaaawwwaawwddddddwwa  ")
-  (past_tamsin, warns) = each(("waswwasswwaswwd", true), ("waaas{"wwdssa".repeat(8)}wwwa", false))
-  met = player.press("wwaawwawawwwaw{past_tamsin}  wwwwwwwwwwwdddddddd")
-  expect player.app.game.saves() == 0 and met.contains("picked at gates.")
-  expect met.contains("Will save you") == warns
 }
 
 test "a card's rule describes that keeper's own way of counting" {

@@ -1,7 +1,6 @@
 import ./cast
 import ./game { Game }
 import ./helpers/player { Player }
-import ./helpers/screens { card_on }
 import ./helpers/seasons
 import ./helpers/tip_follower
 import ./helpers/trips
@@ -245,35 +244,6 @@ test "q quits just where the screen says that it does, and otherwise opens the m
     _ = player.look()
     if player.session.has_quit() { return }
   }
-}
-
-// On day 1, these keys beat Pip, beat Mabel and are saved by Tamsin, and carry on after each
-// replay.
-const past_tamsins_save =
-  "wwwwwwawaaaawwawd  wwwwwdddddddddwdwdwdwdwdwwa  wwwwwwaawwwwwaaaaaaaaaaaaaawa  "
-
-test "Warden Grudge says that only his own save counts, and that it has to come first" {
-  rule = "Counts 5 steps after his own last save."
-  warning = "Must save you before a lead of 3 fools him."
-  var player = Player()
-  met = player.press(past_tamsins_save)
-  expect met.contains("Score 88  1 save")
-  expect met.lines()[screens.card_top(2)].contains("Wa Warden Grudge")
-  expect card_on(met, :warden).contains("{rule} {warning}")
-
-  replay = player.press("wwddddddddddddddddwd ")
-  expect replay.contains("SAVED! You went →, and Warden Grudge dived ←")
-  for screen in [replay, player.press("i")] {
-    expect screen.contains(rule) and screen.contains("←   0") and screen.contains("→   0")
-  }
-
-  saved = player.press(" ")
-  expect saved.contains("Score 123")
-    and card_on(saved, :warden).contains("{rule} Fooled by a lead of 3")
-
-  through = player.press("dddwwaaawa ")
-  expect through.contains("THROUGH!") and through.contains("←   0") and through.contains("→   3")
-  expect player.press(" ").contains("Score 133")
 }
 
 test "capitals beat Pip as small letters do, and open and close the inspector" {

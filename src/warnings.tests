@@ -5,13 +5,14 @@ import ./game { Day, Game }
 import ./guess { Side }
 import ./main
 import ./town { Direction }
+import ./helpers/card_model { expect_cards }
 import ./helpers/player { Player }
 import ./helpers/program { expect_attempt, launch, play_runs, quit, screen_after }
 import ./helpers/screens { card_on }
 import ./helpers/seasons
 import ./helpers/tip_follower
 import ./helpers/trips
-import ./helpers/walks { day_five }
+import ./helpers/walks { day_five, past_gran, past_mabel, past_pip, skipping_replays }
 
 fn expect_warden(street: Str, lead: Int, warns: Bool) {
   words = if warns {
@@ -82,6 +83,56 @@ test "Warden Grudge warns you once you've wasted too many of his 5 steps" with s
   })
 }
 
+test "Warden Grudge's card warns you until he has saved you, at each gate, awake or sleepy" {
+  set_time_limit(120s)
+  for day in trips.days_at_each_gate(:warden) {
+    var trip = Game.new(day)
+    warden = tip_follower.come_to(edit trip, :warden)
+
+    tip_follower.get_saved(edit trip, trips.post_of(trip, :tamsin))
+    trips.walk_to(edit trip, warden.gate.spot)
+
+    for side in ["a", "d"] {
+      var player = Player.resume(trip)
+      expect_cards(edit player)
+      expect player.press("").contains("Must save you")
+      _ = player.press_arrows(side)
+      expect player.press(" ").contains("SAVED!")
+      expect not player.press(" ").contains("Must save you")
+      expect_cards(edit player)
+    }
+  }
+}
+
+// On day 1, these keys beat Pip, beat Mabel and are saved by Tamsin, and carry on after each
+// replay.
+const past_tamsins_save =
+  "wwwwwwawaaaawwawd  wwwwwdddddddddwdwdwdwdwdwwa  wwwwwwaawwwwwaaaaaaaaaaaaaawa  "
+
+test "Warden Grudge says that only his own save counts, and that it has to come first" {
+  rule = "Counts 5 steps after his own last save."
+  warning = "Must save you before a lead of 3 fools him."
+  var player = Player()
+  met = player.press(past_tamsins_save)
+  expect met.contains("Score 88  1 save")
+  expect met.lines()[screens.card_top(2)].contains("Wa Warden Grudge")
+  expect card_on(met, :warden).contains("{rule} {warning}")
+
+  replay = player.press("wwddddddddddddddddwd ")
+  expect replay.contains("SAVED! You went →, and Warden Grudge dived ←")
+  for screen in [replay, player.press("i")] {
+    expect screen.contains(rule) and screen.contains("←   0") and screen.contains("→   0")
+  }
+
+  saved = player.press(" ")
+  expect saved.contains("Score 123")
+    and card_on(saved, :warden).contains("{rule} Fooled by a lead of 3")
+
+  through = player.press("dddwwaaawa ")
+  expect through.contains("THROUGH!") and through.contains("←   0") and through.contains("→   3")
+  expect player.press(" ").contains("Score 133")
+}
+
 fn expect_ledger(street: Str, warns: Bool) {
   words = if warns { "Will save you: no lead of 3." } else { "Fooled by a lead of 3" }
   expect card_on(street, :ledger).contains("you've picked at gates. {words} ")
@@ -105,6 +156,66 @@ test "PC Ledger warns you until one side leads by enough, however many attempts 
     _ = expect_attempt(game, "wwwd", :ledger, "THROUGH!", (4, 1))
     expect screen_after(game, " ").contains("Score 226 ")
   })
+}
+
+test "PC Ledger's card warns you until Ledger can be fooled, at each gate, awake or sleepy" {
+  set_time_limit(120s)
+  for day in trips.days_at_each_gate(:ledger) {
+    var trip = Game.new(day)
+    ledger = trips.post_of(trip, :ledger)
+    tip_follower.beat_each(edit trip, [:pip, :mabel, :gran])
+
+    var player = Player.resume(trip)
+    trips.walk_to(edit player.app.game, ledger.gate.spot)
+    for _ in 0..if ledger.is_sleepy { 2 } else { 3 } {
+      expect_cards(edit player)
+      expect player.press("").contains("Will save you")
+      expect player.press("a ").contains("SAVED!")
+      _ = player.press(" www")
+    }
+
+    expect_cards(edit player)
+    expect not player.press("").contains("Will save you")
+      and player.press("d ").contains("THROUGH!")
+  }
+}
+
+test "PC Ledger has the warning unless you come by three keepers in blue, all on one side" {
+  var player = Player()
+  _ = player.press(skipping_replays([past_pip, past_mabel, past_gran]))
+  expect not player.press("").contains("Will save you")
+  expect player.press("waaawwwwwwwwwwddd").contains("Will save you")
+
+  _ = player.press("qrwwwwwwdwdddwwddwa  wwwwwaaaaaaaaaawwwaawwddddddwwa  ")
+  (past_tamsin, warns) = each(("waswwasswwaswwd", true), ("waaas{"wwdssa".repeat(8)}wwwa", false))
+  met = player.press("wwaawwawawwwaw{past_tamsin}  wwwwwwwwwwwdddddddd")
+  expect player.app.game.saves() == 0 and met.contains("picked at gates.")
+  expect met.contains("Will save you") == warns
+}
+
+test "PC Ledger's warning comes back with a wary lead, until one side leads by that much" {
+  // Ledger is sleepy on day 2, so three attempts are enough then.
+  var trip = Game.new(2, is_season: true)
+  for day in 0..2 {
+    if day > 0 { trip.next_day() }
+    tip_follower.beat_each(edit trip, [:pip, :mabel, :gran])
+
+    trips.walk_to(edit trip, trips.post_of(trip, :ledger).gate.spot)
+    if day > 0 { break }
+    trips.play(edit trip, "awwwawwwd")
+    tip_follower.beat(edit trip, trips.post_of(trip, :sis))
+  }
+
+  var player = Player.resume(trip)
+  for _ in 0..4 {  // Yesterday left a lead of 1.
+    expect_cards(edit player)
+    expect player.press("").contains("Will save you: no lead of 5.")
+    _ = player.press("a  www")
+  }
+
+  expect_cards(edit player)
+  expect player.press("").contains("Fooled by a lead of 5")
+  expect player.press("d ").contains("THROUGH!")
 }
 
 // What you do in a keeper's district. An attempt is at their gate.
