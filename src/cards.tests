@@ -6,7 +6,7 @@ import ./helpers/screens { card_lines }
 import ./helpers/seasons
 import ./helpers/tip_follower
 import ./helpers/trips
-import ./helpers/walks { to_pip }
+import ./helpers/walks { past_pip, to_pip }
 
 test "the cards are right after every step of a trip" {
   set_time_limit(120s)
@@ -228,4 +228,27 @@ test "counts of up to seven digits are whole on a card, and its words shorten on
   line = frame.text().trim()
   expect line.ends_with(": ← {lefts}  → {rights}")
   expect line.starts_with("Counts aloud: ") == (left_digits + right_digits <= 9)
+}
+
+test "a keeper's card is blank until you've been in their view" {
+  var player = Player()
+  expect not player.press("").contains("Fooled by")
+  met = player.press_arrows(to_pip[..10])
+  expect met.contains("Dives to the side") and met.contains("Fooled by a lead of 4")
+  expect met.contains("A stranger") and not met.contains("Remembers only")
+}
+
+test "a card shows which of your latest steps the keeper knows" {
+  var player = Player()
+  screen = player.press_arrows(to_pip)
+  expect screen.contains("· · · · · · ↑ ↑ ← ← ← ← ← ↑")
+    and screen.contains("Counts aloud: ← 5  → 0")
+}
+
+test "keepers beyond the lane keep their counts to themselves" {
+  var player = Player()
+  _ = player.press_arrows(past_pip)
+  _ = player.press("  ")
+  screen = player.press_arrows("wwwwwwwww")
+  expect screen.contains("Talks to nobody") and not screen.contains("Counts aloud")
 }

@@ -193,3 +193,57 @@ fn notes_between(notes: [Note], start: Int, end: Int) -> List<Note> {
     .filter(note => start <= note.number < end)
     .map(note => Note { ..note, number: note.number - start })
 }
+
+test "there's nothing to inspect before an attempt, even on the spot" {
+  var player = Player()
+  on_spot = player.press_arrows(to_pip)
+  expect player.press("i") == on_spot
+}
+
+test "the notebook marks each step that was counted" {
+  var player = Player()
+  _ = player.press_arrows(past_pip)
+  screen = player.press("i")
+  expect screen.contains("Pip's notebook") and screen.contains("Knew 8 of your 16 steps.")
+  expect screen.contains("Saw 8. Was told none.") and screen.contains("… ↑ ↑ ◄ ◄ ◄ ◄ ◄ ↑")
+  expect player.press(" ").contains("The Market")
+}
+
+test "the notebook names the friend who told, and earlier attempts can be turned back to" {
+  var player = Player()
+  _ = player.press_arrows(past_pip)
+  _ = player.press("  ")
+  trips.walk_to(edit player.app.game, trips.post_of(player.app.game, :mabel).gate.spot)
+  _ = player.press_arrows("a")
+  screen = player.press("i")
+  expect screen.contains("attempt 2 of 2") and screen.contains("Told by Pip 9.")
+  expect screen.contains("Yours was ↑") and screen.contains("… ↑ ↑ ◄ ← ← ← ← ↑ ►!…")
+  expect player.press_arrows("aa").contains("attempt 1 of 2")
+  expect player.press_arrows("dd") == screen
+}
+
+test "a long notebook scrolls back to its first step" {
+  var player = Player()
+  trips.play(edit player.app.game, "{to_pip}{"sw".repeat(200)}")
+  _ = player.press_arrows("d")
+  end = player.press("i")
+  expect end.contains("▲") and not end.contains("◄ ◄")
+  start = player.press_arrows("wwwwwwww")
+  expect start.contains("… ↑ ↑ ◄ ◄ ◄ ◄ ◄") and not start.contains("▲")
+  expect player.press_arrows("ssss") == end
+}
+
+test "the marked arrows add up to the counts, for every kind of keeper" {
+  var player = Player()
+  keeper = each(Keeper.all)
+  post = tip_follower.come_to(edit player.app.game, keeper)
+  tip_follower.beat(edit player.app.game, post)
+  made = player.app.game.attempts[player.app.game.attempts.size - 1].commitment.guess
+  screen = player.press("i")
+  expect not screen.contains("▲")
+
+  // The legend has one arrow.
+  expect (screen.count("◄") - 1, screen.count("►")) == (made.lefts, made.rights)
+  expect screen.lines()[5].words().list()[..2] == ["←", "{made.lefts}"]
+  expect screen.lines()[6].words().list()[..2] == ["→", "{made.rights}"]
+}

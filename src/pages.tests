@@ -21,3 +21,33 @@ test "the finish lists each keeper who was beaten, with the counts that decided 
   expect lines[10] == "The bronze cup for day {trip.day}"
   expect lines[11] == "Score {steps + 15 * saves}, from {steps} steps and {saves} saves"
 }
+
+test "the game opens on how to play, which ? brings back" {
+  var player = Player { ..Player(), app: App.new(1) }
+  help = player.press("")
+  expect help.contains("Take your ball to the pitch") and help.contains("and 320 the silver.")
+  expect player.press(" w").contains("Score 1")
+  expect player.press("?") == help and player.press(" ").contains("Score 1")
+}
+
+// Crosses town by the weakest gates of day 1, and returns the last screen.
+fn Player.cross_town(edit self) -> Text {
+  tip_follower.beat_each(edit @app.game, [:dot, :biscuit, :gran, :juno, :sis])
+
+  @press("? ")
+}
+
+test "picking the weak gates wins gold, and the best score is kept for that day" {
+  var player = Player()
+  finish = player.cross_town()
+  expect finish.contains("The gold cup for day 1")
+  expect finish.contains("Score 155, from 155 steps and 0 saves") and finish.contains("Big Sis")
+  expect player.press("i").contains("attempt 5 of 5") and player.press(" ") == finish
+
+  _ = player.press("rwswswsws")
+  expect player.cross_town().contains("Your best before this was 155.")
+  _ = player.press("r")
+  expect player.app.best == 155
+  _ = player.press("qn")
+  expect player.app.best is none
+}

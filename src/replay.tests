@@ -3,6 +3,7 @@ import ./helpers/player { Player }
 import ./helpers/screens
 import ./helpers/tip_follower
 import ./helpers/trips
+import ./helpers/walks { past_pip, saved_by_pips_leg, to_pip }
 
 // Finds a part of the picture. Returns which half of the screen it's wholly in, if any, and its
 // row.
@@ -75,4 +76,30 @@ test "a replay shows the dive, the ball and the counts of the attempt that was j
 
   // Each side has met each dive, by a keeper who was sold and by one who wasn't.
   expect kinds.size == 8
+}
+
+test "an attempt is replayed, and ends with the counts behind the dive" {
+  var player = Player()
+  expect not player.press_arrows(past_pip).contains("THROUGH")
+  screen = player.watch_replay()
+  expect screen.contains("THROUGH! You went →, and Pip dived ←.")
+  expect screen.contains("←   5 ■■■■■ dived this way") and screen.contains("→   0")
+  expect screen.contains("The lead was 5, and it takes 4. Sold: an all-out dive.")
+  expect player.press(" ").contains("The Market")
+}
+
+test "a replay says why a wrong dive still saved" {
+  var player = Player()
+  _ = player.press_arrows(saved_by_pips_leg)
+  screen = player.press(" ")
+  expect screen.contains("SAVED! You went →, and Pip dived ← but left a leg out.")
+  expect screen.contains("The lead was 3, and it takes 4. Not sold")
+  expect player.press(" ").contains("1 save")
+}
+
+test "a direction that's held down doesn't skip the replay, or take more steps" {
+  var player = Player()
+  _ = player.press_arrows("{to_pip}aaaa")
+  _ = player.watch_replay()
+  expect player.press_arrows("aaaa").contains("SAVED!") and player.app.game.steps.size == 17
 }

@@ -1,5 +1,6 @@
 import ./helpers/player { Player }
 import ./helpers/tip_follower
+import ./helpers/walks { to_pip }
 
 fn expected_commentary(trip: Game) -> Text {
   if trip.lineup.first_where(post => post.gate.spot == trip.ball) is some(post) {
@@ -30,4 +31,18 @@ test "the lines above and below the map are right after every step of a trip" {
     if step.outcome is :saved { saves += 1 }
     if step.outcome is :passed { passes += 1 }
   }
+}
+
+test "the screen says who can see you, and when a keeper has chosen" {
+  var player = Player()
+  start = player.press("")
+  expect start.contains("Pudding Lane 1/5") and start.contains("Nobody can see you")
+  expect start.contains("\\Pi/") and start.contains("@o")
+  expect player.press_arrows(to_pip[..10]).contains("Pip can see you.")
+  expect player.press_arrows(to_pip[10..]).contains("Pip has chosen a dive.")
+}
+
+test "walking into the side of a gate points you to its spot" {
+  var player = Player()
+  expect player.press_arrows("{to_pip}sdw").contains("from its spot")
 }
