@@ -148,70 +148,6 @@ test "over a season, each dive comes from what the model's notebook had by then"
   }
 }
 
-test "a habit from yesterday pays off today" {
-  trip = seasons.after_days(2, has_old_rules: true)
-  decided = trip.attempts.map(attempt => {
-    (trip.keeper_of(attempt), attempt.commitment.guess.lefts, attempt.commitment.guess.rights)
-  })
-
-  expect decided
-    == [(:pip, 13, 16), (:mabel, 4, 10), (:warden, 3, 0), (:juno, 2, 6), (:coach, 1, 10)]
-}
-
-test "a season has five days, each with its own score" {
-  (has_old_rules, scores) =
-    each((true, [154, 113, 105, 91, 99]), (false, [154, 260, 177, 229, 261]))
-  trip = seasons.after_days(5, has_old_rules)
-  expect trip.days().map(day => day.score()) == scores
-  expect trip.is_over() and not trip.can_start_next_day()
-}
-
-test "a season's next day starts at home with its usual lineup, and the last is followed by day 0" {
-  (first, next) = each((Day(7), Day(8)), (Day(4_294_967_295), Day(0)))
-  var trip = seasons.by_routes(first, [[(0, 0); 5]])
-  trip.next_day()
-  expect trip.day == next
-  expect trip.lineup.map(post => Post { ..post, defeats: 0 }) == Game.new(next).lineup
-  expect trip.ball == town.home and trip.score() == 0 and trip.steps_until_chat() == 20
-  expect not trip.can_start_next_day()
-}
-
-test "a keeper is wary for each earlier day on which you got through their gate" (
-  day: u8,
-  routes: [seasons.Route; 5],
-) {
-  set_time_limit(120s)
-  var passed = List<Keeper>()
-  for trip in seasons.by_routes(day, routes).days() {
-    for post in trip.lineup {
-      expect post.defeats == passed.count(keeper => keeper == post.keeper)
-    }
-
-    for step in trip.steps.filter(step => step.outcome == :passed) {
-      passed.append(
-        trip.lineup.filter(post => post.gate.spot == step.from).map(post => post.keeper)
-      )
-    }
-  }
-}
-
-test "the same keepers can be beaten on all five days of a season" {
-  set_time_limit(120s)
-  choice = each(0..3)
-  var trip = Game.new(each(Day(1), Day(2), Day(3)), is_season: true)
-  for day in 0..season_days {
-    if day > 0 { trip.next_day() }
-    for district in District.all {
-      keepers = Keeper.all.filter(keeper => keeper.district == district)
-      post = post_of(trip, keepers[choice % keepers.size])
-      expect post.defeats == day
-      tip_follower.beat(edit trip, post)
-    }
-  }
-
-  expect trip.is_over()
-}
-
 test "a day's trip can be finished, and then no key moves the ball" {
   set_time_limit(120s)
   for day in Day(1)..=24 {

@@ -1,3 +1,6 @@
+import ./cast { Post }
+import ./game { Day }
+import ./town
 import ./helpers/player { Player }
 import ./helpers/seasons
 import ./helpers/trips
@@ -50,4 +53,32 @@ test "a season's top row has room for ten thousand steps that were all saves" {
   trips.play(edit trip, "{to_pip}{"awww".repeat(2500)}a")
   var player = Player.resume(trip)
   expect player.press("").lines()[0].contains("Score 47532 2,501 saves Friends talk in 20 steps")
+}
+
+test "a habit from yesterday pays off today" {
+  trip = seasons.after_days(2, has_old_rules: true)
+  decided = trip.attempts.map(attempt => {
+    (trip.keeper_of(attempt), attempt.commitment.guess.lefts, attempt.commitment.guess.rights)
+  })
+
+  expect decided
+    == [(:pip, 13, 16), (:mabel, 4, 10), (:warden, 3, 0), (:juno, 2, 6), (:coach, 1, 10)]
+}
+
+test "a season has five days, each with its own score" {
+  (has_old_rules, scores) =
+    each((true, [154, 113, 105, 91, 99]), (false, [154, 260, 177, 229, 261]))
+  trip = seasons.after_days(5, has_old_rules)
+  expect trip.days().map(day => day.score()) == scores
+  expect trip.is_over() and not trip.can_start_next_day()
+}
+
+test "a season's next day starts at home with its usual lineup, and the last is followed by day 0" {
+  (first, next) = each((Day(7), Day(8)), (Day(4_294_967_295), Day(0)))
+  var trip = seasons.by_routes(first, [[(0, 0); 5]])
+  trip.next_day()
+  expect trip.day == next
+  expect trip.lineup.map(post => Post { ..post, defeats: 0 }) == Game.new(next).lineup
+  expect trip.ball == town.home and trip.score() == 0 and trip.steps_until_chat() == 20
+  expect not trip.can_start_next_day()
 }

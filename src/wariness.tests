@@ -1,9 +1,14 @@
-// Keepers getting wary, as a player sees it in the real main.
+// Keepers getting wary of you once you've beaten them.
 import server/scenarios { HostProcess, read_file, write_file }
 import ./cast { Keeper }
+import ./game { Day, Game }
 import ./main
+import ./town { District }
 import ./helpers/program { expect_attempt, kill, launch, press, quit }
 import ./helpers/screens
+import ./helpers/seasons
+import ./helpers/tip_follower
+import ./helpers/trips
 import ./helpers/walks { past_coach, past_gran, past_juno, past_mabel, past_pip }
 
 const day_one: List<(Text, Keeper)> = [
@@ -103,4 +108,40 @@ test "with no season, a keeper you've beaten isn't wary the next day" with scena
     expect_card(press(game, "nwwwwwwddwwwddddw", "Pip has chosen a dive"), :pip, 3, ["sleepy"])
     _ = expect_attempt(game, "a", :pip, "THROUGH!", (0, 4))
   })
+}
+
+test "a keeper is wary for each earlier day on which you got through their gate" (
+  day: u8,
+  routes: [seasons.Route; 5],
+) {
+  set_time_limit(120s)
+  var passed = List<Keeper>()
+  for trip in seasons.by_routes(day, routes).days() {
+    for post in trip.lineup {
+      expect post.defeats == passed.count(keeper => keeper == post.keeper)
+    }
+
+    for step in trip.steps.filter(step => step.outcome == :passed) {
+      passed.append(
+        trip.lineup.filter(post => post.gate.spot == step.from).map(post => post.keeper)
+      )
+    }
+  }
+}
+
+test "the same keepers can be beaten on all five days of a season" {
+  set_time_limit(120s)
+  choice = each(0..3)
+  var trip = Game.new(each(Day(1), Day(2), Day(3)), is_season: true)
+  for day in 0..game.season_days {
+    if day > 0 { trip.next_day() }
+    for district in District.all {
+      keepers = Keeper.all.filter(keeper => keeper.district == district)
+      post = trips.post_of(trip, keepers[choice % keepers.size])
+      expect post.defeats == day
+      tip_follower.beat(edit trip, post)
+    }
+  }
+
+  expect trip.is_over()
 }
