@@ -1,8 +1,13 @@
+import server/scenarios
 import ./guess
+import ./main
 import ./town
 import ./helpers/player { Player }
+import ./helpers/program { launch, play_runs, screen_after }
 import ./helpers/screens { arrow_of }
+import ./helpers/seasons
 import ./helpers/tip_follower
+import ./helpers/walks { clean_day_one, day_five }
 
 test "the finish lists each keeper who was beaten, with the counts that decided it" {
   trip = tip_follower.grand_tour(u32(each(1..=3)))
@@ -50,4 +55,38 @@ test "picking the weak gates wins gold, and the best score is kept for that day"
   expect player.app.best == 155
   _ = player.press("qn")
   expect player.app.best is none
+}
+
+test "in a season, the menu gives the day that --day takes, and the top row its place"
+    with scenarios {
+  scenarios.run(main.main, autostart: false, () => {
+    process = launch("--season three --day 5")
+    _ = screen_after(process, " ")
+    _ = play_runs(process, day_five)
+    menu = screen_after(process, "n q").lines()
+    expect menu[0].trim().starts_with("Day 2 of 5 ") and menu[8].contains(" Day 6 ")
+  })
+}
+
+test "the finish's bottom row has the keys that work there" with scenarios {
+  (arguments, keys) = each(
+    ("--day 1", "r same day again   n next day   i inspect attempts   q quit"),
+    ("--season four --day 1", "n next day   i inspect attempts   t town talk   q quit"),
+  )
+  scenarios.run(main.main, autostart: false, () => {
+    process = launch(arguments)
+    _ = screen_after(process, " ")
+    expect play_runs(process, clean_day_one).lines()[23].trim() == keys
+  })
+}
+
+test "a season's last finish has its total and its cup, and no next day" with scenarios {
+  moves = seasons.old_runs.map(day => day.join("")).join("n")
+  scenarios.run(main.main, autostart: false, () => {
+    scenarios.write_file("old", "They Know Your Feints, season format 1\n1\n{moves}")
+    finish = screen_after(launch("--season old"), " ").lines()
+    expect finish[21].trim()
+      == "Season total 562: the gold cup. Gold is 700 or less, and silver 1000."
+    expect finish[23].trim() == "i inspect attempts   t town talk   q quit"
+  })
 }

@@ -1,6 +1,9 @@
+import server/scenarios
+import ./main
 import ./helpers/player { Player }
+import ./helpers/program { expect_attempt, launch, screen_after }
 import ./helpers/tip_follower
-import ./helpers/walks { to_pip }
+import ./helpers/walks { past_pip, to_pip }
 
 fn expected_commentary(trip: Game) -> Text {
   if trip.lineup.first_where(post => post.gate.spot == trip.ball) is some(post) {
@@ -45,4 +48,18 @@ test "the screen says who can see you, and when a keeper has chosen" {
 test "walking into the side of a gate points you to its spot" {
   var player = Player()
   expect player.press_arrows("{to_pip}sdw").contains("from its spot")
+}
+
+test "you can't go back through a gate, and trying costs nothing" with scenarios {
+  scenarios.run(main.main, autostart: false, () => {
+    process = launch("--day 1")
+    _ = expect_attempt(process, " {past_pip}", :pip, "THROUGH!")
+    for (keys, score, line) in [
+      (" s", 17, "There's no going back. The pitch is up ahead."),
+      ("w", 18, "Nobody can see you here."),
+    ] {
+      street = screen_after(process, keys).lines()
+      expect street[0].contains("Score {score} ") and street[21].trim() == line
+    }
+  })
 }

@@ -85,6 +85,19 @@ test "Biscuit's tip says which edge to start from, and beats Biscuit" with scena
   })
 }
 
+test "at a middle gate, Biscuit's tip starts from the right" with scenarios {
+  scenarios.run(main.main, autostart: false, () => {
+    game = launch("--day 4")
+    _ = expect_attempt(game, " wwwwwwawaaaawwawd", :dot, "THROUGH!")
+    replay = expect_attempt(game, " wwwwwwwwwwwddddddwa", :biscuit, "SAVED!", (0, 6))
+    expect replay.lines()[21].trim()
+      == "Tip: At their view's right edge go ↑ ↑, run ← along the wall and cut back."
+
+    _ = expect_attempt(game, " wdddddddswwaaaaaaawd", :biscuit, "THROUGH!", (7, 0))
+    expect screen_after(game, " ").contains("Score 71 ")
+  })
+}
+
 test "a wary Dot's tip says which way to cross, and beats her" with scenarios {
   scenarios.run(main.main, autostart: false, () => {
     game = launch("--season three --day 1")

@@ -1,5 +1,8 @@
+import server/scenarios
 import ./game { Game }
+import ./main
 import ./helpers/player { Player }
+import ./helpers/program { launch, press }
 import ./helpers/seasons
 import ./helpers/tip_follower
 import ./helpers/trips
@@ -16,6 +19,32 @@ test "a terminal that's too small pauses the game" {
   expect player.press_arrows("w").contains("at least 80 by 24") and player.app.game.steps.is_empty()
   _ = player.press("q")
   expect player.session.has_quit()
+}
+
+// The opening screen, the street from Pip's spot and the end of her replay, with their blank cells.
+fn three_screens(size: (Int, Int)) -> List<List<Text>> {
+  var player = Player { ..Player(size), app: App.new(1) }, shown = List<List<Text>>()
+  for keys in ["", " {to_pip}", "d "] {
+    var rows = player.press(keys).lines().map(line => line + " ".repeat(size.0 - line.char_count()))
+    rows.grow_to(size.1, " ".repeat(size.0))
+    shown.push(rows)
+  }
+
+  shown
+}
+
+test "a larger terminal has the same screens in its middle, with nothing around them" {
+  (columns, rows, left, top) = each((100, 30, 10, 3), (83, 27, 1, 1), (81, 25, 0, 0))
+  expected = three_screens((80, 24)).map(usual => {
+    var moved = List.filled(rows, " ".repeat(columns))
+    for i, line in usual {
+      moved[top + i] = " ".repeat(left) + line + " ".repeat(columns - 80 - left)
+    }
+
+    moved
+  })
+
+  expect three_screens((columns, rows)) == expected
 }
 
 test "a screen of any size can be drawn" (columns: u8, rows: u8) {
@@ -176,4 +205,37 @@ test "the day after the last has the keepers where day 0 has them" {
   var player = Player.resume(Game.new(4_294_967_295))
   _ = player.press("qn")
   expect player.app.game.day == 0 and player.app.game.lineup == Game.new(0).lineup
+}
+
+// The screen each time that this key carries on, in a new season's file.
+fn screens_after_carrying_on(key: Str, file: Str) -> List<Text> {
+  process = launch("--season {file} --day 1")
+  var shown = List<Text>()
+  for (keys, from, to) in [
+    ("", "Take your ball", "Pudding Lane 1/5"),
+    (past_pip, "(o_o)", "THROUGH!"),
+    ("", "THROUGH!", "The Market 2/5"),
+    ("i", "Pip's notebook", "The Market 2/5"),
+    ("q", "keep playing", "q menu"),
+    ("t", "The town talk", "The Market 2/5"),
+    ("?", "Take your ball", "The Market 2/5"),
+  ] {
+    expect not press(process, keys, from).contains(to)
+    process.type_text(key)
+
+    // Esc takes 50 ms to arrive, and a replay that wasn't skipped would take far longer than this.
+    scenarios.wait(100ms)
+    screen = program.screen(process)
+    expect screen.contains(to)
+    shown.push(screen)
+  }
+
+  shown
+}
+
+test "Enter and Esc carry on wherever Space does" with scenarios {
+  key = each("\r", "\x1b")
+  scenarios.run(main.main, autostart: false, () => {
+    expect screens_after_carrying_on(key, "one") == screens_after_carrying_on(" ", "two")
+  })
 }

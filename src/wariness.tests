@@ -9,15 +9,7 @@ import ./helpers/screens
 import ./helpers/seasons
 import ./helpers/tip_follower
 import ./helpers/trips
-import ./helpers/walks { past_coach, past_gran, past_juno, past_mabel, past_pip }
-
-const day_one: List<(Text, Keeper)> = [
-  (past_pip, :pip),
-  (past_mabel, :mabel),
-  (past_gran, :gran),
-  (past_juno, :juno),
-  (past_coach, :coach),
-]
+import ./helpers/walks { clean_day_one, past_pip }
 
 // Checks the lead on a keeper's card, and which of "wary" and "sleepy" it says.
 fn expect_card(street: Str, keeper: Keeper, lead: Int, moods: [Str]) {
@@ -30,10 +22,11 @@ fn expect_card(street: Str, keeper: Keeper, lead: Int, moods: [Str]) {
 
 // Plays from the opening screen to the finish.
 fn play_day_one(process: HostProcess) {
-  for (keys, keeper) in day_one {
+  keepers: List<Keeper> = [:pip, :mabel, :gran, :juno, :coach]
+  for i, keys in clean_day_one {
     spot = press(process, " {keys[..keys.size - 1]}", "has chosen a dive")
     expect not spot.contains("wary")
-    _ = expect_attempt(process, keys.last_bytes(1), keeper, "THROUGH!")
+    _ = expect_attempt(process, keys.last_bytes(1), keepers[i], "THROUGH!")
   }
 
   _ = press(process, " ", "Score 127,")
@@ -86,7 +79,7 @@ test "keepers you've beaten are wary from the next morning, and after a kill" wi
 test "a season that was started before keepers got wary carries on with nobody wary"
     with scenarios {
   scenarios.run(main.main, autostart: false, () => {
-    stored = "They Know Your Feints, season format 1\n1\n" + day_one.map(run => run.0).join("")
+    stored = "They Know Your Feints, season format 1\n1\n" + clean_day_one.join("")
     write_file("old", stored)
     game = launch("--season old")
     _ = press(game, " ", "Score 127,")

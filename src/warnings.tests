@@ -218,6 +218,36 @@ test "PC Ledger's warning comes back with a wary lead, until one side leads by t
   expect player.press("d ").contains("THROUGH!")
 }
 
+test "PC Ledger's card has room for a warning when he's both wary and sleepy" with scenarios {
+  set_time_limit(120s)
+  scenarios.run(main.main, autostart: false, () => {
+    game = launch("--season two --day 1")
+    _ = screen_after(game, " ")
+    _ = play_runs(game, [past_pip, past_mabel, past_gran])
+    for keys in ["waaawwwwwwwwwwdddwa", " wwwa", " wwwa"] {
+      _ = expect_attempt(game, keys, :ledger, "SAVED!")
+    }
+
+    _ = expect_attempt(game, " wwwd", :ledger, "THROUGH!")
+    expect play_runs(game, [" wwdddddwwddddwawwaawwwwwa"]).contains("Score 168,")
+
+    _ = screen_after(game, "n ")
+    _ = play_runs(game, [
+      "wwwwddddwwwwwddwd", "wwwwwwaawdaawdawwdwdaaaaawa", "wwaawwawawwwawwwaaawa",
+    ])
+    spot = screen_after(game, "wwwwwwwwwwwddddddddddddddddw")
+    expect spot.contains("Score 93 ")
+    expect screens.card_lines(spot, :ledger).join("\n") == """
+      Le PC Ledger wary   watching
+      Counts only the sides that
+      you've picked at gates.
+      Will save you: no lead of 4.
+      · · · · · · · → → → → → → ↑
+      Friends: Do Pl Ta     sleepy
+      """
+  })
+}
+
 // What you do in a keeper's district. An attempt is at their gate.
 type Move = step(Direction) | attempt(Side) | run(Side, length: u8)
 type Moves = List<Move> where it.size <= 10

@@ -19,9 +19,9 @@ test "a card's rule describes that keeper's own way of counting" {
   expect cast.Method.all.filter(other => rule(other).contains(phrase)) == [method]
 }
 
-// The known steps that a reader of `rule` would expect to be counted. This goes by the rule's words
+// The known steps that a reader of a rule would expect to be counted. This goes by its wording
 // and by what happened on the trips, so that a rule can't be reworded without being tried again.
-fn named_by(rule: Str, trip: Game, number: Size) -> List<Note> {
+fn named_by(wording: Str, trip: Game, number: Size) -> List<Note> {
   notes = trip.notes_behind(number)
   keeper = trip.keeper_of(trip.attempts[number])
   var steps = List<notebook.Step>(), own_save: Int? = none
@@ -39,7 +39,7 @@ fn named_by(rule: Str, trip: Game, number: Size) -> List<Note> {
     }
   }
 
-  match rule {
+  match wording {
     "Dives to the side that you've stepped to most."
       | "Expects a feint: dives to the side you've used LEAST." => notes
     "Remembers only your last 8 steps." => copy notes.last_items(8)
@@ -51,7 +51,7 @@ fn named_by(rule: Str, trip: Game, number: Size) -> List<Note> {
     "Counts 5 steps after his own last save." => five_after(notes, own_save)
     "Counts only the sides that you've picked at gates." =>
       notes.filter(note => town.tile_at(steps[note.number].from) is :spot)
-    else => panic("there's no reading of: {rule}")
+    else => panic("there's no reading of: {wording}")
   }
 }
 
@@ -101,11 +101,11 @@ test "a keeper counts what their card's words say, whoever saved you on earlier 
 
 fn expect_counts_as_worded(trip: Game) {
   for number, attempt in trip.attempts {
-    rule = rule(trip.keeper_of(attempt).method)
-    named = named_by(rule, trip, number)
+    wording = rule(trip.keeper_of(attempt).method)
+    named = named_by(wording, trip, number)
     lefts = named.count(note => note.direction == :left)
     rights = named.count(note => note.direction == :right)
     made = attempt.commitment.guess
-    expect (rule, made.lefts, made.rights) == (rule, lefts, rights)
+    expect (wording, made.lefts, made.rights) == (wording, lefts, rights)
   }
 }

@@ -4,7 +4,7 @@ import server/scenarios { HostProcess, becomes_true, start_command }
 import ../cast { Keeper }
 import ./walks { skipping_replays }
 
-fn screen(process: HostProcess) -> Text {
+pub fn screen(process: HostProcess) -> Text {
   var pane = tui.Pane.new(80, 24, 0)
   _ = pane.push(process.terminal_output().bytes)
   pane.frame(0).text()
