@@ -69,7 +69,7 @@ fn draw_rule(edit frame: Frame, column: Int, row: Int, post: Post) {
   rule = words.rule(post.keeper.method)
   paint.paragraph(edit frame, column, row + 1, width, rule, ink(paint.chalk))
   frame.put(column, row + 3, "Fooled by a lead of ", ink(paint.gray))
-  frame.append("{post.reach()}", bold(paint.gold))
+  frame.append("{post.lead_to_fool()}", bold(paint.gold))
   if post.is_sleepy { frame.append(" sleepy", ink(paint.green)) }
 }
 
@@ -85,7 +85,7 @@ fn draw_warning(edit frame: Frame, column: Int, row: Int, post: Post) {
   rule = words.rule(post.keeper.method) + after_rule
   paint.paragraph(edit frame, column, row + 1, width, rule, ink(paint.chalk))
   frame.put(column, row + 3, before, ink(paint.chalk))
-  frame.append("{post.reach()}", bold(paint.gold))
+  frame.append("{post.lead_to_fool()}", bold(paint.gold))
   frame.append(after, ink(paint.chalk))
   if post.is_sleepy {
     ending = if post.is_wary() and wary_offset(post.keeper) is none {

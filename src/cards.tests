@@ -37,7 +37,7 @@ test "the lead on a card is the one that the dive is judged by, awake or sleepy"
     lead = lead_on_card(player.press(""), keeper)
     _ = player.press_arrows("a")
     attempt = player.app.game.attempts.last() else panic("that was an attempt")
-    expect lead == attempt.commitment.guess.reach
+    expect lead == attempt.commitment.guess.lead_to_fool
   }
 }
 
@@ -101,7 +101,7 @@ test "a wary keeper's card has room for all that it said before, and today's lea
   expect shown.filter(word => word != "wary").join(" ")
     == words_on_card(usual, days)
       .join(" ")
-      .replace("lead of {usual.reach()}", "lead of {wary.reach()}")
+      .replace("lead of {usual.lead_to_fool()}", "lead of {wary.lead_to_fool()}")
 }
 
 test "Pip's card shows both counts whole after ten thousand steps each way" {

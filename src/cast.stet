@@ -16,10 +16,10 @@ pub type Method =
 // Keepers in the same shirt are friends. Those who have none keep to themselves.
 pub type Shirt = red | blue | yellow | bare
 
-// `reach` is the lead that one count needs before the keeper leaves the other side open, and
-// `sight` is how many cells they can see.
+// `usual_lead` is how far one count has to lead to fool the keeper when they're neither wary nor
+// sleepy, and `sight` is how many cells they can see.
 pub table Keeper | title: Str | initials: Str | district: District | shirt: Shirt | method: Method
-    | reach: Int | sight: Int {
+    | usual_lead: Int | sight: Int {
   pip     | "Pip"            | "Pi" | :lane   | :red    | :favorite    | 4  | 5
   dot     | "Dot"            | "Do" | :lane   | :blue   | :recent      | 4  | 5
   plum    | "Mr Plum"        | "Pl" | :market | :blue   | :favorite    | 10 | 6
@@ -41,8 +41,8 @@ pub fn Keeper.is_friend_of(self, other: Keeper) -> Bool {
   self != other and @shirt is not :bare and @shirt == other.shirt
 }
 
-// What each earlier day on which you beat a keeper adds to their reach.
-const reach_per_defeat = 2
+// What each earlier day on which you beat a keeper adds to the lead that fools them.
+const lead_per_defeat = 2
 
 // The largest lead that you can show a keeper who counts only a few steps.
 table largest_lead(method: Method) -> Int? {
@@ -61,12 +61,12 @@ pub fn Post.new(keeper: Keeper, gate: Gate, is_sleepy: Bool = false) -> Post {
 
 pub fn Post.is_wary(self) -> Bool { @defeats > 0 }
 
-// A wary keeper's reach grows, and a sleepy one loses a third of it. It stops at the largest lead
-// that you can show them, or they could never be fooled again.
-pub fn Post.reach(self) -> Int {
+// The lead that fools the keeper today. It grows if they're wary, and loses a third if they're
+// sleepy. It stops at the largest that you can show them, or they could never be fooled again.
+pub fn Post.lead_to_fool(self) -> Int {
   claim result >= 1
   claim {
-    wary = @keeper.reach + 2 * @defeats
+    wary = @keeper.usual_lead + 2 * @defeats
     today = if @is_sleepy { (2 * wary).ceil_div(3) } else { wary }
     result == match @keeper {
       :dot | :biscuit if @is_wary() => min(today, 7)
@@ -75,7 +75,7 @@ pub fn Post.reach(self) -> Int {
     }
   }
 
-  full = @keeper.reach + reach_per_defeat * @defeats
+  full = @keeper.usual_lead + lead_per_defeat * @defeats
   today = if @is_sleepy { full - full / 3 } else { full }
   if largest_lead(@keeper.method) is some(most) { min(today, most) } else { today }
 }
@@ -84,7 +84,7 @@ pub fn Post.reach(self) -> Int {
 pub proof fn defeats_never_help(post: Post, more: Size) {
   require more >= post.defeats
 
-  claim Post { ..post, defeats: more }.reach() >= post.reach()
+  claim Post { ..post, defeats: more }.lead_to_fool() >= post.lead_to_fool()
 }
 
 // Each district's keepers are dealt out to its gates, and one of them is sleepy.

@@ -14,13 +14,13 @@ test "a day's lineup repeats, and other days have others" {
 
 test "a sleepy keeper is always weaker" {
   post = Post(each(Keeper.all), District.lane.gates()[0])
-  expect Post { ..post, is_sleepy: true }.reach() < post.reach()
+  expect Post { ..post, is_sleepy: true }.lead_to_fool() < post.lead_to_fool()
 }
 
 // The lead that fools a keeper after no defeats, and after each of four.
 fn leads(keeper: Keeper, is_sleepy: Bool) -> List<Int> {
   post = Post(keeper, keeper.district.gates()[0], is_sleepy)
-  List.filled_by(5, defeats => Post { ..post, defeats }.reach())
+  List.filled_by(5, defeats => Post { ..post, defeats }.lead_to_fool())
 }
 
 test leads {

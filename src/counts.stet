@@ -27,5 +27,5 @@ pub fn draw(edit frame: Frame, column: Int, row: Int, keeper: Keeper, made: Gues
 fn reasoning(made: Guess) -> Text {
   lead = if made.lead() == 0 { "A tie goes left" } else { "The lead was {made.lead()}" }
   verdict = if made.is_sold() { "Sold: an all-out dive" } else { "Not sold: both sides covered" }
-  "{lead}, and it takes {made.reach}. {verdict}."
+  "{lead}, and it takes {made.lead_to_fool}. {verdict}."
 }

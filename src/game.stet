@@ -31,8 +31,8 @@ pub data Attempt { commitment: Commitment, side: Side }
 
 pub fn Attempt.is_saved(self) -> Bool {
   claim {
-    Guess { lefts, rights, reach, dive } = @commitment.guess
-    result == (@side == dive or (lefts - rights).abs() < reach)
+    Guess { lefts, rights, lead_to_fool, dive } = @commitment.guess
+    result == (@side == dive or (lefts - rights).abs() < lead_to_fool)
   }
 
   @commitment.guess.stops(@side)
@@ -104,12 +104,12 @@ spec fn is_fair(commitment: Commitment, past: Memory, lineup: [Post], steps: [St
   Commitment { post, taken, shared, guess } = commitment
   post < lineup.size
     and shared <= taken <= steps.size
-    and guess.reach == lineup[post].reach()
+    and guess.lead_to_fool == lineup[post].lead_to_fool()
     and guess == guess_from(lineup[post], past, lineup, steps[..taken], shared)
 }
 
 fn guess_from(post: Post, past: Memory, lineup: [Post], steps: [Step], shared: Size) -> Guess {
-  guess.make(post.keeper.method, post.reach(), past.notes_with(post, lineup, steps, shared))
+  guess.make(post.keeper.method, post.lead_to_fool(), past.notes_with(post, lineup, steps, shared))
 }
 
 pub fn Game.new(day: Day, is_season: Bool = false, has_old_rules: Bool = false) -> Game {
@@ -179,7 +179,7 @@ pub fn Game.step(edit self, direction: Direction) -> Result {
   // It's judged by today's lead for the keeper whose spot you were on.
   claim if result is :attempted(attempt) {
     post = @lineup[attempt.commitment.post]
-    post.gate.spot == old @ball and attempt.commitment.guess.reach == post.reach()
+    post.gate.spot == old @ball and attempt.commitment.guess.lead_to_fool == post.lead_to_fool()
   }
 
   claim if result is not :attempted(_) { @attempts == old @attempts }
@@ -324,7 +324,7 @@ pub fn Game.is_sure_to_save(self, post: Post) -> Bool {
   if method is not :after_save | :at_gates { return false }
   notes = @memory.notes_with(post, @lineup, @steps, @shared)
   to_count = if method is :after_save { guess.steps_to_count(notes) } else { 0 }
-  guess.make(method, post.reach(), notes).lead() + to_count < post.reach()
+  guess.make(method, post.lead_to_fool(), notes).lead() + to_count < post.lead_to_fool()
 }
 
 fn Game.has_beaten(self, keeper: cast.Keeper) -> Bool {
@@ -407,7 +407,7 @@ pub fn Game.notes_behind(self, number: Size) -> List<Note> {
   claim {
     commitment = @attempts[number].commitment
     post = @lineup[commitment.post]
-    guess.make(post.keeper.method, post.reach(), result) == commitment.guess
+    guess.make(post.keeper.method, post.lead_to_fool(), result) == commitment.guess
   }
 
   Commitment { post, taken, shared, .. } = @attempts[number].commitment

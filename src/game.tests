@@ -18,7 +18,7 @@ test "walking into a wall costs nothing, and teaches nothing" {
 
 test "the keeper has chosen before the key, and dives the same way whichever it is" {
   var game = day_one_after(to_pip)
-  sold_left = Guess { lefts: 5, rights: 0, reach: 4, dive: :left }
+  sold_left = Guess { lefts: 5, rights: 0, lead_to_fool: 4, dive: :left }
   expect game.facing()?.keeper == :pip and game.committed?.guess == sold_left
 
   _ = game.step(each(Side.all).direction)
@@ -39,7 +39,7 @@ test "keeping a habit gets you saved, and sent back" {
 
 test "a wrong guess that's only half believed still saves" {
   attempt = day_one_after(saved_by_pips_leg).attempts[0]
-  expect attempt.commitment.guess == Guess { lefts: 3, rights: 0, reach: 4, dive: :left }
+  expect attempt.commitment.guess == Guess { lefts: 3, rights: 0, lead_to_fool: 4, dive: :left }
   expect attempt.side == :right and attempt.is_saved()
 }
 

@@ -27,25 +27,27 @@ pub fn Side.toward(direction: Direction) -> Side? {
 }
 
 // `lefts` and `rights` are the counts behind the dive.
-pub data Guess { lefts: Size, rights: Size, reach: Int, dive: Side }
+pub data Guess { lefts: Size, rights: Size, lead_to_fool: Int, dive: Side }
 
 pub fn Guess.lead(self) -> Size { (@lefts - @rights).abs() }
 
 // A keeper who isn't sold on their guess leaves a leg across the other side.
-pub fn Guess.is_sold(self) -> Bool { @lead() >= @reach }
+pub fn Guess.is_sold(self) -> Bool { @lead() >= @lead_to_fool }
 
 pub fn Guess.stops(self, side: Side) -> Bool {
   // A keeper who dives the right way never lets the ball by.
   claim if side == @dive { result }
 
   // One who has been fooled by a large enough lead never stops it, and only they don't.
-  claim if side != @dive { result == (-@reach < @lefts - @rights < @reach) }
+  claim if side != @dive {
+    result == (-@lead_to_fool < @lefts - @rights < @lead_to_fool)
+  }
 
   side == @dive or not @is_sold()
 }
 
-pub fn make(method: Method, reach: Int, notes: [Note]) -> Guess {
-  claim result.reach == reach
+pub fn make(method: Method, lead_to_fool: Int, notes: [Note]) -> Guess {
+  claim result.lead_to_fool == lead_to_fool
   claim result.lefts == evidence(method, notes).count(note => note.direction == :left)
   claim result.rights == evidence(method, notes).count(note => note.direction == :right)
   claim if result.lefts != result.rights {
@@ -58,7 +60,7 @@ pub fn make(method: Method, reach: Int, notes: [Note]) -> Guess {
   lefts = counted.count(note => note.direction == :left)
   rights = counted.count(note => note.direction == :right)
   dives_right = if method is :contrary { rights < lefts } else { rights > lefts }
-  Guess { lefts, rights, reach, dive: if dives_right { :right } else { :left } }
+  Guess { lefts, rights, lead_to_fool, dive: if dives_right { :right } else { :left } }
 }
 
 // The ← and → counts away from any gate, where there's no run-up yet. So a method that's about

@@ -60,7 +60,7 @@ test "a keeper who knows nothing stops both sides" {
   expect make(each(Method.all), 1, []).stops(each(Side.all))
 }
 
-test "a lead has to match the keeper's reach" {
+test "a lead has to be as large as the one that fools the keeper" {
   expect make(:favorite, 3, notes_from("ddda")).stops(:left)
   sold = make(:favorite, 3, notes_from("dddda"))
   expect sold.stops(:right) and not sold.stops(:left)

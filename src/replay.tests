@@ -19,7 +19,7 @@ fn locate(screen: Str, part: Str) -> (Side?, Int) {
 // Checks each picture of a replay that has just begun, and the words under the last one.
 fn expect_replay(edit viewer: Player, post: Post, side: Side, made: guess.Guess) {
   keeper = post.keeper
-  is_sold = (made.lefts - made.rights).abs() >= made.reach
+  is_sold = (made.lefts - made.rights).abs() >= made.lead_to_fool
   is_through = is_sold and side != made.dive
   for tick in 1..last_tick {
     screen = viewer.tick()

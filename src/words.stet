@@ -30,14 +30,14 @@ pub fn tip(post: Post) -> Text {
   // Two methods have a second tip, for a wary lead that the usual one can't build.
   match post.keeper.method {
     :favorite => "Cross their view one way, come back out of sight, and repeat."
-    :recent if post.reach() > post.keeper.sight =>
+    :recent if post.lead_to_fool() > post.keeper.sight =>
       "Cross their view going {run.arrow}, go back unseen, and repeat along the wall."
     :recent =>
       "At their view's {start.name} edge go ↑ ↑, run {run.arrow} along the wall and cut back."
     :after_one => "Circle in view, always turning the same way after ↑."
     :after_two => "Rehearse ↑ ↑ and one turn. Then come in with ↑ ↑."
     :after_three => "Rehearse ↑ ↑ ↑ and one turn. Then come in with ↑ ↑ ↑."
-    :after_save if post.reach() > 3 =>
+    :after_save if post.lead_to_fool() > 3 =>
       "Right now, go 3 steps toward a tree, ↑, and 1 more to that side."
     :after_save => "Right now, go 3 steps to one side and ↑ ↑. Then come back."
     :at_gates => "Keep to one side at every gate that they or their friends see."

@@ -37,18 +37,18 @@ pub fn expect_cards(edit player: Player) {
     expect_tape(card[4], notes, trip.steps.size)
     rule = words.rule(post.keeper.method)
     known = trip.memory.notes(post.keeper) + notes
-    if post.keeper is :warden and wardens_best_lead(known) < post.reach() {
+    if post.keeper is :warden and wardens_best_lead(known) < post.lead_to_fool() {
       expect lines[1..4].join(" ")
-        == "{rule} Must save you before a lead of {post.reach()} fools him."
+        == "{rule} Must save you before a lead of {post.lead_to_fool()} fools him."
       sleepy = if is_wary { "   sleepy" } else { "        sleepy" }
       expect lines[5] == "Friends: Ca Co{if post.is_sleepy { sleepy } else { "" }}"
-    } else if post.keeper is :ledger and lead_on_blue(days) < post.reach() {
-      expect lines[1..4].join(" ") == "{rule} Will save you: no lead of {post.reach()}."
+    } else if post.keeper is :ledger and lead_on_blue(days) < post.lead_to_fool() {
+      expect lines[1..4].join(" ") == "{rule} Will save you: no lead of {post.lead_to_fool()}."
       expect lines[5] == "Friends: Do Pl Ta{if post.is_sleepy { "     sleepy" } else { "" }}"
     } else {
       expect lines[1..3].join(" ") == rule
       expect lines[3]
-        == "Fooled by a lead of {post.reach()}{if post.is_sleepy { " sleepy" } else { "" }}"
+        == "Fooled by a lead of {post.lead_to_fool()}{if post.is_sleepy { " sleepy" } else { "" }}"
       expect lines[5] == last_line(post, known)
     }
   }

@@ -48,8 +48,13 @@ pub fn expect_counts(rows: [Str], made: Guess) {
 
   lead = longest - min(made.lefts, made.rights)
   opening = if lead == 0 { "A tie goes left" } else { "The lead was {lead}" }
-  ending = if lead >= made.reach { "Sold: an all-out dive" } else { "Not sold: both sides covered" }
-  expect rows[2].trim() == "{opening}, and it takes {made.reach}. {ending}."
+  ending = if lead >= made.lead_to_fool {
+    "Sold: an all-out dive"
+  } else {
+    "Not sold: both sides covered"
+  }
+
+  expect rows[2].trim() == "{opening}, and it takes {made.lead_to_fool}. {ending}."
 }
 
 // What the screen has to say came of going to `side`.
@@ -57,7 +62,7 @@ pub fn verdict_on(title: Str, side: Side, made: Guess) -> Text {
   (went, dived) = (arrow_of(side), arrow_of(made.dive))
   moves = "You went {went}, and {title} dived {dived}"
   if side == made.dive { return "SAVED! {moves}." }
-  is_sold = (made.lefts - made.rights).abs() >= made.reach
+  is_sold = (made.lefts - made.rights).abs() >= made.lead_to_fool
   if is_sold { "THROUGH! {moves}." } else { "SAVED! {moves} but left a leg out." }
 }
 

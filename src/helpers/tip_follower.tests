@@ -43,7 +43,7 @@ pub fn sides_allowed(post: Post) -> List<Direction> {
 pub fn beat_from(edit trip: Game, post: Post, habit: Direction) {
   // Each drill adds at least one to the count for the habit. It may have to outweigh every step so
   // far, and the walks to the drill and to the gate.
-  for _ in 0..=trip.steps.size + 2 * town.width + post.reach() {
+  for _ in 0..=trip.steps.size + 2 * town.width + post.lead_to_fool() {
     for side in Side.all {
       var trial = trip
       run_at_gate(edit trial, post, habit)
