@@ -47,11 +47,11 @@ pub fn App.carry_on(edit self) {
   @screen = if @game.is_over() { :finish } else { :street }
 }
 
-pub fn App.can_restart(self) -> Bool { not @game.is_season }
+pub fn App.can_restart(self) -> Bool { not @game.is_season() }
 
 // A season's days can't be skipped.
 pub fn App.can_go_to_next_day(self) -> Bool {
-  not @game.is_season or (@screen is :finish and @game.can_start_next_day())
+  not @game.is_season() or (@screen is :finish and @game.can_start_next_day())
 }
 
 pub fn App.restart(edit self) {
@@ -68,7 +68,7 @@ pub fn App.restart(edit self) {
 pub fn App.next_day(edit self) {
   require @can_go_to_next_day()
 
-  if @game.is_season {
+  if @game.is_season() {
     @game.next_day()
     (@screen, @latest) = (:talk, none)
   } else {

@@ -18,11 +18,11 @@ test "the cards are right after every step of a trip" {
 
 test "the cards are right after every step of a season's later days" {
   set_time_limit(120s)
-  (finished, has_old_rules) = (each(1..5), each(false, true))
-  var player = Player.resume(seasons.after_days(finished, has_old_rules))
+  (finished, kind) = (each(1..5), each(seasons.kinds))
+  var player = Player.resume(seasons.after_days(finished, kind))
   player.app.game.next_day()
   player.app.carry_on()
-  for key in seasons.runs_under(has_old_rules)[finished].join("").chars {
+  for key in seasons.runs_of(kind)[finished].join("").chars {
     expect_cards(edit player)
     trips.play(edit player.app.game, "{key}")
   }
@@ -46,7 +46,7 @@ test "in a season, the lead on a card decides the attempt, and the replay and in
   routes: [seasons.Route; 5],
 ) {
   set_time_limit(120s)
-  var player = Player.resume(Game.new(day, is_season: true))
+  var player = Player.resume(Game.new(day, :season))
   for number, trip in seasons.by_routes(day, routes).days() {
     if number > 0 { player.app.game.next_day() }
     for step in trip.steps {

@@ -2,14 +2,13 @@
 // worked out again by playing those. A move adds one byte, so no kill can leave half of one.
 //
 // A change to the map, the lineups, the leads or the way that keepers count would make old diaries
-// mean something else, so give the title a new format number then, and keep the old rules for them.
-import ./game { Day, Game }
+// mean something else, so give the title a new format number then, and add a kind of game for them.
+import ./game { Day, Game, Kind }
 import ./town { Direction }
 
 pub const title = "They Know Your Feints, season format 2\n"
 
-// In these seasons, nobody gets wary.
-const old_title = "They Know Your Feints, season format 1\n"
+const title_without_wariness = "They Know Your Feints, season format 1\n"
 
 const next_day_letter: u8 = 'n'
 
@@ -21,7 +20,8 @@ table letter_for(direction: Direction) -> u8 {
 }
 
 pub fn encode(trip: Game) -> List<u8> {
-  var bytes = concat([if trip.has_old_rules { old_title } else { title }, "{trip.first_day()}\n"])
+  heading = if trip.kind is :season_without_wariness { title_without_wariness } else { title }
+  var bytes = concat([heading, "{trip.first_day()}\n"])
   for day in trip.earlier {
     bytes.append(day.steps.map(step => letter_for(step.direction)))
     bytes.push(next_day_letter)
@@ -32,7 +32,9 @@ pub fn encode(trip: Game) -> List<u8> {
 }
 
 // This needs only the first `title.size` bytes, since each format's title is that long.
-pub fn has_title(bytes: [u8]) -> Bool { bytes.starts_with(title) or bytes.starts_with(old_title) }
+pub fn has_title(bytes: [u8]) -> Bool {
+  bytes.starts_with(title) or bytes.starts_with(title_without_wariness)
+}
 
 // Returns none unless every move is one that could have been made.
 pub fn decode(bytes: [u8]) -> Game? {
@@ -41,7 +43,8 @@ pub fn decode(bytes: [u8]) -> Game? {
   day = try Day.of(try digits.to_int())
   if digits != "{day}".bytes { return none }
 
-  var trip = Game.new(day, is_season: true, has_old_rules: bytes.starts_with(old_title))
+  kind: Kind = if bytes.starts_with(title) { :season } else { :season_without_wariness }
+  var trip = Game.new(day, kind)
   for letter in try moves {
     if letter == next_day_letter {
       if not trip.can_start_next_day() { return none }

@@ -3,11 +3,11 @@ import ./helpers/trips
 import ./helpers/walks { to_pip }
 
 test "a whole season is stored as its keys, and stays readable" {
-  (format, has_old_rules) = each((1, true), (2, false))
-  keys = seasons.runs_under(has_old_rules).map(day => day.join("")).join("n")
+  (format, kind) = each((1, Kind.season_without_wariness), (2, Kind.season))
+  keys = seasons.runs_of(kind).map(day => day.join("")).join("n")
   stored = "They Know Your Feints, season format {format}\n1\n{keys}"
-  expect encode(seasons.after_days(5, has_old_rules)) == stored.bytes
-  expect decode(stored) == seasons.after_days(5, has_old_rules)
+  expect encode(seasons.after_days(5, kind)) == stored.bytes
+  expect decode(stored) == seasons.after_days(5, kind)
 }
 
 type Wandering = List<Direction> where it.size <= 30
@@ -32,9 +32,10 @@ test "a season that's read back after any key is the one that was written" (
 }
 
 test "a diary needs its title and its day" {
-  expect decode(each("", "hello", title, old_title, title.replace("2", "3") + "1\n")) is none
+  expect decode(each("", "hello", title, title_without_wariness, title.replace("2", "3") + "1\n"))
+    is none
   expect decode(title + each("1", "\n", "-1\n", "+1\n", "01\n", "4294967296\n")) is none
-  expect decode(each(title, old_title) + each("0\n", "4294967295\n")) is not none
+  expect decode(each(title, title_without_wariness) + each("0\n", "4294967295\n")) is not none
 }
 
 test "a diary with a move that couldn't be made isn't a season" {

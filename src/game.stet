@@ -21,6 +21,10 @@ pub const season_days = 5
 // `--day` takes this type too, so any day that a game has can be played again.
 pub type Day = u32
 
+// Keepers get wary only in a `season`. One that was started before they did carries on without
+// that.
+pub type Kind = single_day | season | season_without_wariness
+
 pub type Cup = gold | silver | bronze
 
 // A dive, and the moment at which it was chosen: when you had taken `taken` steps that day, and
@@ -51,9 +55,7 @@ pub type Game {
   pub readonly steps: List<Step> = [],
   pub readonly shared: Size = 0,
   pub readonly attempts: List<Attempt> = [],
-  pub readonly is_season: Bool,
-  // A season that was started before keepers got wary carries on without that.
-  pub readonly has_old_rules: Bool,
+  pub readonly kind: Kind,
   // The season's earlier days, each as it finished. They're frozen because every key copies a Game.
   pub readonly earlier: List<Frozen<Game>> = [],
   pub readonly memory: Frozen<Memory>,
@@ -61,7 +63,7 @@ pub type Game {
   committed: Commitment? = none,
 }
   // A season never has a sixth day, and any other game has just one.
-  claim @earlier.size < if @is_season { 5 } else { 1 }
+  claim @earlier.size < if @kind is :single_day { 1 } else { 5 }
   // On a first day, nobody remembers anything.
   claim if @earlier.is_empty() {
     every keeper: cast.Keeper {
@@ -79,9 +81,9 @@ pub type Game {
   }
   claim every attempt in @attempts { is_fair(attempt.commitment, @memory.value, @lineup, @steps) }
   claim every post in @lineup { post.gate.spot.y == post.keeper.district.top + 1 }
-  // A keeper is wary for each earlier day on which you beat them, and never under the old rules.
+  // A keeper is wary for each earlier day on which you beat them, in just one kind of game.
   claim every post in @lineup {
-    post.defeats == if @has_old_rules { 0 } else { days_beaten(post.keeper, @earlier) }
+    post.defeats == if @kind is :season { days_beaten(post.keeper, @earlier) } else { 0 }
   }
   // The ball is never inside a wall, and is beyond just those at which you've beaten a keeper.
   claim every district: District {
@@ -112,9 +114,11 @@ fn guess_from(post: Post, past: Memory, lineup: [Post], steps: [Step], shared: S
   guess.make(post.keeper.method, post.lead_to_fool(), past.notes_with(post, lineup, steps, shared))
 }
 
-pub fn Game.new(day: Day, is_season: Bool = false, has_old_rules: Bool = false) -> Game {
-  Game { day, lineup: cast.lineup(day), is_season, has_old_rules, memory: Frozen.of(Memory.new()) }
+pub fn Game.new(day: Day, kind: Kind = :single_day) -> Game {
+  Game { day, lineup: cast.lineup(day), kind, memory: Frozen.of(Memory.new()) }
 }
+
+pub fn Game.is_season(self) -> Bool { @kind is :season | :season_without_wariness }
 
 pub fn Game.first_day(self) -> Day { @earlier.first()?.day else @day }
 
@@ -122,9 +126,9 @@ pub fn Game.first_day(self) -> Day { @earlier.first()?.day else @day }
 pub fn Game.day_of_season(self) -> Int { @earlier.size + 1 }
 
 pub fn Game.can_start_next_day(self) -> Bool {
-  claim result == (@is_season and @is_over() and @earlier.size != 4)
+  claim result == (@kind != :single_day and @is_over() and @earlier.size != 4)
 
-  @is_season and @is_over() and @day_of_season() < season_days
+  @is_season() and @is_over() and @day_of_season() < season_days
 }
 
 // After the last day comes day 0.
@@ -133,7 +137,7 @@ pub fn Game.next_day(edit self) {
 
   // It starts at home with no score, and has its usual lineup, apart from who's wary.
   claim @ball == town.home and @steps.is_empty() and @attempts.is_empty()
-  claim @day == old @day +% 1 and @has_old_rules == old @has_old_rules
+  claim @day == old @day +% 1 and @kind == old @kind
   claim {
     usual = cast.lineup(@day)
     @lineup.size == usual.size
@@ -151,14 +155,13 @@ pub fn Game.next_day(edit self) {
   earlier = @days()
   lineup = cast.lineup(@day +% 1).map(post => Post {
     ..post,
-    defeats: if @has_old_rules { 0 } else { earlier.count(trip => trip.has_beaten(post.keeper)) },
+    defeats: if @kind is :season { earlier.count(trip => trip.has_beaten(post.keeper)) } else { 0 },
   })
 
   self = Game {
     day: @day +% 1,
     lineup,
-    is_season: true,
-    has_old_rules: @has_old_rules,
+    kind: @kind,
     earlier,
     memory: Frozen.of(@memory.after_day(@lineup, @steps)),
   }
@@ -234,8 +237,8 @@ pub fn Game.step(edit self, direction: Direction) -> Result {
   // No key moves a keeper, wakes one or changes what they can see.
   claim identical(@lineup, old @lineup) and @day == old @day
 
-  // No key changes which rules a season has.
-  claim @has_old_rules == old @has_old_rules
+  // No key changes which kind of game it is.
+  claim @kind == old @kind
 
   // No key changes an earlier day, or what the keepers remember of one.
   claim identical(@earlier, old @earlier) and identical(@memory, old @memory)

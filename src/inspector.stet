@@ -27,7 +27,7 @@ pub fn draw(edit frame: Frame, game: Game, number: Size, scroll: Size) {
   notes = trip.notes_behind(of_day)
   frame.put(margin, 1, "{keeper.title}'s notebook", bold(paint.shirt_color(keeper.shirt)))
   frame.append("   attempt {number + 1} of {season.attempt_count(game)}", ink(paint.gray))
-  if game.is_season {
+  if game.is_season() {
     frame.append(", on day {trip.day} ({trip.day_of_season()} of {season_days})", ink(paint.gray))
   }
 
@@ -50,7 +50,7 @@ pub fn draw(edit frame: Frame, game: Game, number: Size, scroll: Size) {
   )
   frame.put(margin, 10, sources(notes), ink(paint.gray))
   draw_tape(edit frame, keeper, marks(game, number), scroll)
-  draw_legend(edit frame, keeper, game.is_season)
+  draw_legend(edit frame, keeper, game.is_season())
   paint.key_help(edit frame, [("←→", "other attempts"), ("↑↓", "scroll"), ("Space", "back")])
 }
 

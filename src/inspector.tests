@@ -1,3 +1,4 @@
+import ./game { Kind }
 import ./helpers/player { Cell, Player }
 import ./helpers/screens
 import ./helpers/seasons
@@ -130,13 +131,13 @@ test "the steps that a friend told are underlined, as in the legend, and no othe
 }
 
 test "in a season, the numbers are the season's, and each attempt has its day" {
-  var trip = seasons.after_days(1, has_old_rules: true)
+  var trip = seasons.after_days(1, :season_without_wariness)
   trip.next_day()
   var reader = Player.resume(trip)
   expect reader.press("").contains("i inspect attempts")
   expect reader.press("i").contains("attempt 6 of 6, on day 1")
 
-  latest = reader.press(" {seasons.old_runs[1][..3].join("  ")}i")
+  latest = reader.press(" {seasons.runs_without_wariness[1][..3].join("  ")}i")
   expect latest.contains("Warden Grudge's notebook   attempt 9 of 9, on day 2")
   expect latest.contains("Knew 56 of your 195 steps.") and latest.contains("Saw 30.")
   expect latest.contains("☾ night")
@@ -154,8 +155,8 @@ test "an attempt's day is the one that --day takes, with its place in the season
 
 test "every page of a season has a mark for each night so far, between the right steps" {
   set_time_limit(120s)
-  (has_old_rules, pages) = each((true, 26), (false, 37))
-  days = seasons.after_days(5, has_old_rules).days()
+  (kind, pages) = each((Kind.season_without_wariness, 26), (Kind.season, 37))
+  days = seasons.after_days(5, kind).days()
   var reader = Player.resume(days[4].value), page = pages
   _ = reader.press("i")
   for nights, trip in reverse days {

@@ -113,7 +113,7 @@ pub fn draw_finish(edit frame: Frame, state: App) {
     )
   }
 
-  if trip.is_season {
+  if trip.is_season() {
     frame.put(1, 0, words.day_of_season(trip), bold(paint.chalk))
   }
 
@@ -123,7 +123,7 @@ pub fn draw_finish(edit frame: Frame, state: App) {
   if state.can_restart() { keys.push(("r", "same day again")) }
   if state.can_go_to_next_day() { keys.push(("n", "next day")) }
   keys.push(("i", "inspect attempts"))
-  if trip.is_season { keys.push(("t", "town talk")) }
+  if trip.is_season() { keys.push(("t", "town talk")) }
   keys.push(("q", "quit"))
   paint.key_help(edit frame, keys)
 }

@@ -81,7 +81,7 @@ test "the finish's bottom row has the keys that work there" with scenarios {
 }
 
 test "a season's last finish has its total and its cup, and no next day" with scenarios {
-  moves = seasons.old_runs.map(day => day.join("")).join("n")
+  moves = seasons.runs_without_wariness.map(day => day.join("")).join("n")
   scenarios.run(main.main, autostart: false, () => {
     scenarios.write_file("old", "They Know Your Feints, season format 1\n1\n{moves}")
     finish = screen_after(launch("--season old"), " ").lines()

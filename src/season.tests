@@ -1,5 +1,5 @@
 import ./cast { Post }
-import ./game { Day }
+import ./game { Day, Kind }
 import ./town
 import ./helpers/player { Player }
 import ./helpers/seasons
@@ -7,12 +7,12 @@ import ./helpers/trips
 import ./helpers/walks { to_pip }
 
 test "a season is played from its first day to its cup" {
-  var player = Player.resume(seasons.after_days(0, has_old_rules: true))
+  var player = Player.resume(seasons.after_days(0, :season_without_wariness))
   for i, score in [154, 113, 105, 91, 99] {
     top_row = player.press(if i == 0 { "" } else { "n " }).lines()[0].words().list().join(" ")
     expect top_row == "Day {i + 1} of 5 Pudding Lane 1/5 Score 0 0 saves Friends talk in 20 steps"
 
-    for run in seasons.old_runs[i] { _ = player.press("{run}  ") }
+    for run in seasons.runs_without_wariness[i] { _ = player.press("{run}  ") }
     finish = player.press("")
     expect finish.lines()[0].trim() == "Day {i + 1} of 5"
     expect finish.contains("The gold cup for day {i + 1}") and finish.contains("Score {score},")
@@ -24,9 +24,9 @@ test "a season is played from its first day to its cup" {
 
 test "the season's cup goes by its total, and not by the last day" {
   (wasted, cup) = each((69, "gold"), (70, "silver"), (219, "silver"), (220, "bronze"))
-  var trip = seasons.after_days(4, has_old_rules: true)
+  var trip = seasons.after_days(4, :season_without_wariness)
   trip.next_day()
-  trips.play(edit trip, "ad".repeat(wasted) + seasons.old_runs[4].join(""))
+  trips.play(edit trip, "ad".repeat(wasted) + seasons.runs_without_wariness[4].join(""))
   var player = Player.resume(trip)
   expect player.press("").contains("Season total {562 + 2 * wasted}: the {cup} cup.")
 }
@@ -56,7 +56,7 @@ test "a season's top row has room for ten thousand steps that were all saves" {
 }
 
 test "a habit from yesterday pays off today" {
-  trip = seasons.after_days(2, has_old_rules: true)
+  trip = seasons.after_days(2, :season_without_wariness)
   decided = trip.attempts.map(attempt => {
     (trip.keeper_of(attempt), attempt.commitment.guess.lefts, attempt.commitment.guess.rights)
   })
@@ -66,9 +66,11 @@ test "a habit from yesterday pays off today" {
 }
 
 test "a season has five days, each with its own score" {
-  (has_old_rules, scores) =
-    each((true, [154, 113, 105, 91, 99]), (false, [154, 260, 177, 229, 261]))
-  trip = seasons.after_days(5, has_old_rules)
+  (kind, scores) = each(
+    (Kind.season_without_wariness, [154, 113, 105, 91, 99]),
+    (Kind.season, [154, 260, 177, 229, 261]),
+  )
+  trip = seasons.after_days(5, kind)
   expect trip.days().map(day => day.score()) == scores
   expect trip.is_over() and not trip.can_start_next_day()
 }

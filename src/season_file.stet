@@ -23,7 +23,7 @@ pub fn open(path: Path, asked_day: Day?, any_day: Day) -> (SeasonFile, Game) {
   // The file appears whole, since a kill that left it empty would have it refused from then on.
   // `io.exists` wouldn't do, as it's true of a link to nothing.
   if io.stat(path) is none {
-    io.save_new(path, diary.encode(Game.new(asked_day else any_day, is_season: true)))
+    io.save_new(path, diary.encode(Game.new(asked_day else any_day, :season)))
   }
 
   log = io.open_appender(path, wait: 0s) catch io.Error { reason: :busy, .. } {

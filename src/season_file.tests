@@ -1,5 +1,6 @@
 import file_details
 import system { FakeDisk }
+import ./game { Kind }
 import ./helpers/trips
 
 with Fs, Disk, FileInfo, FileControl = FakeDisk.new()
@@ -17,7 +18,7 @@ fn sit(keys: Str, edit stored: Int) {
 fn stored_game() -> Game { open("one", none, 1).1 }
 
 fn game_after(keys: Str) -> Game {
-  var trip = Game.new(1, is_season: true)
+  var trip = Game.new(1, :season)
   trips.play(edit trip, keys)
   trip
 }
@@ -29,13 +30,13 @@ test "a new season starts on the day that's asked for, or else on any, and then 
 }
 
 test "a new season is in format 2, and one in format 1 stays in it, even with no moves yet" {
-  format = each(1, 2)
+  (format, kind) = each((1, Kind.season_without_wariness), (2, Kind.season))
   start = "They Know Your Feints, season format {format}\n1\n"
   if format == 1 { Fs.files["one"] = copy start.bytes }
 
   var stored = 0
   for keys in ["ww", "a"] { sit(keys, edit stored) }
-  expect io.read_text("one") == "{start}wwa" and stored_game().has_old_rules == (format == 1)
+  expect io.read_text("one") == "{start}wwa" and stored_game().kind == kind
 }
 
 test "a power cut at any moment keeps each move that was stored, and the season can go on" {

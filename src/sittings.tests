@@ -1,6 +1,7 @@
 // Leaving a season and coming back, in the real main.
 import server/scenarios { HostProcess, main_host, read_file, start_command, write_file }
 import ./diary
+import ./game { Kind }
 import ./main
 import ./helpers/program { kill, launch, press, quit }
 import ./helpers/seasons
@@ -45,15 +46,16 @@ test "after a kill, the dive is still waiting, and a save still stands" with sce
 test "a season with a new sitting after each attempt and each night ends as it does in one"
     with scenarios {
   set_time_limit(120s)
-  (has_old_rules, total) = each((true, "562: the gold cup"), (false, "1081: the bronze cup"))
+  (kind, total) =
+    each((Kind.season_without_wariness, "562: the gold cup"), (Kind.season, "1081: the bronze cup"))
   scenarios.run(main.main, autostart: false, () => {
-    if has_old_rules {
+    if kind is :season_without_wariness {
       write_file("two", "They Know Your Feints, season format 1\n1\n")
     }
 
     var process = launch("--season two --day 1")
     var talk = press(process, " t", "no talk yet")
-    for i, day in seasons.runs_under(has_old_rules) {
+    for i, day in seasons.runs_of(kind) {
       if i > 0 { talk = press(process, "n", "Total so far") }
       for run in day {
         quit(process)
@@ -67,7 +69,7 @@ test "a season with a new sitting after each attempt and each night ends as it d
     kill(process)
     process = launch("--season two")
     expect press(process, " ", "Season total") == finish
-    expect diary.decode(read_file("two") else "") == seasons.after_days(5, has_old_rules)
+    expect diary.decode(read_file("two") else "") == seasons.after_days(5, kind)
   })
 }
 

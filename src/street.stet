@@ -17,14 +17,14 @@ pub fn draw(edit frame: Frame, app: App) {
   paint.paragraph(edit frame, 1, map_view.rows + 1, paint.columns - 2, text, ink(color))
 
   var keys: List<(Str, Str)> = [("←↑→↓", "dribble"), ("?", "how to play"), ("q", "menu")]
-  if app.game.is_season { keys.insert(1, ("t", "town talk")) }
+  if app.game.is_season() { keys.insert(1, ("t", "town talk")) }
   if season.attempt_count(app.game) > 0 { keys.insert(1, ("i", "inspect attempts")) }
   paint.key_help(edit frame, keys)
 }
 
 fn draw_header(edit frame: Frame, game: Game) {
-  (place_column, score_column, gap) = if game.is_season { (13, 32, " ") } else { (1, 22, "  ") }
-  if game.is_season {
+  (place_column, score_column, gap) = if game.is_season() { (13, 32, " ") } else { (1, 22, "  ") }
+  if game.is_season() {
     frame.put(1, 0, words.day_of_season(game), bold(paint.chalk))
   }
 

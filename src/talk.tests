@@ -37,7 +37,7 @@ test "n opens the talk, with the day's score and each keeper's counts" {
 }
 
 test "at a finish, the talk takes in that day" {
-  var player = Player.resume(seasons.after_days(2, has_old_rules: true))
+  var player = Player.resume(seasons.after_days(2, :season_without_wariness))
   finish = player.press("")
   talk = rows(player.press(each("t", "T")))
   expect talk[1..5] == [
@@ -51,7 +51,7 @@ test "at a finish, the talk takes in that day" {
 }
 
 test "all five days and thirteen keepers fit on the screen" {
-  var player = Player.resume(seasons.after_days(5, has_old_rules: true))
+  var player = Player.resume(seasons.after_days(5, :season_without_wariness))
   talk = rows(player.press("t"))
   expect talk.size == 1 + 5 + 1 + 13 + 1 and talk[6] == "Total so far 562"
   expect talk.has("Dot ← 1 → 3") and talk.has("PC Ledger ← 2 → 1")
@@ -59,13 +59,13 @@ test "all five days and thirteen keepers fit on the screen" {
 
 test "the talk is the same from one finish until the next" {
   set_time_limit(120s)
-  (finished, has_old_rules) = (each(0..5), each(false, true))
-  var player = Player.resume(seasons.after_days(finished, has_old_rules))
+  (finished, kind) = (each(0..5), each(seasons.kinds))
+  var player = Player.resume(seasons.after_days(finished, kind))
   talk = player.press("t")
   expect talk.contains("no talk yet") == (finished == 0)
   expect talk.contains("Pip") == (finished > 0)
   _ = player.press("tn ")
-  for run in seasons.runs_under(has_old_rules)[finished] {
+  for run in seasons.runs_of(kind)[finished] {
     for key in run.chars {
       expect player.press("t") == talk
       _ = player.press("t{key}")

@@ -34,7 +34,7 @@ pub fn show(edit app: App, store: fn(Game) fails io.Error) {
     } else {
       moves = season.move_count(app.game)
       handle_keys(edit app)
-      if app.game.is_season and season.move_count(app.game) > moves {
+      if app.game.is_season() and season.move_count(app.game) > moves {
         store(app.game) catch e {
           app.store_failure = e
           ui.quit()
@@ -51,7 +51,7 @@ fn draw_centered(edit frame: Frame, app: App) {
   var screen = Frame.new((paint.columns, paint.rows))
   paint.clear(edit screen)
   match app.screen {
-    :help => pages.draw_help(edit screen, app.game.is_season)
+    :help => pages.draw_help(edit screen, app.game.is_season())
     :street => street.draw(edit screen, app)
     :menu => {
       street.draw(edit screen, app)
@@ -99,7 +99,7 @@ fn new_trip_keys(edit app: App) {
 }
 
 fn talk_key(edit app: App) {
-  if app.game.is_season and is_pressed(:char('t')) { app.screen = :talk }
+  if app.game.is_season() and is_pressed(:char('t')) { app.screen = :talk }
 }
 
 fn street_keys(edit app: App) {

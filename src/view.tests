@@ -188,7 +188,7 @@ test "on every screen, each capital does just what its small letter does" {
       small = outcome_of("{letter}", start, size)
       is_same = outcome_of("{letter.upper_ascii()}", start, size) == small
       expect (letter, is_same) == (letter, true)
-      keys = if start.game.is_season { "wasdhjklinqt" } else { "wasdhjklinqr" }
+      keys = if start.game.is_season() { "wasdhjklinqt" } else { "wasdhjklinqr" }
       expect keys.contains("{letter}") or small == untouched
     }
   }

@@ -125,7 +125,7 @@ test "a keeper is wary for each earlier day on which you got through their gate"
 test "the same keepers can be beaten on all five days of a season" {
   set_time_limit(120s)
   choice = each(0..3)
-  var trip = Game.new(each(Day(1), Day(2), Day(3)), is_season: true)
+  var trip = Game.new(each(Day(1), Day(2), Day(3)), :season)
   for day in 0..game.season_days {
     if day > 0 { trip.next_day() }
     for district in District.all {

@@ -195,7 +195,7 @@ test "PC Ledger has the warning unless you come by three keepers in blue, all on
 
 test "PC Ledger's warning comes back with a wary lead, until one side leads by that much" {
   // Ledger is sleepy on day 2, so three attempts are enough then.
-  var trip = Game.new(2, is_season: true)
+  var trip = Game.new(2, :season)
   for day in 0..2 {
     if day > 0 { trip.next_day() }
     tip_follower.beat_each(edit trip, [:pip, :mabel, :gran])
@@ -300,7 +300,7 @@ fn make_moves(edit trip: Game, post: Post, moves: Moves) {
 }
 
 fn expect_true_warnings(keeper: Keeper, first_day: Day, outings: [Outing]) {
-  var trip = Game.new(first_day, is_season: true)
+  var trip = Game.new(first_day, :season)
   for i, outing in outings {
     if i > 0 { trip.next_day() }
     for (gate, save) in outing.gates {

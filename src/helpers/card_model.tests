@@ -17,7 +17,7 @@ pub fn expect_cards(edit player: Player) {
   for i, post in posts {
     card = card_at(cells, i)
     whole_lines = card.map(row => text_of(row))
-    is_wary = not trip.has_old_rules
+    is_wary = trip.kind is :season
       and any_step(
         trip.earlier,
         post.keeper,

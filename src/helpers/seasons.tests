@@ -1,11 +1,12 @@
 // Plays whole days of a season on the game itself, with no screen.
-import ../game { Day, Game }
+import ../game { Day, Game, Kind }
 import ./tip_follower
 import ./trips
 import ./walks { past_mabel, past_pip }
 
-// A season that starts on day 1, under the old rules. Each run of keys ends with an attempt.
-pub const old_runs: List<List<Text>> = [
+// A season that starts on day 1, and in which nobody gets wary. Each run of keys ends with an
+// attempt.
+pub const runs_without_wariness: List<List<Text>> = [
   [
     past_pip,
     past_mabel,
@@ -46,7 +47,7 @@ pub const old_runs: List<List<Text>> = [
 
 // One with the same first day, in which the keepers get wary.
 pub const runs: List<List<Text>> = [
-  old_runs[0],
+  runs_without_wariness[0],
   [
     "ddwwwwwwwasdwasdwasdwasdwasdwasdwddddwwwd",
     "aaawwwwwwwaaaawwwwaaaaaaawd",
@@ -88,14 +89,16 @@ pub const runs: List<List<Text>> = [
   ],
 ]
 
-pub fn runs_under(has_old_rules: Bool) -> List<List<Text>> {
-  if has_old_rules { old_runs } else { runs }
+pub const kinds: [Kind; 2] = [:season, :season_without_wariness]
+
+pub fn runs_of(kind: Kind) -> List<List<Text>> {
+  if kind is :season_without_wariness { runs_without_wariness } else { runs }
 }
 
 // One of those seasons, at the finish of this many days.
-pub fn after_days(days: Size, has_old_rules: Bool = false) -> Game {
-  var trip = Game.new(1, is_season: true, has_old_rules)
-  for i, day in runs_under(has_old_rules)[..days] {
+pub fn after_days(days: Size, kind: Kind = :season) -> Game {
+  var trip = Game.new(1, kind)
+  for i, day in runs_of(kind)[..days] {
     if i > 0 { trip.next_day() }
     trips.play(edit trip, day.join(""))
   }
@@ -108,7 +111,7 @@ pub type Route = [(u8, u8); 5]
 
 // A season at the finish of a day for each route.
 pub fn by_routes(first_day: Day, routes: [Route]) -> Game {
-  var trip = Game.new(first_day, is_season: true)
+  var trip = Game.new(first_day, :season)
   for i, route in routes {
     if i > 0 { trip.next_day() }
     for (save, pass) in route {
