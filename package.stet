@@ -5,7 +5,7 @@ limits src/main.stet
   may run nothing
   may edit $--season
   // A screen gets a guess from the game, and can't work out a dive that's still waiting.
-  only src/game may use src/guess.make, src/guess.standing_counts
+  only src/game may use src/guess.make, src/guess.standing_counts, src/guess.is_sure_to_save
   only src/game may use src/memory.Memory.notes_with, src/memory.Memory.after_day
   only src/game, src/memory may use src/notebook.notes_of
   only src/inspector may use src/guess.evidence

@@ -323,11 +323,14 @@ pub fn Game.is_sure_to_save(self, post: Post) -> Bool {
     }
   }
 
+  // Reading a long notebook takes time, so it's done only where it could matter.
   method = post.keeper.method
-  if method is not :after_save | :at_gates { return false }
-  notes = @memory.notes_with(post, @lineup, @steps, @shared)
-  to_count = if method is :after_save { guess.steps_to_count(notes) } else { 0 }
-  guess.make(method, post.lead_to_fool(), notes).lead() + to_count < post.lead_to_fool()
+  guess.may_need_a_save(method)
+    and guess.is_sure_to_save(
+      method,
+      post.lead_to_fool(),
+      @memory.notes_with(post, @lineup, @steps, @shared),
+    )
 }
 
 fn Game.has_beaten(self, keeper: cast.Keeper) -> Bool {

@@ -217,7 +217,7 @@ fn since_last_save(notes: [Note]) -> [Note] {
 }
 
 // How many more steps the `after_save` method will count, unless there's a new save.
-pub fn steps_to_count(notes: [Note]) -> Size {
+fn steps_to_count(notes: [Note]) -> Size {
   claim if result > 0 { is_last_save(notes, notes.size - 1 - (5 - result)) }
   claim if result == 0 {
     every at in notes.size - 5..notes.size { not is_last_save(notes, at) }
@@ -225,4 +225,19 @@ pub fn steps_to_count(notes: [Note]) -> Size {
 
   save = last_save(notes) else return 0
   max(save + 1 + steps_after_save - notes.size, 0)
+}
+
+// Whether a method's counts can be out of your hands until you make an attempt. Any other can be
+// shown a larger lead just by walking.
+pub table may_need_a_save(method: Method) -> Bool {
+  :after_save or :at_gates => true
+  :favorite or :recent or :after_one or :after_two or :after_three or :contrary => false
+}
+
+// Whether the lead is too small, even if each step that's still to be counted adds to it.
+pub fn is_sure_to_save(method: Method, lead_to_fool: Int, notes: [Note]) -> Bool {
+  require may_need_a_save(method)
+
+  to_count = if method is :after_save { steps_to_count(notes) } else { 0 }
+  make(method, lead_to_fool, notes).lead() + to_count < lead_to_fool
 }
