@@ -1,5 +1,7 @@
 // One trip across town, and in a season the trips before it. A Game changes only by `step` and
 // `next_day`, and knows nothing about the screen.
+part game/town_talk
+
 import ./cast { Post }
 import ./guess { Guess, Side }
 import ./memory { Memory }
@@ -41,9 +43,6 @@ pub fn Attempt.is_saved(self) -> Bool {
 
   @commitment.guess.stops(@side)
 }
-
-// What the town says of a keeper's ← and → counts. It has none for a stranger.
-pub data Rumor { keeper: cast.Keeper, counts: (Size, Size)? }
 
 // What came of pressing a direction. `blocked` has the cell that was in the way.
 pub type Result = walked | blocked(Point) | attempted(Attempt) | already_over
@@ -381,22 +380,6 @@ pub fn Game.counts_aloud(self, post: Post) -> (Size, Size)? {
   if post.keeper.district is not :lane { return none }
   so_far = guess_from(post, @memory.value, @lineup, @steps, @shared)
   (so_far.lefts, so_far.rights)
-}
-
-// Every keeper's counts, as they stood at the latest finish.
-pub fn Game.town_talk(self) -> List<Rumor> {
-  if @is_over() { rumors(@memory.after_day(@lineup, @steps)) } else { rumors(@memory.value) }
-}
-
-fn rumors(past: Memory) -> List<Rumor> {
-  cast.Keeper.all.map(keeper => Rumor {
-    keeper,
-    counts: if past.has_met(keeper) {
-      guess.standing_counts(keeper.method, past.notes(keeper))
-    } else {
-      none
-    },
-  })
 }
 
 // What the keeper knew when they chose the dive for one of today's attempts.
