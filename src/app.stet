@@ -1,7 +1,6 @@
 // The state of the interface, and what the player can do to it.
 import io
 import ./game { Attempt, Day, Game }
-import ./season
 import ./town { Direction }
 
 // A replay runs from tick 0 to this one, and then waits.
@@ -78,6 +77,6 @@ pub fn App.next_day(edit self) {
 
 // Opens the notebook behind your latest attempt, if you've made one.
 pub fn App.inspect(edit self) {
-  attempts = season.attempt_count(@game)
+  attempts = @game.attempt_count()
   if attempts > 0 { @screen = :inspector(attempts - 1, 0) }
 }

@@ -1,6 +1,6 @@
-// One trip across town, and in a season the trips before it. A Game changes only by `step` and
-// `next_day`, and knows nothing about the screen.
-part game/town_talk
+// One day's trip across town. A Game changes only by `step`, and in a season by `next_day`, and
+// knows nothing about the screen.
+part game/season, game/town_talk
 
 import ./cast { Post }
 import ./guess { Guess, Side }
@@ -18,13 +18,10 @@ pub const save_penalty = 15
 pub const gold_score = 220
 pub const silver_score = 320
 
-pub const season_days = 5
-
 // `--day` takes this type too, so any day that a game has can be played again.
 pub type Day = u32
 
-// Keepers get wary only in a `season`. One that was started before they did carries on without
-// that.
+// A season that was started before keepers got wary carries on without wariness.
 pub type Kind = single_day | season | season_without_wariness
 
 pub type Cup = gold | silver | bronze
@@ -80,7 +77,7 @@ pub type Game {
   }
   claim every attempt in @attempts { is_fair(attempt.commitment, @memory.value, @lineup, @steps) }
   claim every post in @lineup { post.gate.spot.y == post.keeper.district.top + 1 }
-  // A keeper is wary for each earlier day on which you beat them, in just one kind of game.
+  // A keeper is wary for each earlier day on which you beat them, and only in a `:season`.
   claim every post in @lineup {
     post.defeats == if @kind is :season { days_beaten(post.keeper, @earlier) } else { 0 }
   }
@@ -116,58 +113,6 @@ fn guess_from(post: Post, past: Memory, lineup: [Post], steps: [Step], shared: S
 pub fn Game.new(day: Day, kind: Kind = :single_day) -> Game {
   Game { day, lineup: cast.lineup(day), kind, memory: Frozen.of(Memory.new()) }
 }
-
-pub fn Game.is_season(self) -> Bool { @kind is :season | :season_without_wariness }
-
-pub fn Game.first_day(self) -> Day { @earlier.first()?.day else @day }
-
-// Which of the season's days this is, from 1.
-pub fn Game.day_of_season(self) -> Int { @earlier.size + 1 }
-
-pub fn Game.can_start_next_day(self) -> Bool {
-  claim result == (@kind != :single_day and @is_over() and @earlier.size != 4)
-
-  @is_season() and @is_over() and @day_of_season() < season_days
-}
-
-// After the last day comes day 0.
-pub fn Game.next_day(edit self) {
-  require @can_start_next_day()
-
-  // It starts at home with no score, and has its usual lineup, apart from who's wary.
-  claim @ball == town.home and @steps.is_empty() and @attempts.is_empty()
-  claim @day == old @day +% 1 and @kind == old @kind
-  claim {
-    usual = cast.lineup(@day)
-    @lineup.size == usual.size
-      and every i, post in @lineup { identical(post, Post { ..usual[i], defeats: post.defeats }) }
-  }
-
-  // The finished day is kept as it was, and the keepers remember it from that day's gates.
-  claim @earlier.size == old @earlier.size + 1
-  claim identical(@earlier[@earlier.size - 1].value, old self)
-  claim identical(@memory.value, (old @memory).after_day(old @lineup, old @steps))
-
-  // The town talk doesn't change overnight.
-  claim @town_talk() == (old self).town_talk()
-
-  earlier = @days()
-  lineup = cast.lineup(@day +% 1).map(post => Post {
-    ..post,
-    defeats: if @kind is :season { earlier.count(trip => trip.has_beaten(post.keeper)) } else { 0 },
-  })
-
-  self = Game {
-    day: @day +% 1,
-    lineup,
-    kind: @kind,
-    earlier,
-    memory: Frozen.of(@memory.after_day(@lineup, @steps)),
-  }
-}
-
-// Every day so far, ending with today.
-pub fn Game.days(self) -> List<Frozen<Game>> { @earlier + [Frozen.of(self)] }
 
 pub fn Game.step(edit self, direction: Direction) -> Result {
   // An attempt meets the dive that was already waiting, whichever key is pressed.
@@ -330,10 +275,6 @@ pub fn Game.is_sure_to_save(self, post: Post) -> Bool {
       post.lead_to_fool(),
       @memory.notes_with(post, @lineup, @steps, @shared),
     )
-}
-
-fn Game.has_beaten(self, keeper: cast.Keeper) -> Bool {
-  @attempts.any(attempt => not attempt.is_saved() and @keeper_of(attempt) == keeper)
 }
 
 pub fn Game.keeper_of(self, attempt: Attempt) -> cast.Keeper {

@@ -7,7 +7,6 @@ import ./guess
 import ./notebook { Note }
 import ./paint { bold, ink }
 import ./replay
-import ./season
 import ./words
 
 const margin = 4
@@ -21,12 +20,12 @@ type Mark = note(Note, is_counted: Bool) | gap | night
 // `number` counts attempts through the whole season, and `scroll` is how many rows of the tape are
 // hidden below the screen.
 pub fn draw(edit frame: Frame, game: Game, number: Size, scroll: Size) {
-  (trip, of_day) = season.find_attempt(game, number)
+  (trip, of_day) = game.find_attempt(number)
   attempt = trip.attempts[of_day]
   keeper = trip.keeper_of(attempt)
   notes = trip.notes_behind(of_day)
   frame.put(margin, 1, "{keeper.title}'s notebook", bold(paint.shirt_color(keeper.shirt)))
-  frame.append("   attempt {number + 1} of {season.attempt_count(game)}", ink(paint.gray))
+  frame.append("   attempt {number + 1} of {game.attempt_count()}", ink(paint.gray))
   if game.is_season() {
     frame.append(", on day {trip.day} ({trip.day_of_season()} of {season_days})", ink(paint.gray))
   }
@@ -69,7 +68,7 @@ fn sources(notes: [Note]) -> Text {
 }
 
 fn marks(game: Game, number: Size) -> List<Mark> {
-  (trip, of_day) = season.find_attempt(game, number)
+  (trip, of_day) = game.find_attempt(number)
   notes = trip.notes_behind(of_day)
   method = trip.keeper_of(trip.attempts[of_day]).method
   counted = Set.of(guess.evidence(method, notes).map(note => note.number))

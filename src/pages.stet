@@ -3,7 +3,6 @@ import extra/tui { Frame }
 import ./app { App }
 import ./game
 import ./paint { bold, ink }
-import ./season
 import ./words
 
 const banner = [
@@ -117,7 +116,7 @@ pub fn draw_finish(edit frame: Frame, state: App) {
     frame.put(1, 0, words.day_of_season(trip), bold(paint.chalk))
   }
 
-  if season.is_over(trip) { draw_season_cup(edit frame, season.total(trip)) }
+  if trip.is_season_over() { draw_season_cup(edit frame, trip.season_total()) }
 
   var keys = List<(Str, Str)>()
   if state.can_restart() { keys.push(("r", "same day again")) }
@@ -129,8 +128,8 @@ pub fn draw_finish(edit frame: Frame, state: App) {
 }
 
 fn draw_season_cup(edit frame: Frame, total: Int) {
-  cup = season.cup_for(total)
-  cups = "Gold is {season.gold_total} or less, and silver {season.silver_total}."
+  cup = game.season_cup_for(total)
+  cups = "Gold is {game.gold_total} or less, and silver {game.silver_total}."
   text = "Season total {total}: the {cup.name} cup. {cups}"
   paint.centered(edit frame, 21, text, bold(paint.cup_color(cup)))
 }

@@ -1,5 +1,6 @@
+// A season, from its first day to its cup.
 import ./cast { Post }
-import ./game { Day, Kind }
+import ./game { Day, Game, Kind }
 import ./town
 import ./helpers/player { Player }
 import ./helpers/seasons

@@ -5,7 +5,6 @@ import ./cards
 import ./game { Game }
 import ./map_view
 import ./paint { Rgb, bold, ink }
-import ./season
 import ./town { District }
 import ./words
 
@@ -18,7 +17,7 @@ pub fn draw(edit frame: Frame, app: App) {
 
   var keys: List<(Str, Str)> = [("←↑→↓", "dribble"), ("?", "how to play"), ("q", "menu")]
   if app.game.is_season() { keys.insert(1, ("t", "town talk")) }
-  if season.attempt_count(app.game) > 0 { keys.insert(1, ("i", "inspect attempts")) }
+  if app.game.attempt_count() > 0 { keys.insert(1, ("i", "inspect attempts")) }
   paint.key_help(edit frame, keys)
 }
 

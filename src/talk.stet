@@ -4,7 +4,6 @@ import ./cast { Keeper }
 import ./game { Game }
 import ./guess
 import ./paint { bold, ink }
-import ./season
 
 const margin = 4
 const days_top = 2
@@ -13,13 +12,13 @@ const name_width = 17
 
 pub fn draw(edit frame: Frame, game: Game) {
   frame.put(margin, 0, "The town talk", bold(paint.gold))
-  days = season.finished_days(game)
+  days = game.finished_days()
   if days.is_empty() {
     hint = "There's no talk yet. Get to the pitch, and there will be."
     frame.put(margin, days_top, hint, ink(paint.chalk))
   } else {
     frame.append("   as it stood at your latest finish", ink(paint.gray))
-    draw_scores(edit frame, days, season.total(game))
+    draw_scores(edit frame, days, game.season_total())
     draw_keepers(edit frame, game.town_talk())
   }
 

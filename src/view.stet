@@ -8,7 +8,6 @@ import ./inspector
 import ./pages
 import ./paint
 import ./replay
-import ./season
 import ./street
 import ./talk
 import ./town { Direction }
@@ -32,9 +31,9 @@ pub fn show(edit app: App, store: fn(Game) fails io.Error) {
       ui.text("Make the terminal at least {paint.columns} by {paint.rows}, or press q to quit.")
       if is_pressed(:char('q')) { ui.quit() }
     } else {
-      moves = season.move_count(app.game)
+      moves = app.game.move_count()
       handle_keys(edit app)
-      if app.game.is_season() and season.move_count(app.game) > moves {
+      if app.game.is_season() and app.game.move_count() > moves {
         store(app.game) catch e {
           app.store_failure = e
           ui.quit()
@@ -126,7 +125,7 @@ fn replay_keys(edit app: App, attempt: Attempt, tick: Tick) {
 
 fn inspector_keys(edit app: App, number: Size, scroll: Size) {
   if is_any_pressed(keys_for(:left)) and number > 0 { app.screen = :inspector(number - 1, 0) }
-  if is_any_pressed(keys_for(:right)) and number + 1 < season.attempt_count(app.game) {
+  if is_any_pressed(keys_for(:right)) and number + 1 < app.game.attempt_count() {
     app.screen = :inspector(number + 1, 0)
   }
 
