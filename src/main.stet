@@ -21,38 +21,38 @@ Options is cli.Cli { day as "--day N", season as "--season FILE" }
 // A random day is one of the first few, so that its number is easy to pass on.
 const random_days = 9999
 
-// A season that's already there is opened first, so its faults are reported with no terminal too.
-fn open_file(path: Path, asked_day: Day?, any_day: Day) -> (season_file.SeasonFile, Game) {
-  // A start that can't be played mustn't leave a new season behind.
-  if io.stat(path) is none { full_screen.check_terminal() }
-  season_file.open(path, asked_day, any_day)
+pub fn main() -> u8 {
+  options = cli.read<Options>("feints") catch e { return cli.report(e) }
+  start(options) catch e { io.report(1, "feints: can't use the terminal: {e}") }
+}
+
+// Returns the exit status. It reports a season's faults itself, and fails only with the terminal's.
+fn start(options: Options) -> u8 {
+  any_day = Day(1 + Random.below(random_days))
+  name = options.season else return play(Game.new(options.day else any_day), _ => {})
+
+  // A start that can't be played mustn't leave a new season behind. One that's already there is
+  // opened unchecked, so that its own faults are reported with no terminal too.
+  (file, game) = season_file.open(name.path(), options.day, any_day, before_creating: () => {
+    full_screen.check_terminal()
+  }) catch e {
+    match e {
+      season_file.Refusal(reason) => return io.report(1, "feints: {name}: {reason}")
+      io.Error(failure) => return io.report(1, "feints: can't open the season: {failure}")
+      NoTerminal(failure) => fail failure
+    }
+  }
+
+  with OpenSeason = Drawer { file } { play(game, moved => open_season.store_move(moved)) }
 }
 
 // Returns the exit status.
 fn play(take game: Game, store: concurrent fn(Game) fails io.Error) -> u8 {
   var app = App { game }
-  ending = full_screen.run(edit app, store) catch e {
-    return io.report(1, "feints: can't use the terminal: {e}")
-  }
-
+  ending = full_screen.run(edit app, store)
   if app.store_failure is some(e) { return io.report(1, "feints: can't store the season: {e}") }
   match ending {
     :quit => 0
     :interrupted => 130  // as a shell reports Ctrl-C
   }
-}
-
-pub fn main() -> u8 {
-  options = cli.read<Options>("feints") catch e { return cli.report(e) }
-  any_day = Day(1 + Random.below(random_days))
-  name = options.season else return play(Game.new(options.day else any_day), _ => {})
-  (file, game) = open_file(name.path(), options.day, any_day) catch e {
-    return match e {
-      season_file.Refusal(reason) => io.report(1, "feints: {name}: {reason}")
-      io.Error(failure) => io.report(1, "feints: can't open the season: {failure}")
-      NoTerminal(failure) => io.report(1, "feints: can't use the terminal: {failure}")
-    }
-  }
-
-  with OpenSeason = Drawer { file } { play(game, moved => open_season.store_move(moved)) }
 }

@@ -18,11 +18,18 @@ pub Refusal is Shown {
 // This is one long turn at the log, so other games are locked out until it's dropped.
 pub type SeasonFile { log: io.Appender }
 
-// Carries on the season at `path`, or starts one on `asked_day`, or else on `any_day`.
-pub fn open(path: Path, asked_day: Day?, any_day: Day) -> (SeasonFile, Game) {
+// Carries on the season at `path`, or starts one on `asked_day`, or else on `any_day`. If
+// `before_creating` fails, no file is made.
+pub fn open<E>(
+  path: Path,
+  asked_day: Day?,
+  any_day: Day,
+  before_creating: fn() fails E,
+) -> (SeasonFile, Game) {
   // The file appears whole, since a kill that left it empty would have it refused from then on.
   // `io.exists` wouldn't do, as it's true of a link to nothing.
   if io.stat(path) is none {
+    before_creating()
     io.save_new(path, diary.encode(Game.new(asked_day else any_day, :season)))
   }
 

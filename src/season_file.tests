@@ -7,7 +7,7 @@ with Fs, Disk, FileInfo, FileControl = FakeDisk.new()
 
 // One sitting, which counts the moves that were stored.
 fn sit(keys: Str, edit stored: Int) {
-  var (file, trip) = open("one", none, 1)
+  var (file, trip) = open("one", none, 1, () => {})
   for key in keys.chars {
     trips.play(edit trip, "{key}")
     file.store_move(trip)
@@ -15,7 +15,9 @@ fn sit(keys: Str, edit stored: Int) {
   }
 }
 
-fn stored_game() -> Game { open("one", none, 1).1 }
+fn stored_game() -> Game {
+  open("one", none, 1, () => {}).1
+}
 
 fn game_after(keys: Str) -> Game {
   var trip = Game.new(1, :season)
@@ -25,8 +27,8 @@ fn game_after(keys: Str) -> Game {
 
 test "a new season starts on the day that's asked for, or else on any, and then keeps it" {
   (asked, first) = each((some(Day(7)), 7), (none, 42))
-  expect open("one", asked, 42).1.day == first
-  expect open("one", none, 99).1.day == first
+  expect open("one", asked, 42, () => {}).1.day == first
+  expect open("one", none, 99, () => {}).1.day == first
 }
 
 test "a new season is in format 2, and one in format 1 stays in it, even with no moves yet" {
@@ -72,7 +74,7 @@ test "the zero that a power cut leaves is replaced by the next move" {
 }
 
 test "a move that a panic undid is replaced by the next" {
-  var (file, _) = open("one", none, 1)
+  var (file, _) = open("one", none, 1, () => {})
   file.store_move(game_after("w"))
   file.store_move(game_after("a"))
   expect io.read("one") == diary.encode(game_after("a"))
