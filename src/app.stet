@@ -1,6 +1,6 @@
 // The state of the interface, and what the player can do to it.
 import io
-import ./game { Attempt, Day, Game }
+import ./game { Attempt, Game }
 import ./town { Direction }
 
 // A replay runs from tick 0 to this one, and then waits.
@@ -26,8 +26,6 @@ pub data App {
   best: Int? = none,
   store_failure: io.Error? = none,
 }
-
-pub fn App.new(day: Day) -> App { App { game: Game.new(day) } }
 
 pub fn App.step(edit self, direction: Direction) {
   // An attempt always opens its own replay, and nothing else leaves the screen that you're on.

@@ -28,7 +28,7 @@ test "the finish lists each keeper who was beaten, with the counts that decided 
 }
 
 test "the game opens on how to play, which ? brings back" {
-  var player = Player { ..Player(), app: App.new(1) }
+  var player = Player.open(1)
   help = player.press("")
   expect help.contains("Take your ball to the pitch") and help.contains("and 320 the silver.")
   expect player.press(" w").contains("Score 1")

@@ -1,5 +1,4 @@
 import colors { ColorSupport }
-import ./app { App }
 import ./helpers/player { Cell, Player, style_in }
 import ./helpers/seasons
 import ./helpers/tip_follower
@@ -8,7 +7,7 @@ const palettes: [ColorSupport; 3] = [:ansi16, :ansi256, :true_color]
 
 // Each character that's drawn in the course of a whole trip, in each style that it has.
 fn cells_of_trip(day: u32) -> Set<Cell> {
-  var viewer = Player { ..Player(), app: App.new(day) }, drawn = Set<Cell>()
+  var viewer = Player.open(day), drawn = Set<Cell>()
   for keys in ["", " q", " "] { collect(edit viewer, keys, edit drawn) }
   for step in tip_follower.grand_tour(day).steps {
     viewer.app.step(step.direction)

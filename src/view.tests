@@ -23,7 +23,7 @@ test "a terminal that's too small pauses the game" {
 
 // The opening screen, the street from Pip's spot and the end of her replay, with their blank cells.
 fn three_screens(size: (Int, Int)) -> List<List<Text>> {
-  var player = Player { ..Player(size), app: App.new(1) }, shown = List<List<Text>>()
+  var player = Player.open(1, size), shown = List<List<Text>>()
   for keys in ["", " {to_pip}", "d "] {
     var rows = player.press(keys).lines().map(line => line + " ".repeat(size.0 - line.char_count()))
     rows.grow_to(size.1, " ".repeat(size.0))
@@ -104,7 +104,7 @@ test "q quits just where the screen says that it does, and otherwise opens the m
 ) {
   set_time_limit(120s)
   var player = match each("start", "middle", "end") {
-    "start" => Player { ..Player(), app: App.new(1) }
+    "start" => Player.open(1)
     "middle" => Player.resume(trips.day_one_after(saved_by_pip))
     else => {
       var (winner, winning_step) = one_step_from_the_pitch()
@@ -197,8 +197,8 @@ test "on every screen, each capital does just what its small letter does" {
 test "a run of keys plays the same trip in capitals as in small letters" (choices: Choices) {
   keys = "wasdhjklinqrx ?".char_list()
   run = " {to_pip}" + choices.map(choice => "{keys[choice % keys.size]}").join("")
-  expect outcome_of(run.upper_ascii(), App.new(1), (80, 24))
-    == outcome_of(run, App.new(1), (80, 24))
+  start = App { game: Game.new(1) }
+  expect outcome_of(run.upper_ascii(), start, (80, 24)) == outcome_of(run, start, (80, 24))
 }
 
 test "the day after the last has the keepers where day 0 has them" {

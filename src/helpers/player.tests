@@ -3,7 +3,7 @@ import colors { ColorSupport }
 import extra/term_ui as ui
 import extra/tui { Frame, Style }
 import ../app { App, last_tick }
-import ../game { Game }
+import ../game { Day, Game }
 import ../paint
 import ../town { Direction }
 import ../view
@@ -11,9 +11,16 @@ import ./trips
 
 pub data Player { app: App, session: ui.Session }
 
+// Starts on the opening screen, as main does.
+pub fn Player.open(day: Day, size: (Int, Int) = (80, 24)) -> Player {
+  Player { app: App { game: Game.new(day) }, session: ui.Session.new(size) }
+}
+
 // Starts in the street, on day 1.
 pub fn Player.new(size: (Int, Int) = (80, 24)) -> Player {
-  Player { app: App { ..App.new(1), screen: :street }, session: ui.Session.new(size) }
+  var player = Player.open(1, size)
+  player.app.carry_on()
+  player
 }
 
 // Takes over a trip, in the street or at the finish.
