@@ -1,14 +1,21 @@
 // A card for each keeper in the district, beside the map.
-import extra/tui { Frame }
+import extra/tui { Frame, Run }
 import ./cast { Post }
 import ./game { Game }
 import ./paint { Rgb, bold, ink }
 import ./words
 
 const width = 29
+
+// A card's rows, from its top. The rule takes two, and a blank one comes after the last.
+const name_row = 0
+const rule_row = 1
+const lead_row = 3
+const tape_row = 4
+const last_row = 5
 const card_rows = 7
 
-// Where "watching" starts, on a card's first row.
+// Where "watching" starts, on the name's row.
 const watching_offset = width - 9
 
 // How many of your latest steps a card shows.
@@ -20,81 +27,101 @@ pub fn draw(edit frame: Frame, column: Int, top: Int, game: Game) {
   }
 }
 
-fn draw_card(edit frame: Frame, column: Int, row: Int, game: Game, post: Post) {
+fn draw_card(edit frame: Frame, column: Int, top: Int, game: Game, post: Post) {
   keeper = post.keeper
   color = paint.shirt_color(keeper.shirt)
-  frame.put(column, row, keeper.initials, bold(paint.night, on: color))
+  frame.put(column, top + name_row, keeper.initials, bold(paint.night, on: color))
   frame.append(" {keeper.title}", bold(color))
+  name_width = frame.write_position().0 - column
   if post.view.has(game.ball) {
-    frame.put(column + watching_offset, row, "watching", bold(paint.chalk))
+    frame.put(column + watching_offset, top + name_row, "watching", bold(paint.chalk))
   }
 
   if not game.has_met(post) {
-    hint = "A stranger. Step into view to size them up."
-    return paint.paragraph(edit frame, column, row + 1, width, hint, ink(paint.gray))
+    return paint.paragraph(
+      edit frame,
+      column,
+      top + rule_row,
+      width,
+      words.stranger,
+      ink(paint.gray),
+    )
   }
 
-  if post.is_wary() { draw_wary(edit frame, column, row, post.keeper) }
-  if game.is_sure_to_save(post) {
-    draw_warning(edit frame, column, row, post)
-  } else {
-    draw_rule(edit frame, column, row, post)
-  }
-
-  draw_tape(edit frame, column, row + 4, game, post)
+  lead_width = draw_rule_and_lead(edit frame, column, top, post, game.is_sure_to_save(post))
+  draw_tape(edit frame, column, top + tape_row, game, post)
   if game.counts_aloud(post) is some((lefts, rights)) {
-    draw_counts(edit frame, column, row + 5, lefts, rights, color)
+    draw_counts(edit frame, column, top + last_row, lefts, rights, color)
   } else {
-    frame.put(column, row + 5, friends_line(post), ink(paint.gray))
-  }
-}
-
-// The lead's row is full, so this follows the name. The longest names leave no room for it, but
-// those keepers have few friends, so there it ends the card's last row.
-fn draw_wary(edit frame: Frame, column: Int, row: Int, keeper: cast.Keeper) {
-  if wary_offset(keeper) is some(offset) {
-    frame.put(column + offset, row, "wary", ink(paint.gold))
-  } else {
-    frame.put(column + width - "wary ".size, row + 5, "wary", ink(paint.gold))
-  }
-}
-
-// Where "wary" starts on a card's first row, if it fits there.
-fn wary_offset(keeper: cast.Keeper) -> Int? {
-  offset = "{keeper.initials} {keeper.title} ".size
-  if offset + "wary".size < watching_offset { offset } else { none }
-}
-
-fn draw_rule(edit frame: Frame, column: Int, row: Int, post: Post) {
-  rule = words.rule(post.keeper.method)
-  paint.paragraph(edit frame, column, row + 1, width, rule, ink(paint.chalk))
-  frame.put(column, row + 3, "Fooled by a lead of ", ink(paint.gray))
-  frame.append("{post.lead_to_fool()}", bold(paint.gold))
-  if post.is_sleepy { frame.append(" sleepy", ink(paint.green)) }
-}
-
-// The words around the lead fill its row, so "sleepy" moves down to the end of the card's last one,
-// ahead of any "wary" that's there.
-fn draw_warning(edit frame: Frame, column: Int, row: Int, post: Post) {
-  (after_rule, before, after) = if post.keeper.method is :after_save {
-    (" Must save you", "before a lead of ", " fools him.")
-  } else {
-    ("", "Will save you: no lead of ", ".")
+    frame.put(column, top + last_row, words.friends(keeper), ink(paint.gray))
   }
 
-  rule = words.rule(post.keeper.method) + after_rule
-  paint.paragraph(edit frame, column, row + 1, width, rule, ink(paint.chalk))
-  frame.put(column, row + 3, before, ink(paint.chalk))
-  frame.append("{post.lead_to_fool()}", bold(paint.gold))
-  frame.append(after, ink(paint.chalk))
-  if post.is_sleepy {
-    ending = if post.is_wary() and wary_offset(post.keeper) is none {
-      "sleepy wary "
-    } else {
-      "sleepy "
+  draw_moods(edit frame, column, top, post, name_width, lead_width)
+}
+
+// Returns how many columns of the lead's row it took.
+fn draw_rule_and_lead(edit frame: Frame, column: Int, top: Int, post: Post, warns: Bool) -> Int {
+  (method, lead) = (post.keeper.method, post.lead_to_fool())
+  sentence = if warns { words.warning(method, lead) } else { words.lead_to_fool(lead) }
+  runs = with_gold_number(sentence, lead, ink(if warns { paint.chalk } else { paint.gray }))
+
+  // A sentence that's too long for the lead's row starts straight after the rule.
+  if sentence.char_count() > width {
+    rule = Run { text: "{words.rule(method)} ", style: ink(paint.chalk) }
+    for i, line in tui.wrap([rule] + runs, width) {
+      frame.put_row(column, top + rule_row + i, line)
     }
+  } else {
+    paint.paragraph(edit frame, column, top + rule_row, width, words.rule(method), ink(paint.chalk))
+    frame.put_row(column, top + lead_row, runs)
+  }
 
-    frame.put(column + width - ending.size, row + 5, "sleepy", ink(paint.green))
+  frame.write_position().0 - column
+}
+
+fn with_gold_number(sentence: Str, number: Int, style: tui.Style) -> List<Run> {
+  digits = "{number}"
+  (before, some(after)) = sentence.cut_text(digits) else panic("the sentence leaves out its number")
+  [
+    Run { text: before, style },
+    Run { text: digits, style: bold(paint.gold) },
+    Run { text: after, style },
+  ]
+}
+
+// "sleepy" follows the lead, and "wary" follows the name. A warning leaves no room for the first,
+// and the longest names leave none for the second, so then they move to the end of the last row.
+fn draw_moods(
+  edit frame: Frame,
+  column: Int,
+  top: Int,
+  post: Post,
+  name_width: Int,
+  lead_width: Int,
+) {
+  (sleepy, wary) = (ink(paint.green), ink(paint.gold))
+  var moved = List<(Str, tui.Style)>()
+  if post.is_sleepy {
+    if lead_width + " sleepy".size <= width {
+      frame.put(column + lead_width, top + lead_row, " sleepy", sleepy)
+    } else {
+      moved.push(("sleepy", sleepy))
+    }
+  }
+
+  if post.is_wary() {
+    if name_width + " wary ".size <= watching_offset {
+      frame.put(column + name_width + 1, top + name_row, "wary", wary)
+    } else {
+      moved.push(("wary", wary))
+    }
+  }
+
+  // Each has a space after it, so that the last ends where "watching" does.
+  var offset = width - moved.sum(((word, _)) => word.size + 1)
+  for (word, style) in moved {
+    frame.put(column + offset, top + last_row, word, style)
+    offset += word.size + 1
   }
 }
 
@@ -116,12 +143,6 @@ fn draw_counts(edit frame: Frame, column: Int, row: Int, lefts: Size, rights: Si
   fits = label.char_count() + counts.char_count() <= width
   frame.put(column, row, if fits { label } else { "Counts: " }, ink(paint.gray))
   frame.append(counts, bold(color))
-}
-
-fn friends_line(post: Post) -> Text {
-  friends = cast.Keeper.all.filter(other => post.keeper.is_friend_of(other))
-  if friends.is_empty() { return "Talks to nobody." }
-  "Friends: {friends.map(friend => friend.initials).join(" ")}"
 }
 
 test "every rule fits on a card" {

@@ -18,6 +18,26 @@ pub table rule(method: Method) -> Text {
   :contrary    => "Expects a feint: dives to the side you've used LEAST."
 }
 
+pub const stranger = "A stranger. Step into view to size them up."
+
+pub fn lead_to_fool(lead: Int) -> Text { "Fooled by a lead of {lead}" }
+
+// A card has this in place of `lead_to_fool` while its keeper is sure to save you.
+pub fn warning(method: Method, lead: Int) -> Text {
+  match method {
+    :after_save => "Must save you before a lead of {lead} fools him."
+    :at_gates => "Will save you: no lead of {lead}."
+    :favorite | :recent | :after_one | :after_two | :after_three | :contrary =>
+      panic("a keeper who counts that way is never sure to save you")
+  }
+}
+
+pub fn friends(keeper: Keeper) -> Text {
+  others = Keeper.all.filter(other => keeper.is_friend_of(other))
+  if others.is_empty() { return "Talks to nobody." }
+  "Friends: {others.map(friend => friend.initials).join(" ")}"
+}
+
 // This is offered after a save, and has to fit on one line.
 pub fn tip(post: Post) -> Text {
   // A long run has to start on the side that's away from the town's nearer wall.
