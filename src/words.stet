@@ -38,6 +38,10 @@ pub fn friends(keeper: Keeper) -> Text {
   "Friends: {others.map(friend => friend.initials).join(" ")}"
 }
 
+// After Warden Grudge saves you, the ball rolls back to where there's room for this many steps to
+// either side.
+const room_after_save = 3
+
 // This is offered after a save, and has to fit on one line.
 pub fn tip(post: Post) -> Text {
   // A long run has to start on the side that's away from the town's nearer wall.
@@ -47,7 +51,9 @@ pub fn tip(post: Post) -> Text {
     (:right, :left)
   }
 
-  // Two methods have a second tip, for a wary lead that the usual one can't build.
+  // Two methods have a second tip, for a wary lead that the usual one can't build. That's one
+  // straight run, so it's limited by its length: along the wall, the `sight` cells from the edge of
+  // their view to the gate, and after a save, the room that's there.
   match post.keeper.method {
     :favorite => "Cross their view one way, come back out of sight, and repeat."
     :recent if post.lead_to_fool() > post.keeper.sight =>
@@ -57,9 +63,9 @@ pub fn tip(post: Post) -> Text {
     :after_one => "Circle in view, always turning the same way after ↑."
     :after_two => "Rehearse ↑ ↑ and one turn. Then come in with ↑ ↑."
     :after_three => "Rehearse ↑ ↑ ↑ and one turn. Then come in with ↑ ↑ ↑."
-    :after_save if post.lead_to_fool() > 3 =>
-      "Right now, go 3 steps toward a tree, ↑, and 1 more to that side."
-    :after_save => "Right now, go 3 steps to one side and ↑ ↑. Then come back."
+    :after_save if post.lead_to_fool() > room_after_save =>
+      "Right now, go {room_after_save} steps toward a tree, ↑, and 1 more to that side."
+    :after_save => "Right now, go {room_after_save} steps to one side and ↑ ↑. Then come back."
     :at_gates => "Keep to one side at every gate that they or their friends see."
     :contrary => "Build up a habit as usual, and then don't break it."
   }
