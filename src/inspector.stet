@@ -128,20 +128,13 @@ fn mark_style(keeper: Keeper, is_told: Bool, is_counted: Bool) -> Style {
 }
 
 fn draw_legend(edit frame: Frame, keeper: Keeper, has_nights: Bool) {
-  frame.put(margin, tape_top + tape_rows + 1, "", ink(paint.gray))
-  for (symbol, style, meaning) in [
-    ("◄", mark_style(keeper, false, true), "counted"),
-    ("←", mark_style(keeper, true, false), "told by a friend"),
+  var entries: List<(Str, Style, Str)> = [
+    ("◄", mark_style(keeper, is_told: false, is_counted: true), "counted"),
+    ("←", mark_style(keeper, is_told: true, is_counted: false), "told by a friend"),
     ("…", ink(paint.gray), "missed"),
     ("x", bold(paint.red), "saved"),
     ("!", bold(paint.green), "got past"),
-  ] {
-    frame.append(symbol, style)
-    frame.append(" {meaning}   ", ink(paint.gray))
-  }
-
-  if has_nights {
-    frame.append("☾", ink(paint.gold))
-    frame.append(" night", ink(paint.gray))
-  }
+  ]
+  if has_nights { entries.push(("☾", ink(paint.gold), "night")) }
+  paint.legend(edit frame, margin, tape_top + tape_rows + 1, entries)
 }

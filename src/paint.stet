@@ -62,9 +62,15 @@ pub fn paragraph(edit frame: Frame, column: Int, row: Int, width: Size, text: St
 
 // The bottom row, which names each key and what it does.
 pub fn key_help(edit frame: Frame, keys: [(Str, Str)]) {
-  frame.put(1, rows - 1, "", ink(gray))
-  for (key, action) in keys {
-    frame.append(key, bold(chalk))
-    frame.append(" {action}   ", ink(gray))
+  legend(edit frame, 1, rows - 1, keys.map(((key, action)) => (key, bold(chalk), action)))
+}
+
+// A row of symbols, each in its own style and followed by its meaning.
+pub fn legend(edit frame: Frame, column: Int, row: Int, entries: [(Str, Style, Str)]) {
+  var next_column = column
+  for (symbol, style, meaning) in entries {
+    frame.put(next_column, row, symbol, style)
+    frame.append(" {meaning}   ", ink(gray))
+    next_column = frame.write_position().0
   }
 }

@@ -21,8 +21,21 @@ pub fn draw(edit frame: Frame, app: App) {
   paint.key_help(edit frame, keys)
 }
 
+// Where the top row has the district and the score, and what comes between the score and the saves.
+data Header { place_column: Int, score_column: Int, gap: Str }
+
+const usual_header = Header { place_column: 1, score_column: 22, gap: "  " }
+
+// A season's starts with "Day 2 of 5", so the rest moves right and closes up.
+const season_header = Header { place_column: 13, score_column: 32, gap: " " }
+
 fn draw_header(edit frame: Frame, game: Game) {
-  (place_column, score_column, gap) = if game.is_season() { (13, 32, " ") } else { (1, 22, "  ") }
+  Header { place_column, score_column, gap } = if game.is_season() {
+    season_header
+  } else {
+    usual_header
+  }
+
   if game.is_season() {
     frame.put(1, 0, words.day_of_season(game), bold(paint.chalk))
   }

@@ -137,7 +137,7 @@ fn inspector_keys(edit app: App, number: Size, scroll: Size) {
   if is_any_pressed(carry_on_keys) or is_pressed(:char('i')) { app.carry_on() }
 }
 
-fn is_any_pressed(keys: [tui.Key]) -> Bool { keys.count(key => is_pressed(key)) > 0 }
+fn is_any_pressed(keys: [tui.Key]) -> Bool { keys.any(key => is_pressed(key)) }
 
 // Use this and not `ui.is_pressed`, so that a capital does what its small letter does.
 fn is_pressed(key: tui.Key) -> Bool {
