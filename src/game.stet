@@ -77,7 +77,7 @@ pub type Game {
   }
   claim every attempt in @attempts { is_fair(attempt.commitment, @memory.value, @lineup, @steps) }
   claim every post in @lineup { post.gate.spot.y == post.keeper.district.top + 1 }
-  // A keeper is wary for each earlier day on which you beat them, and only in a `:season`.
+  // A keeper is wary for each earlier day on which you beat them, if the game has wariness.
   claim every post in @lineup {
     post.defeats == if @kind is :season { days_beaten(post.keeper, @earlier) } else { 0 }
   }
