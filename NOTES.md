@@ -22,9 +22,6 @@
 - An attempt is a step like any other, for the counts and for the score. Bumping into something isn't a step, and nor is rolling back three cells after a save.
 - A step that a keeper missed breaks a sequence. So does a night, since nobody sees your first step from home.
 - "Your last 8 steps" and "5 steps after his own last save" mean those that the keeper knows of.
-- One keeper at each wall is sleepy.
-- You can back off a spot with ↓, and the keeper chooses afresh when you return. You can't go back through a gate.
-- There's no way to lose. Saves and steps only cost score.
 - Dot and Warden Grudge each have a second tip, for a wary lead that their first can't build. Dot's and Biscuit's tips start you on the side toward the middle of town, or on the right at a middle gate, even where both would do.
 - A card's latest arrows are of today's steps, and stay on show while you're on a spot. Working out Biscuit's dive from them is fair play.
 - A card shows both counts whole, up to seven digits each. "Counts aloud:" becomes "Counts:" only when they need the room.
