@@ -45,6 +45,12 @@ pub fn Game.next_day(edit self) {
   claim @town_talk() == (old self).town_talk()
 
   earlier = @days()
+
+  // The claim on Game counts your wins in its own way, and gets the same.
+  prove every keeper: cast.Keeper {
+    earlier.count(trip => trip.has_beaten(keeper)) == days_beaten(keeper, earlier)
+  }
+
   lineup = cast.lineup(@day +% 1).map(post => Post {
     ..post,
     defeats: if @kind is :season { earlier.count(trip => trip.has_beaten(post.keeper)) } else { 0 },
